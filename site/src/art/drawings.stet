@@ -2,6 +2,7 @@
 import ./clothes
 import ./marks { Mark }
 import ./people
+import ./props
 
 pub table Drawing | marks: [Mark] {
   outer_thigh     | clothes.outer_thigh
@@ -27,4 +28,21 @@ pub table Drawing | marks: [Mark] {
   spectacled_face | people.spectacled_face
   forearm         | people.forearm
   bare_leg        | people.bare_leg
+  friend          | people.friend
+  hen             | people.hen
+  goat            | people.goat
+  chair           | props.chair
+  newspaper       | props.newspaper
+  bicycle         | props.bicycle
+  pagne           | props.pagne
+  football        | props.football
+  flag            | props.flag
+  basket          | props.basket
+  fan             | props.fan
+  suitcase        | props.suitcase
+  goat_coat       | props.goat_coat
+  trombone        | props.trombone
+  drum            | props.drum
+  bouquet         | props.bouquet
+  cake            | props.cake
 }

@@ -44,3 +44,48 @@ pub const forearm: List<Mark> = [
 
 // The strip of leg that shows where a seam gapes. It's a unit square, to be stretched over the gap.
 pub const bare_leg: List<Mark> = [wash(:skin, "M 0,0 L 1,0 1,1 0,1 Z")]
+
+pub const friend: List<Mark> = [
+  rod(:skin, 16, "M -16,-40 L -16,-10 -38,-7 M 22,-40 L 22,-10 2,-7"),
+  rod(:skin, 17, "M -50,-326 L -66,-270 -104,-226 M 52,-326 L 92,-384 62,-462"),
+  area(:skin, "M -11,-384 L 11,-384 20,-360 0,-342 -20,-360 Z"),
+  area(:pale_orange, circle(-27, -388, 6) + circle(27, -388, 6)),
+  area(:skin, oval(0, -406, 26, 33)),
+  line("M -18,-408 Q -12,-415 -6,-408 M 3,-408 Q 9,-415 15,-408 M -7,-398 Q -2,-394 3,-398"),
+  area(:paper, "M -12,-390 Q -2,-387 8,-390 Q -2,-376 -12,-390 Z"),
+  area(:orange, "M -27,-412 Q -42,-446 -16,-454 L 20,-454 Q 42,-444 27,-412 Q 6,-434 -27,-412 Z"),
+  rod(:pale_orange, 17, "M -24,-478 L -48,-518 M -2,-478 L -8,-530 M 22,-478 L 40,-522"),
+  area(:teal, "M -66,-486 L 66,-486 Q 58,-456 34,-452 L -34,-452 Q -58,-456 -66,-486 Z"),
+]
+
+pub const hen: List<Mark> = [
+  rod(:orange, 4, "M -6,-22 L -8,-2 4,-2 M 10,-22 L 12,-2 24,-2"),
+  area(
+    :rust,
+    "M 20,-90 Q 18,-108 28,-100 Q 34,-112 38,-98 Q 48,-102 42,-86 Z M 38,-76 Q 48,-60 36,-64 Z",
+  ),
+  area(:orange, "M 42,-86 L 56,-79 42,-74 Z"),
+  area(
+    :paper,
+    "M -54,-86 Q -30,-84 -20,-62 Q 10,-54 16,-80 Q 24,-100 42,-88 Q 46,-76 38,-66 Q 52,-20 2,-16 Q -44,-18 -46,-54 Q -62,-62 -48,-68 Q -62,-76 -54,-86 Z",
+  ),
+  line("M -26,-48 Q -8,-22 20,-44 M -16,-48 Q -4,-36 10,-46"),
+  area(:dark, circle(34, -83, 1.6)),
+]
+
+pub const goat: List<Mark> = [
+  rod(
+    :paper,
+    11,
+    "M -44,-70 L -48,-6 M -24,-70 L -20,-6 M 48,-70 L 54,-38 46,-6 M 68,-76 L 78,-40 74,-6",
+  ),
+  rod(:dark, 9, "M -51,-4 L -46,-4 M -23,-4 L -18,-4 M 43,-4 L 48,-4 M 71,-4 L 76,-4"),
+  area(:pale_orange, "M -92,-152 Q -84,-186 -54,-178 Q -76,-172 -78,-150 Z"),
+  area(:dark, "M -122,-110 L -118,-84 -106,-110 Z"),
+  area(
+    :paper,
+    "M -40,-120 L 68,-122 Q 84,-128 90,-146 Q 98,-122 82,-106 Q 88,-56 50,-56 L -36,-56 Q -66,-64 -82,-112 Q -120,-100 -130,-114 Q -128,-130 -98,-154 Q -70,-164 -40,-120 Z",
+  ),
+  area(:rust, "M -82,-146 Q -54,-146 -52,-122 Q -76,-122 -82,-146 Z"),
+  line("M -105,-137 L -96,-137 M -128,-114 L -114,-116"),
+]
