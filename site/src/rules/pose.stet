@@ -19,7 +19,7 @@ pub const leg_stretched = Bend(Point(164, 44), Point(282, 164))
 pub const leg_straight = Bend(Point(44, 148), Point(46, 313))
 
 pub const hand_on_chest = Bend(Point(98, -82), Point(22, -78))
-pub const hand_on_thigh = Bend(Point(108, -86), Point(116, -2))
+pub const hand_on_thigh = Bend(Point(108, -74), Point(116, 16))
 pub const hand_waving = Bend(Point(134, -128), Point(176, -196))
 pub const arm_hanging = Bend(Point(86, -70), Point(100, 8))
 

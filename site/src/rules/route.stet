@@ -1,5 +1,6 @@
 // The route that the player lays out, and where it puts the needle at each tick of the clock.
 // It's all in whole numbers, so that it comes out the same on every machine.
+import ../art/geometry { Point }
 
 // While the needle is moving, it comes down once in each tick.
 pub const ticks_per_second = 5
@@ -17,6 +18,8 @@ pub const longest_pause = 40
 pub type Pause = Int where 0 <= it <= longest_pause
 
 pub data Spot { x: Int, y: Int }
+
+pub fn Spot.point(self) -> Point { Point(F64(@x), F64(@y)) }
 
 // The needle makes a stitch at a stop, and then waits above it for `pause` seconds.
 pub data Stop { at: Spot, pause: Pause = 0 } where is_in_reach(at)
