@@ -106,6 +106,8 @@ pub fn catches_of(joins: [Join]) -> List<Catch> {
       and is_leaving(result[index].holder, result[..index])
   }
 
+  claim every caught in result { not caught.thing.is_worn() }
+
   var catches = List<Catch>()
   loop {
     join = joins.first_where(it => is_leaving(it.first, catches) != is_leaving(it.second, catches))

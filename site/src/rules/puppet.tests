@@ -22,6 +22,6 @@ test "a thigh seam that sags shows the leg" {
 
 test "a hand or a crossed leg lies over the trousers" {
   expect things_at(Pose { right_arm: hand_on_thigh }, Point(116, 8)).has(:customer)
-  crossed = things_at(Pose { right_leg: leg_crossed }, Point(-38, 4))
+  crossed = things_at(Pose { right_leg: leg_crossed }, Point(-55, 4))
   expect crossed.has(:left_outer) and crossed.has(:right_outer)
 }

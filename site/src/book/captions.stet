@@ -1,0 +1,53 @@
+// What the book says about an outcome.
+import ../rules/outcome { Outcome }
+import ../rules/things { Thing }
+
+// What to call a thing that's been acquired, and a remark to follow.
+table acquisition(thing: Thing) -> (Str, Str) {
+  :chair     => ("a chair", "He will never again have to stand on the bus.")
+  :newspaper => ("a newspaper", "It was the shop’s copy, and others were waiting for it.")
+  :bicycle   => ("a bicycle", "Afi will need it back by Thursday.")
+  :pagne     => ("a friend", "Afi is unhurt, and was going that way in any case.")
+  :football  => ("a football", "His record as a goalkeeper is expected to improve.")
+  :flag      => ("a corner flag", "All corners must now be taken from wherever he is.")
+  :basket    => ("a basket of eggs", "He is advised to sit down with care.")
+  :fan       => ("a fan", "It works only while he is walking.")
+  :suitcase  => ("a suitcase", "It is not his, but it is no longer anyone else’s.")
+  :goat_coat => ("a goat", "The goat is attached only by its coat, and has no complaint.")
+  :trombone  => ("a trombone", "It sounds a low B flat on stairs.")
+  :drum      => ("a bass drum", "He can now be heard from the Ghana border.")
+  :bouquet   => ("a bouquet", "Whoever catches it will get the groom as well.")
+  :cake      => ("a wedding cake", "It serves eighty.")
+  else       => ("something", "")
+}
+
+pub fn listed(words: [Text]) -> Text {
+  last = words.last() else return ""
+  if words.size == 1 { last } else { "{words[..words.size - 1].join(", ")} and {last}" }
+}
+
+pub fn capitalized(words: Str) -> Text {
+  first = words.first_bytes(1)
+  first.upper_ascii() + (words.strip_prefix(first) else "")
+}
+
+// The caption gives the most striking thing that happened. `praise` is the one for clean work.
+pub fn caption_of(outcome: Outcome, praise: Str) -> Text {
+  if outcome.is_clean() { return praise }
+  acquired: List<Text> = outcome.acquired().map(thing => "{acquisition(thing).0}")
+  if not acquired.is_empty() { return "The customer has acquired {listed(acquired)}." }
+  if outcome.has_one_leg() { return "The customer has been made a skirt." }
+  if outcome.mishaps().any(join => join.first.is_worn()) {
+    return "The customer will have to undress all at once."
+  }
+
+  if outcome.mishaps().first() is some(join) {
+    return "{capitalized(join.first.title)} is now part of {join.second.title}."
+  }
+
+  "The customer is ventilated."
+}
+
+pub fn remarks_on(outcome: Outcome) -> List<Text> {
+  outcome.acquired().map(thing => "{acquisition(thing).1}")
+}

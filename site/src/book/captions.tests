@@ -1,0 +1,27 @@
+import ../rules/outcome { outcome_of }
+import ../rules/route { Stop, stop }
+import ./clerk { exercise }
+
+fn caption(route: [Stop]) -> Text {
+  caption_of(outcome_of(exercise.fitting, route), "Well done.")
+}
+
+const hip = stop(69, 8)
+const knee = stop(162, 32)
+const ankle = stop(142, 163)
+
+expect caption(exercise.solution) == "Well done."
+expect caption([hip, knee, ankle]) == "The customer has acquired a bicycle."
+expect caption([ankle, knee, hip]) == "The customer has acquired a newspaper."
+
+expect caption([stop(69, 8, pause: 2), knee, ankle])
+  == "The customer has acquired a newspaper and a bicycle."
+
+expect caption([hip, knee]) == "The customer is ventilated."
+expect caption([]) == "The customer is ventilated."
+expect caption([stop(0, -44)]) == "The customer will have to undress all at once."
+expect caption([stop(-60, 0, pause: 14), stop(-54, 0)]) == "The customer has been made a skirt."
+expect caption([stop(430, 35)]) == "The bicycle is now part of Afi’s pagne."
+
+expect listed(["a", "b", "c"]) == "a, b and c"
+expect Thing.all.all(thing => (thing.kind == :loose) == (acquisition(thing).1 != ""))

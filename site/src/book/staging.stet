@@ -1,0 +1,51 @@
+// An exercise, and the shorthand in which the book's timetables are written.
+import ../art/fabrics { Fabric }
+import ../art/geometry { Frame, Point }
+import ../rules/fitting { Fitting }
+import ../rules/pose { Pose, floor }
+import ../rules/route { Route }
+import ../rules/things { Thing }
+import ../rules/timetable { Entry, Move, Prop }
+
+pub data Exercise {
+  title: Text,
+  customer: Text,
+  brief: Text,
+  hint: Text,
+  // The caption for clean work.
+  praise: Text,
+  trousers: Fabric,
+  shirt: Fabric,
+  fitting: Fitting,
+  solution: Route,
+  // The things that an advanced student is to send him home with, and a route that does it.
+  special_order: List<Thing>,
+  special_solution: Route,
+}
+
+// Far enough along the street to be out of the figure, and out of the needle's reach.
+pub const offstage = 1100.0
+
+pub fn entry(second: Int, words: Str, pose: Pose, moves: [Move] = []) -> Entry {
+  Entry { second, words, pose, moves }
+}
+
+pub fn stand(prop: Prop, x: F64, tilt: F64 = 0.0) -> Move { put(prop, x, floor, tilt: tilt) }
+
+pub fn put(prop: Prop, x: F64, y: F64, tilt: F64 = 0.0) -> Move {
+  Move { prop, to: Frame(Point(x, y), tilt: tilt) }
+}
+
+// The same move, reflected to the other side of the customer.
+pub fn reflected(move: Move) -> Move {
+  reflect = Frame { origin: Point(0, 0), x_axis: Point(-1, 0) }
+  Frame { origin, x_axis, y_axis } = move.to
+  Move {
+    ..move,
+    to: Frame {
+      origin: reflect.place(origin),
+      x_axis: reflect.place(x_axis),
+      y_axis: reflect.place(y_axis),
+    },
+  }
+}
