@@ -13,4 +13,86 @@
   --orange: #de8d55;
   --rust: #a5481d;
   --pale-orange: #f0cfa2;
+  --rule: #27403e40;
+  --font-sans: "Iowan Old Style", "Palatino Linotype", Palatino, Georgia, "Liberation Serif", serif;
+  --font-heading: var(--font-sans);
+  --font-size: 1rem;
+  --radius: 2px;
 }
+
+html, body, .book { background: var(--page); color: var(--ink) }
+
+/* The page of the book. It's no wider than lets the figure and its controls fit the window. */
+
+.book {
+  max-width: clamp(64rem, (100vh - 19rem) * 5 / 3 + 29rem, 96rem);
+  margin: 0 auto;
+  padding: 0.9rem 1.5rem 2rem;
+  font-size: 1.03rem;
+  line-height: 1.35;
+}
+
+.masthead {
+  display: flex;
+  flex-wrap: wrap;
+  gap: 0.5rem 2rem;
+  align-items: end;
+  justify-content: space-between;
+  margin-bottom: 1rem;
+  padding-bottom: 0.5rem;
+  border-bottom: 4px double var(--ink);
+}
+
+.masthead hgroup { display: block }
+h1 { font-size: 2rem; line-height: 1.1; letter-spacing: 0; color: var(--deep-teal) }
+h2 { margin-bottom: 0.3rem; font-size: 1.3rem; letter-spacing: 0 }
+h2 span { color: var(--rust) }
+
+h3, .masthead p {
+  color: var(--rust);
+  font-size: 0.76rem;
+  font-weight: bold;
+  letter-spacing: 0.14em;
+  text-transform: uppercase;
+}
+
+.spread {
+  display: grid;
+  grid-template: "bench brief" auto "bench margin" 1fr / minmax(0, 1fr) 24rem;
+  gap: 0.9rem 2rem;
+  align-items: start;
+}
+
+.brief { grid-area: brief }
+.bench { grid-area: bench; position: sticky; top: 0.5rem; display: grid; gap: 0.6rem }
+.margin { grid-area: margin; display: grid; gap: 1rem }
+.bench > *, .margin > * { min-width: 0 }
+
+/* The figure, under a screen of pale dots that fades it like an old print. */
+
+figure { margin: 0 }
+.plate { position: relative; overflow: clip; border: 2px solid var(--ink); background: var(--paper) }
+
+.plate::after {
+  content: "";
+  position: absolute;
+  inset: 0;
+  background: radial-gradient(#f8f0dc2e 0.7px, transparent 1.2px) 0 0 / 3px 3px;
+  box-shadow: inset 0 0 4rem #de8d5526;
+  pointer-events: none;
+}
+
+figcaption { margin-top: 0.4rem; color: inherit; text-align: center }
+.caption { font-size: 1.3rem; font-style: italic; line-height: 1.25 }
+.caption b { font-style: normal }
+
+/* Tables are ruled as they would be in print. */
+
+.margin .data-table { margin: 0.25rem 0 0; padding: 0; border: solid var(--ink); border-width: 1.5px 0; border-radius: 0; background: none; box-shadow: none }
+.margin table { font-size: 0.98rem }
+.margin :is(th, td) { height: auto; padding: 0.16rem 0.5rem; border-color: var(--rule); color: inherit; white-space: normal }
+.margin thead th { background: none; font-size: 0.85rem; font-style: italic; font-weight: normal }
+.margin tr { --row-background: transparent }
+.margin tr:has([aria-current]) { --row-background: var(--pale-orange) }
+.margin tr > :first-child { width: 3.3rem; white-space: nowrap }
+.timetable button { width: 100%; text-align: start; white-space: normal }

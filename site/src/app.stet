@@ -1,16 +1,31 @@
-import ./figure/layers { Layers }
-import ./figure/weaves { Weaves }
-import ./rules/pose { Pose }
-import ./rules/puppet { Outfit, layers_of }
+import site
+import ./figure/plate { Plate }
+import ./panels/published_timetable { PublishedTimetable }
+import ./state/plan
+
+const config = site.Config { base: "./" }
 
 view Page() {
-  <main>
-    <h1>"Trousers While You Wait"</h1>
-    <svg class="picture" viewBox="-510 -350 1000 600" role="img" aria-label="The customer">
-      <Weaves trousers={:pinstripe} shirt={:orange_check}/>
-      <Layers
-        layers={layers_of(Outfit { face: :moustached_face, hat: :trilby }, Pose {}, _ => 0.0)}
-      />
-    </svg>
-  </main>
+  <div class="book light">
+    <header class="masthead">
+      <hgroup>
+        <p>"A practical course, as taught in Lomé"</p>
+        <h1>"Trousers While You Wait"</h1>
+      </hgroup>
+    </header>
+    <main class="spread">
+      <section class="brief">
+        <h2><span>"Exercise {plan.chapter.number()}. "</span>{plan.exercise.title}</h2>
+        <p>{plan.exercise.brief}</p>
+      </section>
+      <div class="bench"><Plate/></div>
+      <div class="margin">
+        <PublishedTimetable
+          published={plan.exercise.fitting.timetable}
+          tick={plan.tick}
+          on.show={plan.show_tick(value)}
+        />
+      </div>
+    </main>
+  </div>
 }

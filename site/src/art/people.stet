@@ -1,5 +1,6 @@
 // The living, whom the needle leaves alone. A head is drawn from the base of its neck, and a
-// visitor from the floor under her feet.
+// visitor from the floor under her feet. Only what's bare is here, since the tailor can sew
+// a garment without touching whoever is inside it.
 import ./marks { Mark, area, circle, line, oval, rod, wash }
 
 pub const head: List<Mark> = [
@@ -77,14 +78,14 @@ pub const goat: List<Mark> = [
   rod(
     :paper,
     11,
-    "M -44,-70 L -48,-6 M -24,-70 L -20,-6 M 48,-70 L 54,-38 46,-6 M 68,-76 L 78,-40 74,-6",
+    "M -44,-56 L -48,-6 M -24,-50 L -20,-6 M 48,-52 L 54,-38 46,-6 M 68,-76 L 78,-40 74,-6",
   ),
   rod(:dark, 9, "M -51,-4 L -46,-4 M -23,-4 L -18,-4 M 43,-4 L 48,-4 M 71,-4 L 76,-4"),
   area(:pale_orange, "M -92,-152 Q -84,-186 -54,-178 Q -76,-172 -78,-150 Z"),
   area(:dark, "M -122,-110 L -118,-84 -106,-110 Z"),
   area(
     :paper,
-    "M -40,-120 L 68,-122 Q 84,-128 90,-146 Q 98,-122 82,-106 Q 88,-56 50,-56 L -36,-56 Q -66,-64 -82,-112 Q -120,-100 -130,-114 Q -128,-130 -98,-154 Q -70,-164 -40,-120 Z",
+    "M 58,-122 L 68,-122 Q 84,-128 90,-146 Q 98,-122 82,-106 Q 90,-60 62,-57 Z M -40,-120 L -40,-57 Q -66,-64 -82,-112 Q -120,-100 -130,-114 Q -128,-130 -98,-154 Q -70,-164 -40,-120 Z",
   ),
   area(:rust, "M -82,-146 Q -54,-146 -52,-122 Q -76,-122 -82,-146 Z"),
   line("M -105,-137 L -96,-137 M -128,-114 L -114,-116"),

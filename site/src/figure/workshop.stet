@@ -1,0 +1,73 @@
+// The shop around the customer: the view, the tailor, and the arm that carries his needle.
+import math { tau }
+import ../art/geometry { Point }
+import ../art/shop
+import ../rules/pose { floor }
+import ./layers { Cutout, Marks }
+
+// The arm is hinged at the top of the machine's mast, and folds up beside it.
+const mast_top = Point(-283, -105)
+pub const needle_rest = Point(-238, -43)
+
+pub view Backdrop() {
+  <g class="distance">
+    <Marks marks={shop.seafront}/>
+    <g transform="translate(470 130)"><Marks marks={shop.palm}/></g>
+    <g transform="translate(690 150) scale(-1.25 1.25)"><Marks marks={shop.palm}/></g>
+  </g>
+  <Marks marks={shop.signboard}/>
+  <g class="sign" aria-hidden="true">
+    <text x="-375" y="-291" font-size="21" textLength="200">"MAÎTRE KOSSI"</text>
+    <text x="-375" y="-270" font-size="12" textLength="200">"PANTALONS MINUTE · LOMÉ"</text>
+  </g>
+}
+
+// `turns` counts the turns of the flywheel.
+pub view Tailor(turns: F64) {
+  <g transform="translate(-390 {floor}) scale(0.8)">
+    <g transform="translate(-48 -330) rotate(6)">
+      <Cutout drawing={:head}/>
+      <g transform="translate(6 1)"><Cutout drawing={:spectacled_face}/></g>
+    </g>
+    <Marks marks={shop.tailor}/>
+    <g transform="translate(0 {((turns * tau).sin() * 5.0).to_fixed(1)})">
+      <Marks marks={shop.tailor_legs}/>
+    </g>
+    <g transform="translate(76 -92) rotate({(turns * 360.0).to_fixed(0)})">
+      <Marks marks={shop.flywheel}/>
+    </g>
+    <Marks marks={shop.machine}/>
+  </g>
+}
+
+// `lift` is 0 when the needle is in the cloth, and 1 when it's clear.
+pub view NeedleArm(at: Point, lift: F64) {
+  live tongs = lazy_tongs(mast_top, at + Point(0, -62))
+
+  <path class="tongs-edge" d={@tongs}/>
+  <path class="tongs" d={@tongs}/>
+  <g class="needle-head" transform="translate({at.svg()})">
+    <path class="needle" d="M -2,-40 L 2,-40 2,-26 0,{(-16.0 * lift).to_fixed(1)} -2,-26 Z"/>
+    <Marks marks={shop.needle_head}/>
+  </g>
+}
+
+// Two zigzags of rigid bars, which grow narrower as they stretch.
+fn lazy_tongs(from: Point, to: Point) -> Text {
+  (cells, bar) = (14, 62.0)
+  cell = (to - from) / F64(cells)
+  half_width = max(bar * bar - cell.dot(cell), 100.0).sqrt() / 3.0
+  var path = ""
+  for first_side in [-half_width, half_width] {
+    var side = cell.direction().turned_clockwise() * first_side
+    path.add("M {from.svg()} L")
+    for index in 0..cells {
+      path.add(" {(from + cell * (F64(index) + 0.5) + side).svg()}")
+      side = -side
+    }
+
+    path.add(" {to.svg()}")
+  }
+
+  path
+}
