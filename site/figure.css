@@ -21,3 +21,15 @@
 .needle { fill: #fffaf0; stroke: var(--ink) }
 .tongs-edge { stroke: var(--ink); stroke-width: 3.6 }
 .tongs { stroke: var(--pale-teal); stroke-width: 1.4 }
+
+.planning { cursor: crosshair; touch-action: pinch-zoom; outline-offset: -4px }
+.route-edge { stroke: var(--paper); stroke-width: 6; opacity: 0.85 }
+.route { stroke: var(--rust); stroke-width: 2.6; stroke-dasharray: 6 6 }
+.stop, .midpoint { fill: var(--paper); stroke: var(--ink); cursor: grab }
+.stop.selected circle { fill: var(--orange) }
+.stop rect, .midpoint rect { fill: var(--pale-orange) }
+.stop text { fill: var(--ink); stroke: none; font-size: 16px; font-weight: bold; text-anchor: middle }
+.sight { stroke: var(--ink); stroke-width: 2 }
+.aim { stroke: var(--rust); stroke-width: 2 }
+.aim path { stroke-dasharray: 1 6 }
+.planning:has(:is(.stop, .midpoint):hover) .aim { visibility: hidden }

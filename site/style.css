@@ -1,5 +1,6 @@
 @import "stet/look";
 @import "./figure.css";
+@import "./controls.css";
 
 @palette { color: #35706e; gray: warm }
 
@@ -25,7 +26,7 @@ html, body, .book { background: var(--page); color: var(--ink) }
 /* The page of the book. It's no wider than lets the figure and its controls fit the window. */
 
 .book {
-  max-width: clamp(64rem, (100vh - 19rem) * 5 / 3 + 29rem, 96rem);
+  max-width: clamp(64rem, (100vh - 17rem) * 5 / 3 + 29rem, 96rem);
   margin: 0 auto;
   padding: 0.9rem 1.5rem 2rem;
   font-size: 1.03rem;

@@ -1,6 +1,8 @@
 import site
 import ./figure/plate { Plate }
 import ./panels/published_timetable { PublishedTimetable }
+import ./panels/route_table { RouteTable }
+import ./panels/time_strip { TimeStrip }
 import ./state/plan
 
 const config = site.Config { base: "./" }
@@ -18,13 +20,24 @@ view Page() {
         <h2><span>"Exercise {plan.chapter.number()}. "</span>{plan.exercise.title}</h2>
         <p>{plan.exercise.brief}</p>
       </section>
-      <div class="bench"><Plate/></div>
+      <div class="bench">
+        <Plate/>
+        <div class="pedals">
+          <TimeStrip
+            published={plan.exercise.fitting.timetable}
+            visits={plan.visits}
+            tick={plan.tick}
+            on.show={plan.show_tick(value)}
+          />
+        </div>
+      </div>
       <div class="margin">
         <PublishedTimetable
           published={plan.exercise.fitting.timetable}
           tick={plan.tick}
           on.show={plan.show_tick(value)}
         />
+        <RouteTable/>
       </div>
     </main>
   </div>

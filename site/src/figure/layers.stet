@@ -29,16 +29,16 @@ pub view Marks(marks: [Mark]) {
   }
 }
 
-// The needle goes through everything, so what's behind the customer's clothes shows faintly.
+// The needle goes through everything, so what's behind the trousers shows faintly.
 pub view HiddenParts(scene: [Layer]) {
   live behind = scene[..scene.find_where(layer => layer.thing.is_worn()) else 0].list()
 
-  <clipPath id="clothes">
+  <clipPath id="trousers">
     for index, layer in scene key index {
-      if layer.thing.is_worn() {
+      if layer.thing.is_trousers() {
         <path d={layer.drawing.marks[0].path} transform={layer.frame.svg()}/>
       }
     }
   </clipPath>
-  <g class="hidden-parts" clip-path="url(#clothes)"><Layers layers={@behind}/></g>
+  <g class="hidden-parts" clip-path="url(#trousers)"><Layers layers={@behind}/></g>
 }

@@ -1,11 +1,61 @@
-// The exercise that's open, and the moment of it that the figure shows.
+// The exercise that's open, the route that's being laid out, and the moment that the figure shows.
+import extra/undo
 import ../book/contents { Chapter }
-import ../rules/route { ticks_per_second }
+import ../rules/route {
+  Route, Spot, Stop, longest_pause, steps_of, stop, ticks_per_second, visits_of,
+}
+import ../rules/outcome { outcome_of }
 
 pub var chapter = Chapter.clerk
 pub var tick = 0
+pub var stops: Route = []
+pub var history = undo.History<Route>.new()
+
+pub var selected: Int? = none
 
 pub live exercise = @chapter.exercise
 pub live last_tick = @exercise.fitting.timetable.leaves_at * ticks_per_second
+pub live steps = steps_of(@stops)
+pub live visits = visits_of(@stops)
+pub live needle = @steps.get(@tick)?.at.point()
+pub live result = outcome_of(@exercise.fitting, @stops)
+pub live scene = @result.sewing.scene_met_at(@tick, @exercise.fitting)
 
 pub fn show_tick(wanted: Int) { @tick = wanted.clamp(0, @last_tick) }
+
+// Selects the nearest stop that there is to `index`, and shows the needle about to leave it.
+pub fn select(index: Int) {
+  @selected = if @stops.is_empty() { none } else { index.clamp(0, @stops.size - 1) }
+  show_tick(if @selected is some(at) { @visits[at].leaves } else { 0 })
+}
+
+// Every change to the route comes through here, as one step that can be undone.
+pub fn set_route(next: Route, selecting: Int) {
+  @history.change(edit @stops, it => it = copy next)
+  select(selecting)
+}
+
+pub fn add_stop(added: Stop) { set_route(@stops + [added], @stops.size) }
+
+pub fn remove_stop(index: Int) {
+  if index < @stops.size { set_route(@stops[..index] + @stops[index + 1..], index - 1) }
+}
+
+pub fn adjust_stop(index: Int, right: Int = 0, down: Int = 0, seconds: Int = 0) {
+  before = @stops.get(index) else return
+  var next = copy @stops
+  next[index] = stop(
+    before.at.x + right,
+    before.at.y + down,
+    pause: (before.pause + seconds).clamp(0, longest_pause),
+  )
+  set_route(next, index)
+}
+
+pub fn undo_change() {
+  if @history.undo(edit @stops) { select(@stops.size) }
+}
+
+pub fn redo_change() {
+  if @history.redo(edit @stops) { select(@stops.size) }
+}

@@ -1,0 +1,49 @@
+/* The controls under and beside the figure. */
+
+.book button.link { color: var(--deep-teal); font-size: 0.95rem; text-decoration: underline }
+
+.book button:not(.link, .plain, .ghost, [role="tab"]) {
+  border: 1.5px solid var(--ink);
+  background: var(--button, var(--paper));
+  color: var(--ink);
+}
+
+.book button:hover { --button: var(--pale-orange) }
+.pedals { display: grid; grid-template-columns: minmax(0, 1fr) auto; gap: 0.7rem 1.8rem; align-items: end }
+
+/* The tape measure lies under a slider that can't be seen. */
+
+.time-strip { position: relative; padding-top: 1.2rem }
+.time-strip input { position: absolute; inset: 0 -8px; width: calc(100% + 16px); max-width: none; height: 100%; margin: 0; opacity: 0; cursor: ew-resize }
+.time-strip:has(:focus-visible) .tape { outline: 2px solid var(--deep-teal); outline-offset: 2px }
+.tape { position: relative; height: 2.5rem; border: 1.5px solid var(--ink); background: var(--paper) }
+.tape > * { position: absolute }
+.tape b { height: 0.55rem; padding-left: 3px; border-left: 1px solid var(--ink); font-size: 0.75rem; font-weight: normal; line-height: 1.3rem }
+.tape .moving { top: 0; bottom: 0; background: var(--pale-orange) }
+.tape .sewing { bottom: 0.3rem; height: 0.6rem; border-right: 2px solid var(--paper); background: var(--deep-teal) }
+.tape .pausing { bottom: 0.53rem; border-top: 2px dotted var(--deep-teal) }
+.playhead { top: -0.2rem; bottom: 0; margin-left: -1px; border-left: 2px solid var(--rust) }
+
+.playhead span {
+  position: absolute;
+  bottom: 100%;
+  width: 2.7rem;
+  margin-left: -1.4rem;
+  border-radius: 1rem;
+  background: var(--rust);
+  color: var(--paper);
+  font-size: 0.8rem;
+  font-style: normal;
+  text-align: center;
+}
+
+/* The route. */
+
+.stops header { display: flex; gap: 0.9rem; align-items: baseline }
+.stops h3 { margin-right: auto }
+.method { margin: 0.3rem 0 0; padding: 0.6rem 0.8rem 0.6rem 2rem; background: var(--pale-teal); list-style: decimal }
+.stop-number { width: 1.5rem; height: 1.5rem; border: 1.5px solid var(--ink); border-radius: 50%; font-size: 0.85rem; font-weight: bold; text-align: center }
+.arrival em { color: var(--rust) }
+.pause { display: flex; gap: 0.2rem; align-items: center; justify-content: end }
+.pause span { width: 2.2rem; text-align: center }
+.pause button { width: 1.6rem; min-width: 0; height: 1.6rem; min-height: 0; margin: 0 }

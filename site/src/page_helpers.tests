@@ -1,0 +1,21 @@
+// Steps and questions that the page's tests share. Points are in the figure's own units.
+import test_tabs { BrowserTab, css }
+
+pub fn point_to(tab: BrowserTab, x: F64, y: F64) { tab.point_at(css("#plan"), x, y) }
+
+pub fn mark(tab: BrowserTab, x: F64, y: F64) {
+  point_to(tab, x, y)
+  tab.pointer_down()
+  tab.pointer_up()
+}
+
+// Clicks near the first customer's pins at the hip, the knee and the ankle.
+pub fn mark_first_seam(tab: BrowserTab) {
+  mark(tab, 72, 10)
+  mark(tab, 165, 30)
+  mark(tab, 140, 166)
+}
+
+pub fn drawn_route(tab: BrowserTab) -> Text {
+  (tab.attribute(css(".route"), "points") else "").replace(".0", "")
+}

@@ -1,0 +1,107 @@
+// The route's stops, with their times and pauses.
+import fields
+import icons { Icon }
+import extra/data_table
+import ../rules/route { Visit, longest_pause, seconds_at }
+import ../state/plan
+
+data Line { number: Int, arrives: Int, pause: Int }
+Line is fields.Fields
+
+pub view RouteTable() {
+  live lines = List.filled_by(plan.stops.size, index => Line {
+    number: index + 1,
+    arrives: plan.visits[index].arrives,
+    pause: plan.stops[index].pause,
+  })
+
+  live columns = [
+    data_table.column("number", "Stop", sortable: false),
+    data_table.column("arrives", "Reached at", sortable: false),
+    data_table.column("pause", "Then pause for", sortable: false),
+  ]
+  live table = data_table.table(@lines, line => "{line.number}", @columns, is_paged: false)
+
+  <section class="stops">
+    <header>
+      <h3>"Your route"</h3>
+      <button class="link" disabled={not plan.history.can_undo()} on.click={plan.undo_change()}>
+        "Undo"
+      </button>
+      <button class="link" disabled={not plan.history.can_redo()} on.click={plan.redo_change()}>
+        "Redo"
+      </button>
+      <button class="link" disabled={plan.stops.is_empty()} on.click={plan.set_route([], 0)}>
+        "Clear"
+      </button>
+    </header>
+    if plan.stops.is_empty() {
+      <ol class="method">
+        <li>
+          "Click the figure to mark stops for the needle. It sews straight from each to the next, and has to pass over every pin."
+        </li>
+        <li>
+          "It sews through " <em>"everything"</em> " in its way, so add pauses to let things go by."
+        </li>
+        <li>"Press the treadle."</li>
+      </ol>
+    } else {
+      <data_table.Table table={@table} label="Your route" cards={false}>
+        view cell(line, field) {
+          match field {
+            "number" => <StopButton number={line.number}/>
+            "arrives" => <Arrival tick={line.arrives}/>
+            else => <PauseControls number={line.number} pause={line.pause}/>
+          }
+        }
+      </data_table.Table>
+    }
+  </section>
+}
+
+view StopButton(number: Int) {
+  <button
+    class="plain stop-number"
+    aria-label="Show stop {number}"
+    aria-current={if plan.selected == number - 1 { "true" }}
+    on.click={plan.select(number - 1)}
+  >
+    "{number}"
+  </button>
+}
+
+view Arrival(tick: Int) {
+  <span class="arrival">
+    "{seconds_at(tick).to_fixed(1)} s"
+    if tick >= plan.last_tick { <em>", too late"</em> }
+  </span>
+}
+
+view PauseControls(number: Int, pause: Int) {
+  <div class="pause">
+    <button
+      class="icon small"
+      aria-label="Pause less at stop {number}"
+      disabled={pause == 0}
+      on.click={plan.adjust_stop(number - 1, seconds: -1)}
+    >
+      <Icon name={icons.minus}/>
+    </button>
+    <span>"{pause} s"</span>
+    <button
+      class="icon small"
+      aria-label="Pause longer at stop {number}"
+      disabled={pause == longest_pause}
+      on.click={plan.adjust_stop(number - 1, seconds: 1)}
+    >
+      <Icon name={icons.plus}/>
+    </button>
+    <button
+      class="icon small ghost"
+      aria-label="Remove stop {number}"
+      on.click={plan.remove_stop(number - 1)}
+    >
+      <Icon name={icons.x}/>
+    </button>
+  </div>
+}

@@ -1,0 +1,55 @@
+// What a press on the figure takes hold of, and where it puts it.
+import ../art/geometry { Point }
+import ./route { Pause, Route, Stop, stop }
+
+// A leg of the route has a handle in its middle if it's at least this long.
+const shortest_split = 64.0
+
+// A stop that's in the player's hand, and the route that there will be once it's let go.
+pub data Draft { stops: Route, held: Int } where 0 <= held < stops.size
+
+// The stop for a point, which moves onto a pin if there's one within `snap` of it.
+pub fn stop_near(point: Point, pins: [Point], snap: F64, pause: Pause = 0) -> Stop {
+  place = if nearest(pins, point, snap) is some(index) { pins[index] } else { point }
+  stop(place.x.round().to_int_clamped(), place.y.round().to_int_clamped(), pause: pause)
+}
+
+fn nearest(places: [Point], point: Point, within: F64) -> Int? {
+  best = try places.min_by(place => (place - point).length())
+  if (best - point).length() <= within {
+    places.find_last_where(place => place == best)
+  } else {
+    none
+  }
+}
+
+// A place on the route where a stop can be put in, which would then have this index.
+pub data Split { index: Int, at: Point }
+
+pub fn splits_of(stops: [Stop]) -> List<Split> {
+  var splits = List<Split>()
+  for index in 1..max(stops.size, 1) {
+    (from, to) = (stops[index - 1].at.point(), stops[index].at.point())
+    if (to - from).length() >= shortest_split {
+      splits.push(Split { index, at: (from + to) / 2.0 })
+    }
+  }
+
+  splits
+}
+
+// A press takes the stop that's there, or else splits the route there, or else extends it.
+pub fn take_hold(stops: [Stop], point: Point, pins: [Point], snap: F64) -> Draft {
+  if nearest(stops.map(it => it.at.point()), point, snap) is some(held) {
+    return Draft { stops, held }
+  }
+
+  splits = splits_of(stops)
+  held = nearest(splits.map(split => split.at), point, snap * 0.7).map(it => splits[it].index)
+    else stops.size
+  Draft { stops: stops[..held] + [stop_near(point, pins, snap)] + stops[held..], held }
+}
+
+pub fn Draft.move_to(edit self, point: Point, pins: [Point], snap: F64) {
+  @stops[@held] = stop_near(point, pins, snap, pause: @stops[@held].pause)
+}

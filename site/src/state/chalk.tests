@@ -1,0 +1,69 @@
+import test_tabs { css, open_tab }
+import ../page_helpers { drawn_route, mark, mark_first_seam, point_to }
+
+with test_tabs
+
+test "clicks snap to the pins, and a pause delays all that follows it" {
+  tab = open_tab("/")
+  mark_first_seam(tab)
+  expect drawn_route(tab) == "69,8 162,32 142,163"
+
+  // The two legs of the route are 96 and 133 long, which is 10 stitches and 14.
+  expect tab.texts(css(".arrival")) == ["0.0 s", "2.0 s", "4.8 s"]
+  for _ in 0..11 { tab.click("Pause longer at stop 2") }
+  expect tab.texts(css(".arrival")) == ["0.0 s", "2.0 s", "15.8 s, too late"]
+  expect tab.value("Moment shown") == "65"
+}
+
+test "a drag is one step to undo, and a click on a stop is none" {
+  tab = open_tab("/")
+  mark_first_seam(tab)
+  point_to(tab, 142, 163)
+  tab.pointer_down()
+  point_to(tab, 250, 100)
+  point_to(tab, 154, 84)
+  tab.pointer_up()
+  mark(tab, 69, 8)
+  expect drawn_route(tab) == "69,8 162,32 154,84"
+  tab.click("Undo")
+  expect drawn_route(tab) == "69,8 162,32 142,163"
+  tab.click("Redo")
+  expect drawn_route(tab) == "69,8 162,32 154,84"
+}
+
+test "a stop can be put in the middle, and taken out, and the route cleared and brought back" {
+  tab = open_tab("/")
+  mark_first_seam(tab)
+  mark(tab, 115, 20)
+  expect drawn_route(tab) == "69,8 115,20 162,32 142,163"
+  tab.click("Remove stop 1")
+  tab.click("Clear")
+  expect drawn_route(tab) == ""
+  tab.click("Undo")
+  expect drawn_route(tab) == "115,20 162,32 142,163"
+}
+
+test "a touch that's interrupted marks nothing, and nor does a second finger" {
+  tab = open_tab("/")
+  tab.finger_down(css("#plan"), 400, 200)
+  tab.finger_down(css("#plan"), 300, 100, finger: 2)
+  expect tab.count(css(".stop")) == 1
+  tab.cancel_touch()
+  expect tab.count(css(".stop")) == 0 and tab.is_disabled("Undo")
+}
+
+test "a route can be marked with the keys alone" {
+  tab = open_tab("/")
+  tab.press_in(css("#plan"), "enter")
+  for _ in 0..5 { tab.press("up") }
+  tab.press("enter")
+  tab.press("shift+left")
+  expect drawn_route(tab) == "69,8 61,-32"
+}
+
+test "the slider shows where the needle will be" {
+  tab = open_tab("/")
+  mark_first_seam(tab)
+  tab.type("Moment shown", "5")
+  expect tab.attribute(css(".sight"), "transform") == "translate(115.0,20.0)"
+}
