@@ -47,3 +47,19 @@
 .pause { display: flex; gap: 0.2rem; align-items: center; justify-content: end }
 .pause span { width: 2.2rem; text-align: center }
 .pause button { width: 1.6rem; min-width: 0; height: 1.6rem; min-height: 0; margin: 0 }
+
+/* The treadle sinks when it's pressed. */
+
+.book button.treadle {
+  --button: var(--orange);
+  width: 11.5rem;
+  height: 2.8rem;
+  margin-bottom: 4px;
+  box-shadow: 0 4px 0 var(--ink);
+  font-size: 1.15rem;
+  font-weight: bold;
+}
+
+.book button.treadle:enabled:hover { --button: #e8a26f }
+.book button.treadle:enabled:active { translate: 0 3px; box-shadow: 0 1px 0 var(--ink) }
+.margin fieldset { margin: 0; padding: 0; border: 0 }

@@ -2,8 +2,9 @@ import site
 import ./figure/plate { Plate }
 import ./panels/published_timetable { PublishedTimetable }
 import ./panels/route_table { RouteTable }
-import ./panels/time_strip { TimeStrip }
+import ./panels/pedals { Pedals }
 import ./state/plan
+import ./state/treadle
 
 const config = site.Config { base: "./" }
 
@@ -22,22 +23,15 @@ view Page() {
       </section>
       <div class="bench">
         <Plate/>
-        <div class="pedals">
-          <TimeStrip
-            published={plan.exercise.fitting.timetable}
-            visits={plan.visits}
-            tick={plan.tick}
-            on.show={plan.show_tick(value)}
-          />
-        </div>
+        <Pedals/>
       </div>
       <div class="margin">
         <PublishedTimetable
           published={plan.exercise.fitting.timetable}
-          tick={plan.tick}
-          on.show={plan.show_tick(value)}
+          tick={pedals.shown_tick}
+          on.show={pedals.inspect(value)}
         />
-        <RouteTable/>
+        <fieldset disabled={treadle.clock is not none}><RouteTable/></fieldset>
       </div>
     </main>
   </div>

@@ -3,10 +3,15 @@ import ../art/drawings { Drawing }
 import ../art/marks { Mark }
 import ../rules/puppet { Layer }
 
-pub view Layers(layers: [Layer]) {
+// `dashes` has the stitches on each layer, which move with it.
+pub view Layers(layers: [Layer], dashes: Map<Int, Text> = Map()) {
   for index, layer in layers key index {
     <g data-thing={layer.thing.name} transform={layer.frame.svg()}>
       <Cutout drawing={layer.drawing}/>
+      if dashes.get(index) is some(path) {
+        <path class="stitch-edge" d={path}/>
+        <path class="stitch" d={path}/>
+      }
     </g>
   }
 }

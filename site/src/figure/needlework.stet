@@ -1,4 +1,6 @@
-// The pins in the cloth.
+// The pins in the cloth, and the marks that show where something went amiss.
+import ../rules/joins { Join }
+import ../rules/sewing { Held }
 import ../rules/puppet { Layer }
 import ../rules/seams { Pin }
 
@@ -8,5 +10,22 @@ pub view Pins(pins: [Pin], scene: [Layer]) {
       <path d="M 0,0 L 12,-13"/>
       <circle r="5"/>
     </g>
+  }
+}
+
+// A burst at each stitch that joined things that should be apart.
+pub view Mishaps(joins: [Join]) {
+  for index, join in joins key index {
+    <path
+      class="mishap"
+      transform="translate({join.at.point().svg()})"
+      d="M 0,-26 L 6,-13 19,-19 13,-6 26,0 13,6 19,19 6,13 0,26 -6,13 -19,19 -13,6 -26,0 -13,-6 -19,-19 -6,-13 Z"
+    />
+  }
+}
+
+pub view HeldStitches(held: [Held]) {
+  for skipped in held key skipped.tick {
+    <circle class="held" cx={skipped.at.x} cy={skipped.at.y} r="4"/>
   }
 }

@@ -5,9 +5,18 @@ import ../art/shop
 import ../rules/pose { floor }
 import ./layers { Cutout, Marks }
 
+const corner = Point(-510, -350)
+const size = Point(1000, 600)
+pub const view_box = "{corner.x} {corner.y} {size.x} {size.y}"
+
 // The arm is hinged at the top of the machine's mast, and folds up beside it.
 const mast_top = Point(-283, -105)
 pub const needle_rest = Point(-238, -43)
+
+// The point of the figure that a pointer is over.
+pub fn point_of(event: PointerEvent) -> Point {
+  corner + Point(event.x, event.y) * (size.x / event.width)
+}
 
 pub view Backdrop() {
   <g class="distance">

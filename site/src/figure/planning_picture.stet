@@ -1,0 +1,38 @@
+// The figure while the route is being laid out.
+import ../state/chalk
+import ../state/plan
+import ./layers { HiddenParts, Layers }
+import ./needlework { Pins }
+import ./route_marks { Aim, Handles, RouteLine, Sight }
+import ./weaves { Weaves }
+import ./workshop { Backdrop, NeedleArm, Tailor, needle_rest, point_of, view_box }
+
+pub view PlanningPicture() {
+  <svg
+    id="plan"
+    class="picture planning"
+    viewBox={view_box}
+    role="application"
+    aria-label="The figure. Aim with the arrow keys, and press Enter to mark a stop."
+    tabindex="0"
+    on.pointerdown={chalk.press(point_of(event), event)}
+    on.pointermove={chalk.move(point_of(event), event)}
+    on.pointerup={chalk.release(event)}
+    on.pointercancel={chalk.put_down()}
+    on.pointerleave={chalk.stop_aiming()}
+    on.blur={chalk.put_down()}
+    on.keydown={chalk.press_key(event)}
+  >
+    <Weaves trousers={plan.exercise.trousers} shirt={plan.exercise.shirt}/>
+    <Backdrop/>
+    <Tailor turns={0.0}/>
+    <NeedleArm at={needle_rest} lift={1.0}/>
+    <g class="scene"><Layers layers={plan.scene}/></g>
+    <HiddenParts scene={plan.scene}/>
+    <RouteLine stops={chalk.stops}/>
+    <Pins pins={plan.exercise.fitting.pins()} scene={plan.scene}/>
+    if chalk.aim is some(at) { <Aim from={plan.stops.last()?.at.point()} at={at}/> }
+    if plan.needle is some(at) { <Sight at={at}/> }
+    <Handles stops={chalk.stops} selected={chalk.selected}/>
+  </svg>
+}

@@ -1,0 +1,58 @@
+// The figure once the treadle has been pressed.
+import math { pi }
+import ../art/geometry { Point, ease }
+import ../rules/route { ticks_per_second }
+import ../rules/threads { dashes_by_layer, stretched_thread, traces_of }
+import ../state/plan
+import ../state/treadle
+import ./layers { HiddenParts, Layers }
+import ./needlework { HeldStitches, Mishaps, Pins }
+import ./weaves { Weaves }
+import ./workshop { Backdrop, NeedleArm, Tailor, needle_rest, view_box }
+
+pub view SewingPicture(seconds: F64, tick: Int) {
+  live traces = traces_of(plan.result.sewing, plan.exercise.fitting, plan.steps)
+  live made = @traces.filter(it => it.tick <= tick)
+  live closed = plan.result.sewing.closed_by(tick)
+  live scene = plan.exercise.fitting.scene_at(seconds, @closed)
+
+  <svg class="picture" viewBox={view_box} role="img" aria-labelledby="caption">
+    <Weaves trousers={plan.exercise.trousers} shirt={plan.exercise.shirt}/>
+    <g>
+      <Backdrop/>
+      <Tailor turns={stitches_made(seconds) / 4.0}/>
+      <g class="scene"><Layers layers={@scene} dashes={dashes_by_layer(@made)}/></g>
+      if tick < plan.last_tick { <HiddenParts scene={@scene}/> }
+      <path class="stretched-thread" d={stretched_thread(@made, @scene)}/>
+      <Pins pins={plan.exercise.fitting.pins().filter(pin => not @closed.has(pin))} scene={@scene}/>
+      if tick < plan.last_tick {
+        <HeldStitches held={plan.result.sewing.held.filter(it => is_recent(it.tick, tick))}/>
+        <Mishaps joins={plan.result.mishaps().filter(it => is_recent(it.tick, tick))}/>
+      }
+      <NeedleArm at={needle_at(seconds)} lift={(stitches_made(seconds) * pi).cos().abs()}/>
+    </g>
+  </svg>
+}
+
+fn is_recent(happened: Int, now: Int) -> Bool { happened <= now < happened + 2 * ticks_per_second }
+
+// The route's step at this moment, and how far it is toward the next.
+fn progress_at(ticks: F64) -> (Int, F64) {
+  index = ticks.floor().to_int_clamped(0, min(plan.steps.size, plan.last_tick) - 1)
+  (index, (ticks - F64(index)).clamp(0.0, 1.0))
+}
+
+// This grows smoothly, and is halfway between whole numbers just as the needle is in the cloth.
+fn stitches_made(seconds: F64) -> F64 {
+  (index, part) = progress_at(seconds * F64(ticks_per_second) + 0.5)
+  finished = F64(plan.steps[..index].count(step => step.is_down))
+  if plan.steps[index].is_down { finished + part } else { finished }
+}
+
+fn needle_at(seconds: F64) -> Point {
+  (index, part) = progress_at(seconds * F64(ticks_per_second))
+  from = plan.steps[index].at.point()
+  on_route = from + ((plan.steps.get(index + 1)?.at.point() else from) - from) * part
+  folded = ease(max(-seconds, seconds - treadle.needle_stops_at) / treadle.reaching_time)
+  on_route + (needle_rest - on_route) * folded
+}

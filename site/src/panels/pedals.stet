@@ -1,0 +1,50 @@
+// The tape measure and the treadle, under the figure.
+import ../state/chalk
+import ../state/plan
+import ../state/treadle
+import ./time_strip { TimeStrip }
+
+pub live shown_tick = max(treadle.tick else plan.tick, 0)
+
+// Goes back to planning, with the figure at this moment.
+pub fn inspect(tick: Int) {
+  treadle.unpick()
+  plan.show_tick(tick)
+}
+
+// One button leads from planning to sewing, to the result, and back.
+pub fn go_on() {
+  chalk.put_down()
+  if treadle.is_over {
+    treadle.unpick()
+  } else if treadle.is_running {
+    treadle.finish()
+  } else {
+    treadle.press()
+  }
+}
+
+pub view Pedals() {
+  <div class="pedals">
+    <TimeStrip
+      published={plan.exercise.fitting.timetable}
+      visits={plan.visits}
+      tick={@shown_tick}
+      on.show={inspect(value)}
+    />
+    // The second half of a double click would skip what the first had begun.
+    <button
+      class="treadle"
+      disabled={plan.stops.is_empty()}
+      on.click={if event.click_count < 2 { go_on() }}
+    >
+      if treadle.is_over {
+        "Unpick"
+      } else if treadle.is_running {
+        "Skip to the end"
+      } else {
+        "Press the treadle"
+      }
+    </button>
+  </div>
+}
