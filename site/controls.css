@@ -63,3 +63,32 @@
 .book button.treadle:enabled:hover { --button: #e8a26f }
 .book button.treadle:enabled:active { translate: 0 3px; box-shadow: 0 1px 0 var(--ink) }
 .margin fieldset { margin: 0; padding: 0; border: 0 }
+
+/* The examiner's report. */
+
+.report { display: grid; gap: 0.5rem; padding: 0.9rem 1rem; border: 1.5px solid var(--ink); background: var(--paper) }
+
+.stamp {
+  justify-self: center;
+  margin: 0.4rem 0 0.6rem;
+  padding: 0.15rem 0.9rem;
+  border: 4px double;
+  color: var(--rust);
+  font-size: 1.4rem;
+  font-weight: bold;
+  font-variant-caps: small-caps;
+  letter-spacing: 0.1em;
+  rotate: -4deg;
+}
+
+.stamp.passed { color: var(--deep-teal) }
+.report .faults { display: grid; gap: 0.25rem; margin: 0; padding: 0 }
+.report .faults:empty { display: none }
+.faults li { display: grid; grid-template-columns: 4.8rem 1fr; align-items: baseline; justify-items: start; margin: 0 }
+.remark { font-style: italic }
+
+@media (prefers-reduced-motion: no-preference) {
+  .stamp { animation: stamp 0.25s ease-in }
+}
+
+@keyframes stamp { from { scale: 1.5; opacity: 0 } }

@@ -18,6 +18,7 @@
 .hidden-parts { opacity: 0.33 }
 
 .pin { stroke: var(--ink); fill: #fffaf0; stroke-width: 2 }
+.pin.missed circle { fill: var(--rust); stroke: var(--paper); scale: 1.4 }
 .needle { fill: #fffaf0; stroke: var(--ink) }
 .tongs-edge { stroke: var(--ink); stroke-width: 3.6 }
 .tongs { stroke: var(--pale-teal); stroke-width: 1.4 }
@@ -39,3 +40,7 @@
 .stretched-thread { stroke: var(--rust); stroke-width: 1.4 }
 .mishap { fill: #de8d5599; stroke: var(--rust); stroke-width: 2 }
 .held { fill: var(--pale-teal); stroke: var(--deep-teal) }
+
+.callout { stroke: var(--ink); stroke-width: 1; fill: var(--paper); pointer-events: none }
+.callout circle { stroke: none }
+.callout text { fill: var(--ink); stroke: none; font-size: 23px; font-style: italic; text-anchor: middle }

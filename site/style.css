@@ -85,6 +85,7 @@ figure { margin: 0 }
 
 figcaption { margin-top: 0.4rem; color: inherit; text-align: center }
 .caption { font-size: 1.3rem; font-style: italic; line-height: 1.25 }
+.book .legend { min-height: 1.35em; margin: 0; font-size: 0.92rem }
 .caption b { font-style: normal }
 
 /* Tables are ruled as they would be in print. */

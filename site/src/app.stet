@@ -3,6 +3,7 @@ import ./figure/plate { Plate }
 import ./panels/published_timetable { PublishedTimetable }
 import ./panels/route_table { RouteTable }
 import ./panels/pedals { Pedals }
+import ./panels/report { Report }
 import ./state/plan
 import ./state/treadle
 
@@ -26,12 +27,15 @@ view Page() {
         <Pedals/>
       </div>
       <div class="margin">
+        if treadle.is_over { <Report/> }
         <PublishedTimetable
           published={plan.exercise.fitting.timetable}
           tick={pedals.shown_tick}
           on.show={pedals.inspect(value)}
         />
-        <fieldset disabled={treadle.clock is not none}><RouteTable/></fieldset>
+        if not treadle.is_over {
+          <fieldset disabled={treadle.is_running}><RouteTable/></fieldset>
+        }
       </div>
     </main>
   </div>

@@ -19,3 +19,10 @@ pub fn mark_first_seam(tab: BrowserTab) {
 pub fn drawn_route(tab: BrowserTab) -> Text {
   (tab.attribute(css(".route"), "points") else "").replace(".0", "")
 }
+
+// Sews the route without watching, and returns the caption.
+pub fn sew_at_once(tab: BrowserTab) -> Text {
+  tab.click("Press the treadle")
+  tab.press_in("Skip to the end", "enter")
+  tab.texts(css(".caption")).join("")
+}

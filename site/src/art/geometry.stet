@@ -43,6 +43,15 @@ pub fn Frame.moved_to(self, local: Point) -> Frame { Frame { ..self, origin: @pl
 // Where a point of the drawing is in the figure.
 pub fn Frame.place(self, local: Point) -> Point { @origin + @x_axis * local.x + @y_axis * local.y }
 
+// Where a frame that lies inside this one is in the figure.
+pub fn Frame.carry(self, inner: Frame) -> Frame {
+  Frame {
+    origin: @place(inner.origin),
+    x_axis: @place(inner.x_axis) - @origin,
+    y_axis: @place(inner.y_axis) - @origin,
+  }
+}
+
 // The point of the drawing that's at `point`, or none if the drawing is squashed flat.
 pub fn Frame.find(self, point: Point) -> Point? {
   area = @x_axis.cross(@y_axis)

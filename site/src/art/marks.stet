@@ -28,7 +28,7 @@ pub type Mark {
   pub readonly ink: Ink,
   pub readonly path: Text,
   // Each stroke of the path, as short straight steps.
-  strokes: List<List<Point>>,
+  pub readonly strokes: List<List<Point>>,
 }
 
 pub fn area(ink: Ink, path: Str) -> Mark {

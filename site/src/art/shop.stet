@@ -79,7 +79,7 @@ pub const seafront: List<Mark> = [
     "M -250,48 L -200,48 M 220,44 L 290,44 M 400,58 L 470,58 M 560,36 L 640,36 M 700,60 L 760,60",
     ink: :paper,
   ),
-  wash(:pale_orange, "M -520,186 L 900,186 900,260 -520,260 Z"),
+  wash(:pale_orange, "M -520,186 L 900,186 900,300 -520,300 Z"),
 ]
 
 pub const signboard: List<Mark> = [

@@ -51,3 +51,28 @@ pub fn caption_of(outcome: Outcome, praise: Str) -> Text {
 pub fn remarks_on(outcome: Outcome) -> List<Text> {
   outcome.acquired().map(thing => "{acquisition(thing).1}")
 }
+
+pub data Fault { tick: Int, words: Text }
+
+// The moments that a student should look at again, in order.
+pub fn faults_in(outcome: Outcome) -> List<Fault> {
+  var faults = List<Fault>()
+  for join in outcome.mishaps() {
+    words = "A stitch joined {join.first.title} to {join.second.title}."
+
+    // Both pieces of a leg go by one name, and needn't be reported twice.
+    if not faults.any(fault => fault.words == words) {
+      faults.push(Fault { tick: join.tick, words })
+    }
+  }
+
+  if outcome.sewing.held.first() is some(first) {
+    count = outcome.sewing.held.size.with_noun("stitch", "stitches")
+    faults.push(Fault {
+      tick: first.tick,
+      words: "The tailor left out {count}, so as not to hurt anyone.",
+    })
+  }
+
+  faults.sorted_by(fault => fault.tick)
+}

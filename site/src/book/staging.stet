@@ -38,14 +38,6 @@ pub fn put(prop: Prop, x: F64, y: F64, tilt: F64 = 0.0) -> Move {
 
 // The same move, reflected to the other side of the customer.
 pub fn reflected(move: Move) -> Move {
-  reflect = Frame { origin: Point(0, 0), x_axis: Point(-1, 0) }
-  Frame { origin, x_axis, y_axis } = move.to
-  Move {
-    ..move,
-    to: Frame {
-      origin: reflect.place(origin),
-      x_axis: reflect.place(x_axis),
-      y_axis: reflect.place(y_axis),
-    },
-  }
+  mirror = Frame { origin: Point(0, 0), x_axis: Point(-1, 0) }
+  Move { ..move, to: mirror.carry(move.to) }
 }

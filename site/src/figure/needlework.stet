@@ -4,9 +4,13 @@ import ../rules/sewing { Held }
 import ../rules/puppet { Layer }
 import ../rules/seams { Pin }
 
-pub view Pins(pins: [Pin], scene: [Layer]) {
+pub view Pins(pins: [Pin], scene: [Layer], missed: [Pin] = []) {
   for index, pin in pins key index {
-    <g class="pin" transform="translate({pin.place_in(scene).svg()})">
+    <g
+      class="pin"
+      class.missed={missed.has(pin)}
+      transform="translate({pin.place_in(scene).svg()})"
+    >
       <path d="M 0,0 L 12,-13"/>
       <circle r="5"/>
     </g>

@@ -2,7 +2,9 @@
 import ../state/chalk
 import ../state/plan
 import ./layers { HiddenParts, Layers }
-import ./needlework { Pins }
+import ./needlework { HeldStitches, Mishaps, Pins }
+import ./callouts { Callouts }
+import ../state/treadle
 import ./route_marks { Aim, Handles, RouteLine, Sight }
 import ./weaves { Weaves }
 import ./workshop { Backdrop, NeedleArm, Tailor, needle_rest, point_of, view_box }
@@ -29,8 +31,17 @@ pub view PlanningPicture() {
     <NeedleArm at={needle_rest} lift={1.0}/>
     <g class="scene"><Layers layers={plan.scene}/></g>
     <HiddenParts scene={plan.scene}/>
+    <Callouts named={plan.props} scene={plan.scene}/>
     <RouteLine stops={chalk.stops}/>
-    <Pins pins={plan.exercise.fitting.pins()} scene={plan.scene}/>
+    if treadle.is_tried {
+      <Mishaps joins={plan.result.mishaps()}/>
+      <HeldStitches held={plan.result.sewing.held}/>
+    }
+    <Pins
+      pins={plan.exercise.fitting.pins()}
+      scene={plan.scene}
+      missed={if treadle.is_tried { plan.result.open_pins } else { [] }}
+    />
     if chalk.aim is some(at) { <Aim from={plan.stops.last()?.at.point()} at={at}/> }
     if plan.needle is some(at) { <Sight at={at}/> }
     <Handles stops={chalk.stops} selected={chalk.selected}/>

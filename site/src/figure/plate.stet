@@ -1,9 +1,15 @@
-// The numbered figure, with its caption.
+// The numbered figure, with its caption. Each exercise has two: the fitting and the departure.
+import ../book/captions { caption_of }
+import ../state/plan
 import ../state/treadle
+import ../rules/things { Thing }
+import ./callouts { Legend }
 import ./planning_picture { PlanningPicture }
 import ./sewing_picture { SewingPicture }
 
 pub view Plate() {
+  live number = plan.chapter.number() * 2 - (if treadle.has_risen { 0 } else { 1 })
+
   <figure>
     <div class="plate">
       if (treadle.clock, treadle.tick) is (some(seconds), some(tick)) {
@@ -13,7 +19,23 @@ pub view Plate() {
       }
     </div>
     <figcaption>
-      <p id="caption" class="caption"><b>"Fig. 1. "</b>"The customer is pinned, and in a hurry."</p>
+      <p id="caption" class="caption" role="status"><b>"Fig. {@number}. "</b>{caption()}</p>
+      <Legend named={lettered()}/>
     </figcaption>
   </figure>
+}
+
+fn caption() -> Text {
+  if treadle.is_over { return caption_of(plan.result, plan.exercise.praise) }
+  if treadle.has_risen { return "The customer rises." }
+  if treadle.is_running {
+    "The tailor does exactly as he was told."
+  } else {
+    "The customer is pinned, and in a hurry."
+  }
+}
+
+fn lettered() -> List<Thing> {
+  if treadle.is_over { return plan.result.acquired() }
+  if treadle.is_running { [] } else { plan.props }
 }

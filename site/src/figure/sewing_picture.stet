@@ -8,26 +8,36 @@ import ../state/treadle
 import ./layers { HiddenParts, Layers }
 import ./needlework { HeldStitches, Mishaps, Pins }
 import ./weaves { Weaves }
-import ./workshop { Backdrop, NeedleArm, Tailor, needle_rest, view_box }
+import ./workshop { Backdrop, NeedleArm, Tailor, drawn_back, needle_rest, view_box }
+import ./callouts { Callouts }
+import ../rules/departure { departure_at }
 
 pub view SewingPicture(seconds: F64, tick: Int) {
   live traces = traces_of(plan.result.sewing, plan.exercise.fitting, plan.steps)
   live made = @traces.filter(it => it.tick <= tick)
   live closed = plan.result.sewing.closed_by(tick)
-  live scene = plan.exercise.fitting.scene_at(seconds, @closed)
+  live since_rising = seconds - treadle.leaves_at
+  live scene = if treadle.has_risen {
+    departure_at(@since_rising, plan.exercise.fitting, plan.result)
+  } else {
+    plan.exercise.fitting.scene_at(seconds, @closed)
+  }
 
   <svg class="picture" viewBox={view_box} role="img" aria-labelledby="caption">
     <Weaves trousers={plan.exercise.trousers} shirt={plan.exercise.shirt}/>
-    <g>
+    <g transform={drawn_back(ease(@since_rising))}>
       <Backdrop/>
       <Tailor turns={stitches_made(seconds) / 4.0}/>
       <g class="scene"><Layers layers={@scene} dashes={dashes_by_layer(@made)}/></g>
-      if tick < plan.last_tick { <HiddenParts scene={@scene}/> }
+      if not treadle.has_risen { <HiddenParts scene={@scene}/> }
       <path class="stretched-thread" d={stretched_thread(@made, @scene)}/>
       <Pins pins={plan.exercise.fitting.pins().filter(pin => not @closed.has(pin))} scene={@scene}/>
-      if tick < plan.last_tick {
+      if not treadle.has_risen {
         <HeldStitches held={plan.result.sewing.held.filter(it => is_recent(it.tick, tick))}/>
         <Mishaps joins={plan.result.mishaps().filter(it => is_recent(it.tick, tick))}/>
+      }
+      if treadle.is_over {
+        <Callouts named={plan.result.acquired()} scene={@scene}/>
       }
       <NeedleArm at={needle_at(seconds)} lift={(stitches_made(seconds) * pi).cos().abs()}/>
     </g>

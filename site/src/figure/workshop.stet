@@ -18,6 +18,12 @@ pub fn point_of(event: PointerEvent) -> Point {
   corner + Point(event.x, event.y) * (size.x / event.width)
 }
 
+// The transform that makes room for a standing man, as `share` goes from 0 to 1.
+pub fn drawn_back(share: F64) -> Text {
+  shrink = 0.24 * share
+  "translate({(Point(corner.x, 140) * shrink).svg()}) scale({(1.0 - shrink).to_fixed(3)})"
+}
+
 pub view Backdrop() {
   <g class="distance">
     <Marks marks={shop.seafront}/>

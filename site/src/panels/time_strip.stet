@@ -26,7 +26,9 @@ pub view TimeStrip(published: Timetable, visits: [Visit], tick: Int, on.show: In
             whole={@last_tick}
           />
         }
-        <Span class="pausing" from={visit.arrives} to={visit.leaves} whole={@last_tick}/>
+        if visit.leaves > visit.arrives {
+          <Span class="pausing" from={visit.arrives} to={visit.leaves} whole={@last_tick}/>
+        }
       }
       <i class="playhead" style.left="{percent(tick, @last_tick)}%"><span>{@time}</span></i>
     </div>

@@ -20,6 +20,17 @@ pub fn Layer.covers(self, point: Point) -> Bool {
   @drawing.marks.any(mark => mark.covers(local))
 }
 
+pub fn Layer.lowest(self) -> F64 {
+  var lowest = F64.min_value()
+  for mark in @drawing.marks {
+    for stroke in mark.strokes {
+      for point in stroke { lowest = max(lowest, @frame.place(point).y) }
+    }
+  }
+
+  lowest
+}
+
 pub data Outfit { face: Drawing, hat: Drawing?, has_patch: Bool = false, has_turn_up: Bool = false }
 
 // The layers of a man, from back to front. `sag` says how far a limb's inner piece hangs open.

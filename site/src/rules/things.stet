@@ -5,11 +5,11 @@
 pub type Kind = left_leg | right_leg | worn | loose | living
 
 pub table Thing | kind: Kind | title: Str {
-  left_outer    | :left_leg  | "the left leg’s outer piece"
-  left_inner    | :left_leg  | "the left leg’s inner piece"
+  left_outer    | :left_leg  | "the left leg"
+  left_inner    | :left_leg  | "the left leg"
   patch         | :left_leg  | "the patch"
-  right_outer   | :right_leg | "the right leg’s outer piece"
-  right_inner   | :right_leg | "the right leg’s inner piece"
+  right_outer   | :right_leg | "the right leg"
+  right_inner   | :right_leg | "the right leg"
   turn_up       | :right_leg | "the turn-up"
   yoke          | :worn      | "the top of the trousers"
   shirt         | :worn      | "the shirt"

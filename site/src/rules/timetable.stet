@@ -24,6 +24,16 @@ pub table Prop | thing: Thing | drawing: Drawing | is_in_front: Bool | wearer: (
   hen          | :hen         | :hen             | true              | none
 }
 
+// Whether `thing` is `prop` itself, or is wearing it.
+pub fn goes_with(thing: Thing, prop: Thing) -> Bool {
+  thing == prop
+    or Prop.all.any(it => it.thing == prop and it.wearer is some((wearer, _)) and wearer == thing)
+}
+
+pub fn is_carried(thing: Thing) -> Bool {
+  Prop.all.any(prop => prop.thing == thing and prop.is_in_front)
+}
+
 pub data Move { prop: Prop, to: Frame }
 
 // Starting at `second`, the customer takes one second to get into `pose`, and the props to move.

@@ -19,6 +19,8 @@ pub live steps = steps_of(@stops)
 pub live visits = visits_of(@stops)
 pub live needle = @steps.get(@tick)?.at.point()
 pub live result = outcome_of(@exercise.fitting, @stops)
+pub live is_order_filled = @result.delivers(@exercise.special_order)
+pub live props = @exercise.fitting.timetable.entries[0].moves.map(move => move.prop.thing)
 pub live scene = @result.sewing.scene_met_at(@tick, @exercise.fitting)
 
 pub fn show_tick(wanted: Int) { @tick = wanted.clamp(0, @last_tick) }

@@ -1,5 +1,7 @@
 // Playing back the sewing. The outcome is already settled by the route, and this only reveals it.
-import ../rules/route { seconds_at, ticks_per_second }
+import ../book/contents { Chapter }
+import ../rules/departure { leaving_time }
+import ../rules/route { Route, seconds_at, ticks_per_second }
 import ./plan
 
 // The arm takes this long to carry the needle to the first stop, and to bring it back.
@@ -11,6 +13,10 @@ const idle_speed = 5.0
 
 // The second of the timetable that's being shown, or none while the route is being planned.
 pub var clock: F64? = none
+var last_sewn: (Chapter, Route)? = none
+
+// What went wrong is marked on the plan only once it has been seen, and until the route changes.
+pub live is_tried = @last_sewn == (plan.chapter, plan.stops)
 
 pub live leaves_at = seconds_at(plan.last_tick)
 pub live needle_stops_at = seconds_at(min(plan.steps.size, plan.last_tick))
@@ -19,7 +25,8 @@ pub live tick = @clock.map(
   seconds => (seconds * F64(ticks_per_second)).floor().to_int_clamped(-1, plan.last_tick)
 )
 
-pub live is_over = @clock is some(seconds) and seconds >= @leaves_at
+pub live has_risen = @clock is some(seconds) and seconds >= @leaves_at
+pub live is_over = @clock is some(seconds) and seconds >= @leaves_at + leaving_time
 pub live is_running = @clock is not none and not @is_over
 
 task play {
@@ -37,15 +44,22 @@ task play {
 
 fn advance(elapsed: F64) {
   seconds = @clock else return
-  speed = if seconds < @needle_stops_at + reaching_time { sewing_speed } else { idle_speed }
-  @clock = seconds + elapsed * speed
+  @clock = seconds + elapsed * speed_at(seconds)
   if @is_over { finish() }
+}
+
+fn speed_at(seconds: F64) -> F64 {
+  if @has_risen { return 1.0 }
+  if seconds < @needle_stops_at + reaching_time { sewing_speed } else { idle_speed }
 }
 
 pub fn press() {
   if not plan.stops.is_empty() { @clock = -reaching_time }
 }
 
-pub fn finish() { @clock = @leaves_at }
+pub fn finish() {
+  @clock = @leaves_at + leaving_time
+  @last_sewn = (plan.chapter, plan.stops)
+}
 
 pub fn unpick() { @clock = none }

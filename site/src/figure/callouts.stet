@@ -1,0 +1,46 @@
+// The letters that point things out in a figure, and the key that explains them.
+import ../art/geometry { Point }
+import ../rules/puppet { Layer }
+import ../rules/things { Thing }
+
+// A point on the thing's own drawing, and the way from there to its letter.
+table leader(thing: Thing) -> (Point, Point) {
+  :chair     => (Point(-88, -40), Point(34, 52))
+  :newspaper => (Point(-112, -62), Point(-56, -52))
+  :bicycle   => (Point(52, -26), Point(40, 34))
+  :pagne     => (Point(-42, -340), Point(-56, -40))
+  :football  => (Point(20, -20), Point(44, 26))
+  :flag      => (Point(40, -296), Point(50, -70))
+  :basket    => (Point(30, -24), Point(40, 36))
+  :fan       => (Point(100, 0), Point(56, -40))
+  :suitcase  => (Point(30, -12), Point(36, 26))
+  :goat_coat => (Point(30, -106), Point(40, -70))
+  :trombone  => (Point(220, 0), Point(36, -54))
+  :drum      => (Point(44, -124), Point(40, -60))
+  :bouquet   => (Point(106, 0), Point(56, -36))
+  :cake      => (Point(34, -190), Point(60, -50))
+  else       => (Point(0, -40), Point(40, -76))
+}
+
+fn letter(index: Int) -> Text { "{Char(u8(97 + index))}" }
+
+pub view Callouts(named: [Thing], scene: [Layer]) {
+  for index, thing in named key index {
+    layer = scene.first_where(it => it.thing == thing) else continue
+    (from, way) = leader(thing)
+    <g class="callout" transform="translate({(layer.frame.place(from) + way).svg()})">
+      <path d="M 0,0 L {(-way).svg()}"/>
+      <circle r="13"/>
+      <text y="6.5">{letter(index)}</text>
+    </g>
+  }
+}
+
+pub view Legend(named: [Thing]) {
+  <p class="legend">
+    for index, thing in named key index {
+      <i>{letter(index)}</i>
+      ", {thing.title}{if index + 1 < named.size { "; " } else { "." }}"
+    }
+  </p>
+}

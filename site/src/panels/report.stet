@@ -1,0 +1,39 @@
+// The examiner's report on finished work.
+import ../book/captions { faults_in, remarks_on }
+import ../rules/route { seconds_at }
+import ../state/plan
+import ./pedals { inspect }
+
+pub view Report() {
+  live pins = plan.exercise.fitting.pins().size
+
+  <section class="report">
+    <h3>"Examiner’s report"</h3>
+    <p class="stamp" class.passed={plan.result.is_clean() or plan.is_order_filled}>
+      if plan.result.is_clean() {
+        "Clean work"
+      } else if plan.is_order_filled {
+        "As ordered"
+      } else {
+        "To be unpicked"
+      }
+    </p>
+    <p class="tally">
+      "The seams were closed at {@pins - plan.result.open_pins.size} of {@pins} pins."
+    </p>
+    <ul class="faults">
+      for index, fault in faults_in(plan.result) key index {
+        <li>
+          <button class="link" on.click={inspect(fault.tick)}>
+            "See {seconds_at(fault.tick).to_fixed(1)} s"
+          </button>
+          <span>{fault.words}</span>
+        </li>
+      }
+    </ul>
+    if plan.visits.any(visit => visit.arrives >= plan.last_tick) {
+      <p>"{plan.exercise.customer} left before the needle had finished."</p>
+    }
+    for remark in remarks_on(plan.result) { <p class="remark">{remark}</p> }
+  </section>
+}

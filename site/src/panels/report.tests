@@ -1,0 +1,42 @@
+import test_tabs { css, open_tab, wait }
+import ../page_helpers { mark, mark_first_seam, sew_at_once }
+
+with test_tabs
+
+test "the obvious route acquires a bicycle, and a pause at the knee mends it" {
+  tab = open_tab("/")
+  tab.set_frame_rate(5)
+  mark_first_seam(tab)
+  tab.click("Press the treadle")
+  wait(12s)
+  expect tab.texts(css(".caption")) == ["Fig. 2. The customer has acquired a bicycle."]
+  expect tab.texts(css(".legend")) == ["a, the bicycle."]
+  expect tab.texts(css(".faults span")) == ["A stitch joined the right leg to the bicycle."]
+  expect tab.is_visible("To be unpicked")
+
+  tab.click("See 3.0 s")
+  expect tab.value("Moment shown") == "15" and tab.count(css(".mishap")) > 0
+  for _ in 0..6 { tab.click("Pause longer at stop 2") }
+  expect tab.count(css(".mishap")) == 0
+  expect sew_at_once(tab) == "Fig. 2. The customer has acquired trousers."
+  expect tab.is_visible("Clean work") and tab.count(css(".pin")) == 0
+}
+
+test "the report counts the pins of a seam that he didn't stay for" {
+  tab = open_tab("/")
+  mark_first_seam(tab)
+  for _ in 0..13 { tab.click("Pause longer at stop 2") }
+  expect sew_at_once(tab) == "Fig. 2. The customer is ventilated."
+  expect tab.texts(css(".tally")) == ["The seams were closed at 5 of 10 pins."]
+  expect tab.is_visible("Mr Agbeko left before the needle had finished.")
+}
+
+test "a route across his face makes no stitches" {
+  tab = open_tab("/")
+  mark(tab, -18, -216)
+  mark(tab, 18, -216)
+  _ = sew_at_once(tab)
+  expect tab.count(css(".stitch")) == 0
+  expect tab.texts(css(".faults span"))
+    == ["The tailor left out 5 stitches, so as not to hurt anyone."]
+}

@@ -1,0 +1,21 @@
+import ../book/clerk { exercise }
+import ./things { Thing }
+import ./outcome { outcome_of }
+import ./route { Stop }
+
+fn final_layer(thing: Thing, stops: [Stop]) -> Layer {
+  scene = departure_at(leaving_time, exercise.fitting, outcome_of(exercise.fitting, stops))
+  scene.first_where(layer => layer.thing == thing) else panic("it isn't in the scene")
+}
+
+test "after clean work he walks off alone, and the newspaper is left on the floor" {
+  expect final_layer(:yoke, exercise.solution).frame.origin.x.is_near(320, 0.01)
+  expect final_layer(:left_shoe, exercise.solution).lowest().is_near(floor, 3)
+  expect final_layer(:chair, exercise.solution).frame == Frame(Point(0, floor))
+  expect final_layer(:newspaper, exercise.solution).lowest().is_near(floor, 0.01)
+}
+
+test "a newspaper that's sewn to him goes too" {
+  origin = final_layer(:newspaper, exercise.special_solution).frame.origin
+  expect origin.x > 250.0 and origin.y < -100.0
+}
