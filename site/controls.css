@@ -92,3 +92,35 @@
 }
 
 @keyframes stamp { from { scale: 1.5; opacity: 0 } }
+
+.report .row { margin-top: 0.3rem }
+.book .report .next { --button: var(--pale-teal); font-weight: bold }
+.diploma { padding: 0.6rem; border: 4px double var(--deep-teal); background: var(--pale-teal); text-align: center }
+
+/* The exercises are thumb tabs, standing on the rule under the title. */
+
+.masthead [role="tablist"] { gap: 0.3rem; margin: 0 0 -0.5rem; padding: 0; border: 0; box-shadow: none; overflow: visible }
+
+.masthead [role="tab"] {
+  justify-content: center;
+  gap: 0.1rem;
+  min-width: 3.75rem;
+  margin: 0;
+  padding: 0 0.3rem;
+  border: 1.5px solid var(--ink);
+  border-bottom: 0;
+  border-radius: 0.5rem 0.5rem 0 0;
+  background: var(--pale-teal);
+  box-shadow: none;
+  color: var(--ink);
+  font-size: 1.1rem;
+  font-weight: bold;
+}
+
+.masthead [role="tab"][aria-selected="true"] { background: var(--orange) }
+.masthead [role="tab"] svg { width: 0.85rem; stroke-width: 3 }
+
+.notes { display: grid; gap: 0.3rem; font-size: 0.98rem }
+.book details { margin: 0; padding: 0; border: 0 }
+.book summary { padding: 0.2rem 0; color: var(--deep-teal); font-weight: bold }
+.book details > :not(summary) { margin: 0 0 0.3rem }

@@ -1,42 +1,47 @@
 import site
+import widgets/tabs
 import ./figure/plate { Plate }
-import ./panels/published_timetable { PublishedTimetable }
-import ./panels/route_table { RouteTable }
+import ./panels/exercise_text { Brief, ChapterTabs, Notes }
 import ./panels/pedals { Pedals }
+import ./panels/published_timetable { PublishedTimetable }
 import ./panels/report { Report }
+import ./panels/route_table { RouteTable }
 import ./state/plan
 import ./state/treadle
 
 const config = site.Config { base: "./" }
 
 view Page() {
-  <div class="book light">
+  <main class="book light">
     <header class="masthead">
       <hgroup>
         <p>"A practical course, as taught in Lomé"</p>
         <h1>"Trousers While You Wait"</h1>
       </hgroup>
+      <ChapterTabs/>
     </header>
-    <main class="spread">
-      <section class="brief">
-        <h2><span>"Exercise {plan.chapter.number()}. "</span>{plan.exercise.title}</h2>
-        <p>{plan.exercise.brief}</p>
-      </section>
+    <tabs.Panel id="exercises" class="spread">
+      <Brief/>
       <div class="bench">
         <Plate/>
         <Pedals/>
       </div>
-      <div class="margin">
-        if treadle.is_over { <Report/> }
-        <PublishedTimetable
-          published={plan.exercise.fitting.timetable}
-          tick={pedals.shown_tick}
-          on.show={pedals.inspect(value)}
-        />
-        if not treadle.is_over {
-          <fieldset disabled={treadle.is_running}><RouteTable/></fieldset>
-        }
-      </div>
-    </main>
+      <Margin/>
+    </tabs.Panel>
+  </main>
+}
+
+view Margin() {
+  <div class="margin">
+    if treadle.is_over { <Report/> }
+    <PublishedTimetable
+      published={plan.exercise.fitting.timetable}
+      tick={pedals.shown_tick}
+      on.show={pedals.inspect(value)}
+    />
+    if not treadle.is_over {
+      <fieldset disabled={treadle.is_running}><RouteTable/></fieldset>
+    }
+    <Notes/>
   </div>
 }

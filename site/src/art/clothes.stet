@@ -1,6 +1,6 @@
 // What the customers wear. A piece of a limb is drawn from its upper joint along the x axis, with
 // the inside of the limb toward positive y.
-import ./marks { Mark, area, circle, line, oval, rod, wash }
+import ./marks { Mark, area, circle, line, rod, wash }
 
 pub const thigh_length = 130.0
 pub const shin_length = 165.0

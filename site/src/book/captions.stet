@@ -21,12 +21,16 @@ table acquisition(thing: Thing) -> (Str, Str) {
   else       => ("something", "")
 }
 
-pub fn listed(words: [Text]) -> Text {
+fn listed(words: [Text]) -> Text {
   last = words.last() else return ""
   if words.size == 1 { last } else { "{words[..words.size - 1].join(", ")} and {last}" }
 }
 
-pub fn capitalized(words: Str) -> Text {
+pub fn acquisitions(acquired: [Thing]) -> Text {
+  listed(acquired.map(thing => "{acquisition(thing).0}"))
+}
+
+fn capitalized(words: Str) -> Text {
   first = words.first_bytes(1)
   first.upper_ascii() + (words.strip_prefix(first) else "")
 }
@@ -34,8 +38,8 @@ pub fn capitalized(words: Str) -> Text {
 // The caption gives the most striking thing that happened. `praise` is the one for clean work.
 pub fn caption_of(outcome: Outcome, praise: Str) -> Text {
   if outcome.is_clean() { return praise }
-  acquired: List<Text> = outcome.acquired().map(thing => "{acquisition(thing).0}")
-  if not acquired.is_empty() { return "The customer has acquired {listed(acquired)}." }
+  acquired = outcome.acquired()
+  if not acquired.is_empty() { return "The customer has acquired {acquisitions(acquired)}." }
   if outcome.has_one_leg() { return "The customer has been made a skirt." }
   if outcome.mishaps().any(join => join.first.is_worn()) {
     return "The customer will have to undress all at once."

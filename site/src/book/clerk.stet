@@ -1,13 +1,11 @@
 // The first exercise teaches the pause. Sewn straight off, it yields a bicycle or a newspaper.
 import ../art/geometry { Point }
 import ../rules/fitting { Fitting }
-import ../rules/pose {
-  Bend, Pose, hand_on_thigh, hand_waving, knee_raised, leg_crossed, leg_stretched,
-}
+import ../rules/pose { Bend, Pose, hand_waving, leg_crossed }
 import ../rules/puppet { Outfit }
 import ../rules/route { stop }
 import ../rules/timetable { Timetable }
-import ./staging { Exercise, entry, offstage, put, reflected, stand }
+import ./staging { Exercise, entry, put, stand }
 
 const paper_up = Bend(Point(116, -76), Point(130, -140))
 const paper_down = Bend(Point(112, -104), Point(130, -44))

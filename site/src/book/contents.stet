@@ -1,10 +1,20 @@
 // The book's exercises, in order.
 import ../rules/outcome { outcome_of }
 import ./clerk
+import ./goalkeeper
+import ./egg_merchant
+import ./traveller
+import ./trombonist
+import ./bridegroom
 import ./staging { Exercise }
 
 pub table Chapter | exercise: Exercise {
   clerk           | clerk.exercise
+  goalkeeper      | goalkeeper.exercise
+  egg_merchant    | egg_merchant.exercise
+  traveller       | traveller.exercise
+  trombonist      | trombonist.exercise
+  bridegroom      | bridegroom.exercise
 }
 
 pub fn Chapter.number(self) -> Int { Int(self) + 1 }

@@ -23,9 +23,6 @@ pub data Exercise {
   special_solution: Route,
 }
 
-// Far enough along the street to be out of the figure, and out of the needle's reach.
-pub const offstage = 1100.0
-
 pub fn entry(second: Int, words: Str, pose: Pose, moves: [Move] = []) -> Entry {
   Entry { second, words, pose, moves }
 }

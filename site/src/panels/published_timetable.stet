@@ -1,7 +1,7 @@
 // The customer's timetable. Choosing a line shows it in the figure.
 import fields
 import extra/data_table
-import ../rules/route { seconds_at, ticks_per_second }
+import ../rules/route { ticks_per_second }
 import ../rules/timetable { Timetable }
 
 data Line { second: Int, words: Text }

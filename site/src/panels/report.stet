@@ -2,6 +2,9 @@
 import ../book/captions { faults_in, remarks_on }
 import ../rules/route { seconds_at }
 import ../state/plan
+import ../book/contents { Chapter }
+import ../state/notebook
+import ./exercise_text { turn_to }
 import ./pedals { inspect }
 
 pub view Report() {
@@ -35,5 +38,15 @@ pub view Report() {
       <p>"{plan.exercise.customer} left before the needle had finished."</p>
     }
     for remark in remarks_on(plan.result) { <p class="remark">{remark}</p> }
+    if plan.result.is_clean() and Chapter.all.all(chapter => notebook.work_on(chapter).is_passed) {
+      <p class="diploma">
+        "The student has passed every exercise, and is licensed to sew trousers with people in them."
+      </p>
+    }
+    <div class="row">
+      if notebook.work_on(plan.chapter).is_passed and plan.chapter.next() is some(next) {
+        <button class="next" on.click={turn_to(next)}>"Next customer"</button>
+      }
+    </div>
   </section>
 }

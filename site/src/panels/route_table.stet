@@ -2,7 +2,7 @@
 import fields
 import icons { Icon }
 import extra/data_table
-import ../rules/route { Visit, longest_pause, seconds_at }
+import ../rules/route { longest_pause, seconds_at }
 import ../state/plan
 
 data Line { number: Int, arrives: Int, pause: Int }
@@ -18,7 +18,7 @@ pub view RouteTable() {
   live columns = [
     data_table.column("number", "Stop", sortable: false),
     data_table.column("arrives", "Reached at", sortable: false),
-    data_table.column("pause", "Then pause for", sortable: false),
+    data_table.column("pause", "Pause there for", sortable: false),
   ]
   live table = data_table.table(@lines, line => "{line.number}", @columns, is_paged: false)
 

@@ -15,7 +15,6 @@ pub fn Bend.on_left(self) -> Bend { Bend(Point(-@joint.x, @joint.y), Point(-@end
 pub const foot_down = Bend(Point(162, 32), Point(138, 186))
 pub const knee_raised = Bend(Point(166, -62), Point(186, 100))
 pub const leg_crossed = Bend(Point(112, 46), Point(-72, 4))
-pub const leg_stretched = Bend(Point(164, 44), Point(282, 164))
 pub const leg_straight = Bend(Point(44, 148), Point(46, 313))
 
 pub const hand_on_chest = Bend(Point(98, -82), Point(22, -78))

@@ -21,7 +21,7 @@ pub data Spot { x: Int, y: Int }
 
 pub fn Spot.point(self) -> Point { Point(F64(@x), F64(@y)) }
 
-// The needle makes a stitch at a stop, and then waits above it for `pause` seconds.
+// The needle waits above a stop for `pause` seconds, and then makes a stitch there.
 pub data Stop { at: Spot, pause: Pause = 0 } where is_in_reach(at)
 
 pub type Route = List<Stop>
@@ -49,19 +49,20 @@ fn stitches_between(from: Spot, to: Spot) -> Int {
   count
 }
 
-// The needle's step in each tick, from the first stop to the end of the last pause.
+// The needle's step in each tick, from the first stop to the last.
 pub fn steps_of(route: [Stop]) -> List<Step> {
   var steps = List<Step>()
   for index, next in route {
     (from, to) = (route[max(index - 1, 0)].at, next.at)
     count = stitches_between(from, to)
-    for done in 1..=count {
+    for done in 1..count {
       x = from.x + (to.x - from.x) * done / count
       y = from.y + (to.y - from.y) * done / count
       steps.push(Step { at: Spot { x, y }, is_down: true })
     }
 
     steps.grow_by(next.pause * ticks_per_second, Step { at: to, is_down: false })
+    steps.push(Step { at: to, is_down: true })
   }
 
   steps

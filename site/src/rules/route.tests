@@ -5,7 +5,7 @@ test "stitches are evenly spaced, and the needle is up during a pause" {
   steps = steps_of([stop(0, 0), stop(24, 0, pause: 1), stop(24, -10)])
   expect steps.map(step => step.at.x) == [0, 8, 16, 24, 24, 24, 24, 24, 24, 24]
   expect steps.map(step => step.is_down)
-    == [true, true, true, true, false, false, false, false, false, true]
+    == [true, true, true, false, false, false, false, false, true, true]
   expect steps[9].at.y == -10
 }
 
@@ -24,9 +24,11 @@ test "the route is continuous: the needle never jumps" (numbers: List<(i8, i8, u
 test "the needle is at each stop at the times that are shown for it" (numbers: List<(i8, i8, u8)>) {
   route = route_from(numbers)
   steps = steps_of(route)
+  expect steps.count(step => not step.is_down) == route.sum(it => it.pause * 5)
   for index, visit in visits_of(route) {
-    expect steps[visit.arrives] == Step { at: route[index].at, is_down: true }
-    expect steps[visit.leaves].at == route[index].at
-    expect steps.get(visit.leaves + 1)?.is_down else (index == route.size - 1)
+    expect steps[visit.leaves] == Step { at: route[index].at, is_down: true }
+    expect steps[visit.arrives].at == route[index].at
+    expect steps[visit.arrives..visit.leaves].count(step => not step.is_down)
+      == route[index].pause * 5
   }
 }

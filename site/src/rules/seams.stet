@@ -3,13 +3,13 @@ import ../art/geometry { Point }
 import ./puppet { Layer, Limb }
 import ./things { Thing }
 
-// A stitch stands in for a pin if it's this near, and goes through both of the pin's pieces.
+// A stitch stands in for a pin if it's this near, and holds the pin's piece to another of its limb.
 const pin_reach = 13.0
 
 // A tight seam hangs open unless its knee is raised.
 pub type Seam = plain(Limb) | tight(Limb) | patch | turn_up
 
-// A pin is stuck in `piece`, at (x, y) of its drawing, to hold it to the limb's outer piece.
+// A pin is stuck in `piece`, at (x, y) of its drawing, to hold it to the rest of the limb.
 pub data Pin { limb: Limb, piece: Thing, x: Int, y: Int }
 
 pub fn Seam.pins(self) -> List<Pin> {
@@ -25,17 +25,17 @@ pub fn Seam.pins(self) -> List<Pin> {
   }
 }
 
-fn Pin.layer_of(self, thing: Thing, scene: [Layer]) -> Layer {
-  scene.first_where(layer => layer.thing == thing and layer.limb == @limb)
+fn Pin.layer_in(self, scene: [Layer]) -> Layer {
+  scene.first_where(layer => layer.thing == @piece and layer.limb == @limb)
     else panic("a seam is on a piece that the customer isn't wearing")
 }
 
 pub fn Pin.place_in(self, scene: [Layer]) -> Point {
-  @layer_of(@piece, scene).frame.place(Point(F64(@x), F64(@y)))
+  @layer_in(scene).frame.place(Point(F64(@x), F64(@y)))
 }
 
 pub fn Pin.is_closed_by(self, stitch: Point, scene: [Layer]) -> Bool {
   (@place_in(scene) - stitch).length() <= pin_reach
-    and @layer_of(@piece, scene).covers(stitch)
-    and @layer_of(@limb.outer, scene).covers(stitch)
+    and @layer_in(scene).covers(stitch)
+    and scene.any(layer => layer.limb == @limb and layer.thing != @piece and layer.covers(stitch))
 }

@@ -58,5 +58,5 @@ test "a tight seam that's closed with the knee raised stays shut when it's lower
 }
 
 test "nothing is sewn once the customer has left" {
-  expect sew(resting_hand, [stop(69, 8, pause: 12), stop(139, 26)]).stitches.size == 1
+  expect sew(resting_hand, [stop(69, 8, pause: 11), stop(139, 26)]).stitches.size == 5
 }

@@ -1,14 +1,13 @@
 // The exercise that's open, the route that's being laid out, and the moment that the figure shows.
 import extra/undo
 import ../book/contents { Chapter }
-import ../rules/route {
-  Route, Spot, Stop, longest_pause, steps_of, stop, ticks_per_second, visits_of,
-}
+import ../rules/route { Route, Stop, longest_pause, steps_of, stop, ticks_per_second, visits_of }
 import ../rules/outcome { outcome_of }
+import ./notebook
 
-pub var chapter = Chapter.clerk
+pub var chapter = notebook.last_chapter()
 pub var tick = 0
-pub var stops: Route = []
+pub var stops: Route = notebook.route_for(notebook.last_chapter())
 pub var history = undo.History<Route>.new()
 
 pub var selected: Int? = none
@@ -23,6 +22,15 @@ pub live is_order_filled = @result.delivers(@exercise.special_order)
 pub live props = @exercise.fitting.timetable.entries[0].moves.map(move => move.prop.thing)
 pub live scene = @result.sewing.scene_met_at(@tick, @exercise.fitting)
 
+pub fn open(wanted: Chapter) {
+  @chapter = wanted
+  @stops = notebook.route_for(wanted)
+  @history.clear()
+  @selected = none
+  @tick = 0
+  notebook.note_chapter(wanted)
+}
+
 pub fn show_tick(wanted: Int) { @tick = wanted.clamp(0, @last_tick) }
 
 // Selects the nearest stop that there is to `index`, and shows the needle about to leave it.
@@ -31,10 +39,15 @@ pub fn select(index: Int) {
   show_tick(if @selected is some(at) { @visits[at].leaves } else { 0 })
 }
 
-// Every change to the route comes through here, as one step that can be undone.
+fn settle(selecting: Int) {
+  select(selecting)
+  notebook.note_route(@chapter, @stops)
+}
+
+// Changes the route, as one step that can be undone.
 pub fn set_route(next: Route, selecting: Int) {
   @history.change(edit @stops, it => it = copy next)
-  select(selecting)
+  settle(selecting)
 }
 
 pub fn add_stop(added: Stop) { set_route(@stops + [added], @stops.size) }
@@ -55,9 +68,9 @@ pub fn adjust_stop(index: Int, right: Int = 0, down: Int = 0, seconds: Int = 0) 
 }
 
 pub fn undo_change() {
-  if @history.undo(edit @stops) { select(@stops.size) }
+  if @history.undo(edit @stops) { settle(@stops.size) }
 }
 
 pub fn redo_change() {
-  if @history.redo(edit @stops) { select(@stops.size) }
+  if @history.redo(edit @stops) { settle(@stops.size) }
 }

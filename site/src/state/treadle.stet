@@ -2,6 +2,7 @@
 import ../book/contents { Chapter }
 import ../rules/departure { leaving_time }
 import ../rules/route { Route, seconds_at, ticks_per_second }
+import ./notebook
 import ./plan
 
 // The arm takes this long to carry the needle to the first stop, and to bring it back.
@@ -60,6 +61,7 @@ pub fn press() {
 pub fn finish() {
   @clock = @leaves_at + leaving_time
   @last_sewn = (plan.chapter, plan.stops)
+  notebook.note_marks(plan.chapter, plan.result.is_clean(), plan.is_order_filled)
 }
 
 pub fn unpick() { @clock = none }

@@ -1,0 +1,54 @@
+import test_tabs { BrowserTab, css, open_tab, wait }
+import ../page_helpers { drawn_route, mark, mark_first_seam, sew_at_once }
+
+with test_tabs
+
+fn sew_the_answer(tab: BrowserTab) -> Text {
+  tab.click("A hint")
+  tab.click("Copy the answer from the back of the book")
+  sew_at_once(tab)
+}
+
+test "the answers in the back of the book earn the diploma" {
+  set_time_limit(120s)
+  tab = open_tab("/")
+  for figure in [2, 4, 6, 8, 10] {
+    expect sew_the_answer(tab).starts_with("Fig. {figure}. ")
+    expect tab.is_visible("Clean work") and tab.count(css(".diploma")) == 0
+    tab.click("Next customer")
+  }
+
+  expect sew_the_answer(tab)
+    == "Fig. 12. The customer is joined to nothing, and may now be married."
+  expect tab.count(css(".diploma")) == 1
+}
+
+test "a pass and a filled order are both kept, through later failures and a reload" {
+  tab = open_tab("/")
+  _ = sew_the_answer(tab)
+  tab.click("Unpick")
+  tab.click("Clear")
+  mark_first_seam(tab)
+  for _ in 0..2 { tab.click("Pause longer at stop 1") }
+  expect sew_at_once(tab) == "Fig. 2. The customer has acquired a newspaper and a bicycle."
+  expect tab.is_visible("As ordered")
+  tab.reload()
+  expect tab.has_text(css("[role=tab][aria-selected=true]"), "passed")
+  expect tab.has_text(css("[role=tab][aria-selected=true]"), "order filled")
+  expect tab.count(css("[role=tab] svg")) == 2
+}
+
+test "each exercise keeps its own route, and turning the page stops the machine" {
+  tab = open_tab("/")
+  tab.set_frame_rate(5)
+  mark_first_seam(tab)
+  tab.click("Press the treadle")
+  wait(1s)
+  tab.click("Exercise 3")
+  expect drawn_route(tab) == "" and tab.is_disabled("Undo")
+  mark(tab, 0, 100)
+  tab.reload()
+  expect drawn_route(tab) == "0,100"
+  tab.click("Exercise 1")
+  expect drawn_route(tab) == "69,8 162,32 142,163"
+}
