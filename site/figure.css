@@ -37,7 +37,7 @@
 
 .stitch-edge { stroke: var(--ink); stroke-width: 4.6 }
 .stitch { stroke: #fffaf0; stroke-width: 2.4 }
-.stretched-thread { stroke: var(--rust); stroke-width: 1.4 }
+.stretched-thread { stroke: var(--rust); stroke-width: 2 }
 .mishap { fill: #de8d5599; stroke: var(--rust); stroke-width: 2 }
 .held { fill: var(--pale-teal); stroke: var(--deep-teal) }
 

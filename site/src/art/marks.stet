@@ -28,7 +28,7 @@ pub type Mark {
   pub readonly ink: Ink,
   pub readonly path: Text,
   // Each stroke of the path, as short straight steps.
-  pub readonly strokes: List<List<Point>>,
+  strokes: List<List<Point>>,
 }
 
 pub fn area(ink: Ink, path: Str) -> Mark {
@@ -42,6 +42,8 @@ pub fn rod(ink: Ink, width: F64, path: Str) -> Mark {
 }
 
 pub fn line(path: Str, ink: Ink = :dark) -> Mark { Mark { style: :line, ink, path, strokes: [] } }
+
+pub fn Mark.corners(self) -> List<Point> { @strokes.flat_map(stroke => stroke) }
 
 pub fn Mark.covers(self, point: Point) -> Bool {
   match @style {

@@ -1,7 +1,8 @@
 import ../art/geometry { Point }
-import ../rules/departure { departure_at, leaving_time }
-import ../rules/route { seconds_at, stop, ticks_per_second }
-import ../rules/threads { holes_in }
+import ../rules/departure { departure_at, leaving_time, would_be_hidden }
+import ../rules/puppet { extent_of }
+import ../rules/route { seconds_at, steps_of, stop, ticks_per_second }
+import ../rules/threads { holes_in, stretched_thread, traces_of }
 
 test "a clean solution allows for an unsteady hand" {
   exercise = each(Chapter.all).exercise
@@ -41,22 +42,32 @@ test "no stitch closes a tight seam's pin while its knee is below the lap" {
   }
 }
 
-test "whatever the route, each thing leaves hanging by the stitch that joined it" (
+test "whatever the route, each thing leaves with him, on its stitch or its thread" (
   chapter: Chapter,
   numbers: List<(i8, i8, u8)>,
 ) {
   fitting = chapter.exercise.fitting
-  result = outcome_of(
-    fitting,
-    numbers.map(((x, y, pause)) => stop(Int(x) * 2 + 60, Int(y) * 2, pause: Int(pause) % 3)),
-  )
+  stops = numbers.map(((x, y, pause)) => stop(Int(x) * 2 + 60, Int(y) * 2, pause: Int(pause) % 3))
+  result = outcome_of(fitting, stops)
   scene = departure_at(leaving_time, fitting, result)
+  just_risen = departure_at(1.2, fitting, result)
+  thread = stretched_thread(traces_of(result.sewing, fitting, steps_of(stops)), scene)
   for caught in result.catches {
     stitch = caught.join.at.point()
     holes = holes_in(result.sewing.scene_met_at(caught.join.tick, fitting), stitch, stitch)
     ends = [caught.thing, caught.holder]
       .filter_map(thing => holes.last_where(hole => scene[hole.layer].thing == thing))
       .map(hole => scene[hole.layer].frame.place(hole.at))
-    expect (ends[0] - ends[1]).length() < 0.001
+    if would_be_hidden(caught) {
+      expect (ends[0] - ends[1]).length() <= 5.0 or thread.contains(ends[0].svg())
+    } else {
+      expect (ends[0] - ends[1]).length() < 0.001
+    }
+
+    // He walks 290 units once he's up, and so must all that he has caught.
+    travel = [just_risen, scene].map(
+      layers => extent_of(layers.filter(layer => layer.thing == caught.thing)).left
+    )
+    expect (travel[1] - travel[0]).is_near(290, 1)
   }
 }

@@ -5,7 +5,7 @@ import ./fitting { Fitting, widest_sag }
 import ./joins { Catch }
 import ./outcome { Outcome }
 import ./pose { Bend, Pose, floor, standing }
-import ./puppet { Layer, Limb, layers_of }
+import ./puppet { Layer, Limb, extent_of, layers_of }
 import ./threads { holes_in }
 import ./timetable { goes_with, is_carried }
 
@@ -15,7 +15,7 @@ pub const leaving_time = rising_time + walking_time
 
 const rise = Point(0, -126)
 const doorway = 200.0
-const walk = Point(320, 0)
+const walk = Point(290, 0)
 const paces = 5.0
 
 // The scene at `seconds` after the end of the timetable.
@@ -29,9 +29,15 @@ pub fn departure_at(seconds: F64, fitting: Fitting, result: Outcome) -> List<Lay
   }
 
   // Each catch comes after its holder, so the holder is already in its place.
+  var procession = Procession { middle: walk.x * walked }
   for caught in result.catches {
     as_sewn = result.sewing.scene_met_at(caught.join.tick, fitting)
-    haul(edit scene, caught, as_sewn, risen, 0.09 + 0.05 * stride(walked))
+    var hung = hang(caught, as_sewn, scene, 0.07 + 0.04 * stride(walked))
+    if would_be_hidden(caught) { procession.add(edit hung, caught.join.at.x > 0) }
+    for edit layer in scene {
+      target = hung.first_where(it => it.thing == layer.thing) else continue
+      layer.frame += (target.frame - layer.frame) * risen
+    }
   }
 
   scene
@@ -79,23 +85,48 @@ fn sag_of(limb: Limb, result: Outcome) -> F64 {
 
 // Whatever was in his hands ends up on the floor, and whatever is in the street makes way for him.
 fn clear_away(edit layer: Layer, share: F64) {
-  if is_carried(layer.thing) { layer.frame.origin.y += (floor - layer.lowest()) * share }
-  if layer.frame.origin.x > doorway { layer.frame.origin.x += 300.0 * share }
+  if is_carried(layer.thing) {
+    layer.frame.origin.y += (floor - extent_of([layer]).bottom) * share
+  }
+
+  if layer.frame.origin.x > doorway { layer.frame.origin.x += 270.0 * share }
 }
 
-// Hangs a thing from its holder, by the stitch that joined them.
-fn haul(edit scene: List<Layer>, caught: Catch, as_sewn: [Layer], share: F64, tilt: F64) {
+// The layers of a thing, as it hangs from its holder by the stitch that joined them.
+fn hang(caught: Catch, as_sewn: [Layer], scene: [Layer], tilt: F64) -> List<Layer> {
   stitch = caught.join.at.point()
   hole = holes_in(as_sewn, stitch, stitch)
       .last_where(it => as_sewn[it.layer].thing == caught.holder)
     else panic("a join's stitch didn't go through its holder")
   hook = scene[hole.layer].frame.place(hole.at)
-  for index, layer in as_sewn {
-    if not goes_with(layer.thing, caught.thing) { continue }
+  as_sewn.filter(layer => goes_with(layer.thing, caught.thing)).map(layer => {
+    // The far end is tipped up, as it would be by a tug.
+    tipped = Frame(hook, tilt: if layer.frame.origin.x > stitch.x { -tilt } else { tilt })
+    Layer { ..layer, frame: tipped.moved_to(-stitch).carry(layer.frame) }
+  })
+}
 
-    // The far end is tipped up, so that it doesn't dig into the floor.
-    hung = Frame(hook, tilt: if layer.frame.origin.x > stitch.x { -tilt } else { tilt })
-    target = hung.moved_to(-stitch).carry(layer.frame)
-    scene[index].frame += (target - scene[index].frame) * share
+// A chair is wider than he is, and is best left where he sat on it.
+pub fn would_be_hidden(caught: Catch) -> Bool {
+  not is_carried(caught.thing) and not (caught.thing == :chair and caught.holder.is_worn())
+}
+
+// Things that would be hidden behind him trail beside him on their threads instead. `left` and
+// `right` are how far it is from his middle to the next free place.
+type Procession { middle: F64, left: F64 = 110.0, right: F64 = 96.0 }
+
+const room_on_right = 490.0
+
+fn Procession.add(edit self, edit layers: List<Layer>, prefers_right: Bool) {
+  extent = extent_of(layers)
+
+  // The width is taken upright, so that a thing doesn't change sides as it swings.
+  upright = extent_of(layers.map(layer => Layer { ..layer, frame: Frame(Point(0, 0)) }))
+  width = upright.right - upright.left
+  goes_right = prefers_right and @right + width <= room_on_right
+  across = if goes_right { @middle + @right - extent.left } else { @middle - @left - extent.right }
+  if goes_right { @right += width } else { @left += width }
+  for edit layer in layers {
+    layer.frame.origin += Point(across, min(floor - extent.bottom, 0.0))
   }
 }

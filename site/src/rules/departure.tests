@@ -9,13 +9,13 @@ fn final_layer(thing: Thing, stops: [Stop]) -> Layer {
 }
 
 test "after clean work he walks off alone, and the newspaper is left on the floor" {
-  expect final_layer(:yoke, exercise.solution).frame.origin.x.is_near(320, 0.01)
-  expect final_layer(:left_shoe, exercise.solution).lowest().is_near(floor, 3)
+  expect final_layer(:yoke, exercise.solution).frame.origin.x.is_near(290, 0.01)
+  expect extent_of([final_layer(:left_shoe, exercise.solution)]).bottom.is_near(floor, 3)
   expect final_layer(:chair, exercise.solution).frame == Frame(Point(0, floor))
-  expect final_layer(:newspaper, exercise.solution).lowest().is_near(floor, 0.01)
+  expect extent_of([final_layer(:newspaper, exercise.solution)]).bottom.is_near(floor, 0.01)
 }
 
 test "a newspaper that's sewn to him goes too" {
   origin = final_layer(:newspaper, exercise.special_solution).frame.origin
-  expect origin.x > 250.0 and origin.y < -100.0
+  expect origin.x > 220.0 and origin.y < -100.0
 }

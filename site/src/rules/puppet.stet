@@ -20,15 +20,18 @@ pub fn Layer.covers(self, point: Point) -> Bool {
   @drawing.marks.any(mark => mark.covers(local))
 }
 
-pub fn Layer.lowest(self) -> F64 {
-  var lowest = F64.min_value()
-  for mark in @drawing.marks {
-    for stroke in mark.strokes {
-      for point in stroke { lowest = max(lowest, @frame.place(point).y) }
+pub data Extent { left: F64, right: F64, bottom: F64 }
+
+pub fn extent_of(layers: [Layer]) -> Extent {
+  var left = F64.max_value(), right = F64.min_value(), bottom = F64.min_value()
+  for layer in layers {
+    for corner in layer.drawing.marks.flat_map(mark => mark.corners()) {
+      point = layer.frame.place(corner)
+      (left, right, bottom) = (min(left, point.x), max(right, point.x), max(bottom, point.y))
     }
   }
 
-  lowest
+  Extent { left, right, bottom }
 }
 
 pub data Outfit { face: Drawing, hat: Drawing?, has_patch: Bool = false, has_turn_up: Bool = false }
