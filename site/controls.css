@@ -9,7 +9,7 @@
 }
 
 .book button:hover { --button: var(--pale-orange) }
-.pedals { display: grid; grid-template-columns: minmax(0, 1fr) auto; gap: 0.7rem 1.8rem; align-items: end }
+.pedals { display: grid; grid-template-columns: minmax(0, 1fr) auto; gap: 0.25rem 1.8rem; align-items: end }
 
 /* The tape measure lies under a slider that can't be seen. */
 
@@ -19,9 +19,12 @@
 .tape { position: relative; height: 2.5rem; border: 1.5px solid var(--ink); background: var(--paper) }
 .tape > * { position: absolute }
 .tape b { height: 0.55rem; padding-left: 3px; border-left: 1px solid var(--ink); font-size: 0.75rem; font-weight: normal; line-height: 1.3rem }
-.tape .moving { top: 0; bottom: 0; background: var(--pale-orange) }
-.tape .sewing { bottom: 0.3rem; height: 0.6rem; border-right: 2px solid var(--paper); background: var(--deep-teal) }
-.tape .pausing { bottom: 0.53rem; border-top: 2px dotted var(--deep-teal) }
+.pedals .moving { top: 0; bottom: 0; background: var(--pale-orange) }
+.pedals .sewing { bottom: 0.3rem; height: 0.6rem; border-right: 2px solid var(--paper); background: var(--deep-teal) }
+.pedals .pausing { bottom: 0.53rem; border-top: 2px dotted var(--deep-teal) }
+.tape-key { grid-column: 1 / -1; display: flex; flex-wrap: wrap; gap: 0 1rem; font-size: 0.88rem }
+.tape-key i { display: inline-block; width: 1.2rem; margin-right: 0.3rem; vertical-align: middle }
+.tape-key .moving { height: 0.9rem; border: 1px solid var(--rule) }
 .playhead { top: -0.2rem; bottom: 0; margin-left: -1px; border-left: 2px solid var(--rust) }
 
 .playhead span {
@@ -124,3 +127,12 @@
 .book details { margin: 0; padding: 0; border: 0 }
 .book summary { padding: 0.2rem 0; color: var(--deep-teal); font-weight: bold }
 .book details > :not(summary) { margin: 0 0 0.3rem }
+
+@media (max-width: 36rem) {
+  .masthead [role="tablist"] { width: 100% }
+  .masthead [role="tab"] { flex: 1; min-width: 0 }
+  .pedals { grid-template-columns: minmax(0, 1fr) }
+  .time-strip { margin-inline: 0.75rem }
+  .book button.treadle { order: 1; width: 100% }
+  .pause button, .stop-number { width: 2.1rem; height: 2.1rem }
+}

@@ -44,3 +44,10 @@
 .callout { stroke: var(--ink); stroke-width: 1; fill: var(--paper); pointer-events: none }
 .callout circle { stroke: none }
 .callout text { fill: var(--ink); stroke: none; font-size: 23px; font-style: italic; text-anchor: middle }
+
+/* A phone crops the tailor out while the route is planned, to leave more room for fingers. */
+@media (max-width: 36rem) {
+  .plate { display: grid; grid-template-columns: 100%; align-content: end; aspect-ratio: 5 / 4 }
+  .picture { overflow: visible }
+  .planning { width: 133%; margin-left: -32% }
+}

@@ -84,7 +84,7 @@ figure { margin: 0 }
 }
 
 figcaption { margin-top: 0.4rem; color: inherit; text-align: center }
-.caption { font-size: 1.3rem; font-style: italic; line-height: 1.25 }
+.book .caption { margin: 0; font-size: 1.3rem; font-style: italic; line-height: 1.25 }
 .book .legend { min-height: 1.35em; margin: 0; font-size: 0.92rem }
 .caption b { font-style: normal }
 
@@ -98,3 +98,14 @@ figcaption { margin-top: 0.4rem; color: inherit; text-align: center }
 .margin tr:has([aria-current]) { --row-background: var(--pale-orange) }
 .margin tr > :first-child { width: 3.3rem; white-space: nowrap }
 .timetable button { width: 100%; text-align: start; white-space: normal }
+
+/* On a narrow screen there's one column, with the route directly under the figure. */
+
+@media (max-width: 56rem) {
+  .book { padding-inline: 0.75rem }
+  h1 { font-size: 1.7rem }
+  .spread { grid-template: "brief" "bench" "margin" / minmax(0, 1fr) }
+  .bench { position: static }
+  .margin fieldset { order: -1 }
+  .book .caption { font-size: 1.1rem }
+}

@@ -1,4 +1,5 @@
 import test_tabs { css, open_tab }
+import ./page_helpers { drawn_route, mark_first_seam, sew_at_once }
 
 with test_tabs
 
@@ -11,4 +12,31 @@ test "the timetable is published, and each line shows what it says" {
   tab.click("Lowers it. Afi wheels up her bicycle.")
   expect (tab.attribute(newspaper, "transform") else "").ends_with(" 0.0,-36.0)")
   expect tab.texts(css(".timetable [aria-current]")) == ["Lowers it. Afi wheels up her bicycle."]
+}
+
+test "on a phone nothing sticks out, and a finger can mark a pin" {
+  tab = open_tab("/")
+  tab.resize(390, 800)
+  tab.finger_down(css("#plan"), 156, 175)
+  tab.finger_up()
+  expect drawn_route(tab) == "142,163"
+  expect not tab.overflows_horizontally(css("html"))
+  _ = sew_at_once(tab)
+  expect not tab.overflows_horizontally(css("html"))
+}
+
+test "the tape shows when he moves, and when the needle sews and pauses" {
+  tab = open_tab("/")
+  mark_first_seam(tab)
+  for _ in 0..3 { tab.click("Pause longer at stop 2") }
+  tape = tab.bounding_box(css(".tape"))
+  spans = ["moving", "sewing", "pausing"].map(
+    kind => tab.bounding_boxes(css(".tape .{kind}"))
+      .map(box => {
+        start = (box.x - tape.x) / tape.width * 15.0
+        "{start.to_fixed(0)}-{(start + box.width / tape.width * 15.0).to_fixed(0)}"
+      })
+      .join(" ")
+  )
+  expect spans == ["2-3 4-5 7-8 13-14", "0-2 5-8", "2-5"]
 }

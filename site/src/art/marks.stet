@@ -15,6 +15,7 @@ pub table Ink  | paint: Literal {
   dark         | "#27403e"
   cloth        | "url(#cloth)"
   shaded_cloth | "url(#shaded-cloth)"
+  chair_paint  | "url(#chair-paint)"
   shirting     | "url(#shirting)"
   trimming     | "url(#trimming)"
 }

@@ -54,9 +54,6 @@ pub const friend: List<Mark> = [
   area(:skin, oval(0, -406, 26, 33)),
   line("M -18,-408 Q -12,-415 -6,-408 M 3,-408 Q 9,-415 15,-408 M -7,-398 Q -2,-394 3,-398"),
   area(:paper, "M -12,-390 Q -2,-387 8,-390 Q -2,-376 -12,-390 Z"),
-  area(:orange, "M -27,-412 Q -42,-446 -16,-454 L 20,-454 Q 42,-444 27,-412 Q 6,-434 -27,-412 Z"),
-  rod(:pale_orange, 17, "M -24,-478 L -48,-518 M -2,-478 L -8,-530 M 22,-478 L 40,-522"),
-  area(:teal, "M -66,-486 L 66,-486 Q 58,-456 34,-452 L -34,-452 Q -58,-456 -66,-486 Z"),
 ]
 
 pub const hen: List<Mark> = [

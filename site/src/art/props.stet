@@ -4,15 +4,18 @@ import ./geometry { Point }
 import ./marks { Mark, area, circle, line, oval, rod, wash }
 
 pub const chair: List<Mark> = [
-  rod(:rust, 8, "M -86,-92 Q 0,-112 86,-92"),
-  rod(:orange, 12, "M -80,-152 L -90,-5 M 80,-152 L 90,-5"),
+  rod(:chair_paint, 8, "M -86,-92 Q 0,-112 86,-92"),
+  rod(:chair_paint, 12, "M -80,-152 L -90,-5 M 80,-152 L 90,-5"),
   rod(
-    :orange,
+    :chair_paint,
     11,
     "M -36,-170 Q -36,-250 -70,-290 Q -112,-340 -96,-380 Q -76,-416 0,-416 Q 76,-416 96,-380 Q 112,-340 70,-290 Q 36,-250 36,-170",
   ),
-  area(:orange, "M -114,-171 L 114,-171 Q 130,-160 114,-147 L -114,-147 Q -130,-160 -114,-171 Z"),
-  line("M -112,-156 L 112,-156", ink: :rust),
+  area(
+    :chair_paint,
+    "M -114,-171 L 114,-171 Q 130,-160 114,-147 L -114,-147 Q -130,-160 -114,-171 Z",
+  ),
+  line("M -112,-156 L 112,-156"),
 ]
 
 fn ruled(left: Int, right: Int, top: Int, rows: Int) -> Mark {
@@ -84,6 +87,9 @@ pub const pagne: List<Mark> = [
     "M -18,-364 Q 0,-338 18,-364 Q 60,-366 66,-322 L 40,-312 32,-274 50,-244 Q 0,-230 -48,-244 L -30,-274 -38,-312 -64,-322 Q -58,-366 -18,-364 Z",
   ),
   line("M -30,-274 Q 0,-266 32,-274"),
+  area(:orange, "M -27,-412 Q -42,-446 -16,-454 L 20,-454 Q 42,-444 27,-412 Q 6,-434 -27,-412 Z"),
+  rod(:pale_orange, 17, "M -24,-478 L -48,-518 M -2,-478 L -8,-530 M 22,-478 L 40,-522"),
+  area(:teal, "M -66,-486 L 66,-486 Q 58,-456 34,-452 L -34,-452 Q -58,-456 -66,-486 Z"),
 ]
 
 pub const football: List<Mark> = [
@@ -95,7 +101,7 @@ pub const football: List<Mark> = [
 ]
 
 pub const flag: List<Mark> = [
-  area(:orange, "M 0,-330 Q 50,-326 104,-288 Q 50,-270 0,-250 Z"),
+  area(:deep_teal, "M 0,-330 Q 50,-326 104,-288 Q 50,-270 0,-250 Z"),
   rod(:paper, 12, "M 0,-6 L 0,-334"),
   line("M -5,-60 L 5,-66 M -5,-120 L 5,-126 M -5,-180 L 5,-186", ink: :rust),
 ]
@@ -129,7 +135,7 @@ pub const suitcase: List<Mark> = [
 ]
 
 pub const goat_coat: List<Mark> = [
-  area(:shirting, "M -42,-124 Q 10,-116 62,-126 L 66,-56 Q 10,-42 -44,-56 Z"),
+  area(:trimming, "M -42,-124 Q 10,-116 62,-126 L 66,-56 Q 10,-42 -44,-56 Z"),
   line("M -43,-66 Q 10,-52 65,-66", ink: :rust),
 ]
 

@@ -1,7 +1,7 @@
 // The last exercise has all four seams, and something of each exercise before it.
 import ../art/geometry { Point }
 import ../rules/fitting { Fitting }
-import ../rules/pose { Bend, Pose, hand_waving, knee_raised }
+import ../rules/pose { Bend, Pose, knee_raised }
 import ../rules/puppet { Outfit }
 import ../rules/route { stop }
 import ../rules/timetable { Timetable }
@@ -32,7 +32,7 @@ const movements = Timetable {
     entry(
       17,
       "Leans over to be congratulated by Afi.",
-      Pose { ..hoping, lean: 0.14, gaze: 1.0, right_arm: hand_waving },
+      Pose { ..hoping, lean: 0.14, gaze: 1.0 },
       moves: [
         stand(:cake, 360),
         stand(:pagne, 200),

@@ -9,17 +9,17 @@ table leader(thing: Thing) -> (Point, Point) {
   :newspaper => (Point(-112, -62), Point(-56, -52))
   :bicycle   => (Point(52, -26), Point(40, 34))
   :pagne     => (Point(-42, -340), Point(-56, -40))
-  :football  => (Point(20, -20), Point(44, 26))
-  :flag      => (Point(40, -296), Point(50, -70))
+  :football  => (Point(20, -54), Point(100, -30))
+  :flag      => (Point(0, -200), Point(50, -24))
   :basket    => (Point(30, -24), Point(40, 36))
   :fan       => (Point(100, 0), Point(56, -40))
   :suitcase  => (Point(30, -12), Point(36, 26))
-  :goat_coat => (Point(30, -106), Point(40, -70))
+  :goat_coat => (Point(24, -62), Point(0, 76))
   :trombone  => (Point(220, 0), Point(36, -54))
   :drum      => (Point(44, -124), Point(40, -60))
-  :bouquet   => (Point(106, 0), Point(56, -36))
-  :cake      => (Point(34, -190), Point(60, -50))
-  else       => (Point(0, -40), Point(40, -76))
+  :bouquet   => (Point(106, 0), Point(-56, -60))
+  :cake      => (Point(14, -226), Point(20, -70))
+  else       => (Point(10, -46), Point(-56, -80))
 }
 
 fn letter(index: Int) -> Text { "{Char(u8(97 + index))}" }

@@ -1,5 +1,6 @@
 // The SVG patterns that the inks for cloth refer to.
 import ../art/fabrics { Fabric, tile_size }
+import ../art/marks { Ink }
 
 pub view Weaves(trousers: Fabric, shirt: Fabric) {
   <defs>
@@ -7,6 +8,10 @@ pub view Weaves(trousers: Fabric, shirt: Fabric) {
     <Weave id="shaded-cloth" fabric={trousers} is_shaded={true}/>
     <Weave id="shirting" fabric={shirt}/>
     <Weave id="trimming" fabric={:orange_check}/>
+    // The chair is in whichever color the trousers aren't.
+    <linearGradient id="chair-paint">
+      <stop stop-color={if trousers.ground == :teal { Ink.orange.paint } else { Ink.teal.paint }}/>
+    </linearGradient>
   </defs>
 }
 

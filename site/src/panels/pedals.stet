@@ -46,5 +46,11 @@ pub view Pedals() {
         "Press the treadle"
       }
     </button>
+    <p class="tape-key">
+      <span>"Drag the tape to see any second."</span>
+      <span><i class="moving"></i>"he moves"</span>
+      <span><i class="sewing"></i>"the needle sews"</span>
+      <span><i class="pausing"></i>"it pauses"</span>
+    </p>
   </div>
 }

@@ -19,7 +19,7 @@ pub table Thing | kind: Kind | title: Str {
   chair         | :loose     | "the chair"
   newspaper     | :loose     | "the newspaper"
   bicycle       | :loose     | "the bicycle"
-  pagne         | :loose     | "Afi’s pagne"
+  pagne         | :loose     | "Afi’s outfit"
   football      | :loose     | "the football"
   flag          | :loose     | "the corner flag"
   basket        | :loose     | "the basket"
