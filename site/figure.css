@@ -24,6 +24,7 @@
 .tongs { stroke: var(--pale-teal); stroke-width: 1.4 }
 
 .planning { cursor: crosshair; touch-action: pinch-zoom; outline-offset: -4px }
+.planning:focus:not(:focus-visible) { outline: none }
 .route-edge { stroke: var(--paper); stroke-width: 6; opacity: 0.85 }
 .route { stroke: var(--rust); stroke-width: 2.6; stroke-dasharray: 6 6 }
 .stop, .midpoint { fill: var(--paper); stroke: var(--ink); cursor: grab }

@@ -12,13 +12,14 @@ test "the obvious route acquires a bicycle, and a pause at the knee mends it" {
   expect tab.texts(css(".caption")) == ["Fig. 2. The customer has acquired a bicycle."]
   expect tab.texts(css(".legend")) == ["a, the bicycle."]
   expect tab.texts(css(".faults span")) == ["A stitch joined the right leg to the bicycle."]
-  expect tab.is_visible("To be unpicked")
+  expect tab.is_visible("To be unpicked") and tab.attribute(css(".stretched-thread"), "d") != ""
 
   tab.click("See 3.0 s")
   expect tab.value("Moment shown") == "15" and tab.count(css(".mishap")) > 0
   for _ in 0..6 { tab.click("Pause longer at stop 2") }
   expect tab.count(css(".mishap")) == 0
   expect sew_at_once(tab) == "Fig. 2. The customer has acquired trousers."
+  expect tab.attribute(css(".stretched-thread"), "d") == ""
   expect tab.is_visible("Clean work") and tab.count(css(".pin")) == 0
 }
 

@@ -4,6 +4,7 @@ import ./fitting { Fitting }
 import ./puppet { Layer }
 import ./route { Step }
 import ./sewing { Sewing }
+import ./things { belong_together }
 
 const dash_length = 5.0
 
@@ -52,10 +53,19 @@ pub fn stretched_thread(traces: [Trace], scene: [Layer]) -> Text {
   for stitch in traces {
     ends = stitch.holes.map(hole => scene[hole.layer].frame.place(hole.at))
     for index in 1..max(ends.size, 1) {
+      if is_one_cloth(scene[stitch.holes[index - 1].layer], scene[stitch.holes[index].layer]) {
+        continue
+      }
+
       (from, to) = (ends[index - 1], ends[index])
       if (to - from).length() > dash_length { path.add("M {from.svg()} L {to.svg()} ") }
     }
   }
 
   path
+}
+
+// The puppet's layers slide over each other at a hip or a knee, where real cloth would only bend.
+fn is_one_cloth(a: Layer, b: Layer) -> Bool {
+  belong_together(a.thing, b.thing) and a.limb != b.limb
 }
