@@ -6,6 +6,7 @@ import ../book/contents { Chapter }
 import ../state/notebook
 import ./exercise_text { turn_to }
 import ./pedals { inspect }
+import ./sharing { ShareButton }
 
 pub view Report() {
   live pins = plan.exercise.fitting.pins().size
@@ -47,6 +48,7 @@ pub view Report() {
       if notebook.work_on(plan.chapter).is_passed and plan.chapter.next() is some(next) {
         <button class="next" on.click={turn_to(next)}>"Next customer"</button>
       }
+      <ShareButton/>
     </div>
   </section>
 }

@@ -9,8 +9,8 @@ pub var chapter = notebook.last_chapter()
 pub var tick = 0
 pub var stops: Route = notebook.route_for(notebook.last_chapter())
 pub var history = undo.History<Route>.new()
-
 pub var selected: Int? = none
+pub var is_borrowed = false
 
 pub live exercise = @chapter.exercise
 pub live last_tick = @exercise.fitting.timetable.leaves_at * ticks_per_second
@@ -27,8 +27,15 @@ pub fn open(wanted: Chapter) {
   @stops = notebook.route_for(wanted)
   @history.clear()
   @selected = none
+  @is_borrowed = false
   @tick = 0
   notebook.note_chapter(wanted)
+}
+
+// Shows someone else's route. It isn't saved until it's worked on, and Undo brings back one's own.
+pub fn borrow_route(theirs: Route) {
+  @is_borrowed = theirs != @stops
+  @history.change(edit @stops, it => it = copy theirs)
 }
 
 pub fn show_tick(wanted: Int) { @tick = wanted.clamp(0, @last_tick) }
@@ -41,6 +48,7 @@ pub fn select(index: Int) {
 
 fn settle(selecting: Int) {
   select(selecting)
+  @is_borrowed = false
   notebook.note_route(@chapter, @stops)
 }
 

@@ -61,6 +61,7 @@ pub fn press() {
 pub fn finish() {
   @clock = @leaves_at + leaving_time
   @last_sewn = (plan.chapter, plan.stops)
+  if plan.is_borrowed { return }
   notebook.note_marks(plan.chapter, plan.result.is_clean(), plan.is_order_filled)
 }
 

@@ -1,0 +1,36 @@
+// A route always has the same result, so a link that holds the route can show a friend the result.
+import browser
+import router
+import ../book/contents { Chapter }
+import ../rules/notation { read_route, write_route }
+import ../state/plan
+import ../state/treadle
+
+task play_shared_route {
+  chapter = Chapter.from_name(router.query("exercise") else "") else return
+  stops = read_route(router.query("route") else "") else return
+  plan.open(chapter)
+  if not stops.is_empty() {
+    plan.borrow_route(stops)
+    treadle.press()
+  }
+
+  // Otherwise a reload would bring the friend's route back.
+  router.replace("?")
+}
+
+fn link() -> Text {
+  "{window.location.origin}{window.location.pathname}?exercise={plan.chapter.name}&route={write_route(plan.stops)}"
+}
+
+pub view ShareButton() {
+  var address = link()
+  var is_copied: Bool? = none
+
+  <button on.click={@is_copied = await Clipboard.write(@address)}>
+    if @is_copied == true { "Link copied" } else { "Copy a link to this" }
+  </button>
+  if @is_copied == false {
+    <input readonly aria-label="Link to copy" value={@address}/>
+  }
+}
