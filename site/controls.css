@@ -125,7 +125,8 @@
 
 .notes { display: grid; gap: 0.3rem; font-size: 0.98rem }
 .book details { margin: 0; padding: 0; border: 0 }
-.book summary { padding: 0.2rem 0; color: var(--deep-teal); font-weight: bold }
+.book details.keys { margin-top: -0.9rem; font-size: 0.98rem }
+.book summary { min-height: 0; padding: 0.2rem 0; color: var(--deep-teal); font-weight: bold }
 .book details > :not(summary) { margin: 0 0 0.3rem }
 
 @media (max-width: 36rem) {

@@ -2,6 +2,7 @@ import site
 import widgets/tabs
 import ./figure/plate { Plate }
 import ./panels/exercise_text { Brief, ChapterTabs, Notes }
+import ./panels/keyboard { KeyList }
 import ./panels/pedals { Pedals }
 import ./panels/published_timetable { PublishedTimetable }
 import ./panels/report { Report }
@@ -12,7 +13,7 @@ import ./state/treadle
 const config = site.Config { base: "./" }
 
 view Page() {
-  <main class="book light">
+  <main class="book light" on.keydown={keyboard.hear(event)}>
     <header class="masthead">
       <hgroup>
         <p>"A practical course, as taught in Lomé"</p>
@@ -43,5 +44,6 @@ view Margin() {
       <fieldset disabled={treadle.is_running}><RouteTable/></fieldset>
     }
     <Notes/>
+    <KeyList/>
   </div>
 }

@@ -1,0 +1,57 @@
+// The keys that work anywhere on the page. Those that aim the needle belong to the figure.
+import widgets/shortcuts { Command }
+import ../rules/route { ticks_per_second }
+import ../state/chalk
+import ../state/plan
+import ../state/treadle
+import ./pedals
+
+type Order = go_on | earlier | later | pause_longer | pause_less | remove | undo | redo | call_off
+
+const commands: List<Command<Order>> = [
+  Command { id: :go_on, label: "Press the treadle, skip or unpick", keys: "t" },
+  Command { id: :earlier, label: "Show a second earlier", keys: "," },
+  Command { id: :later, label: "Show a second later", keys: "." },
+  Command { id: :pause_longer, label: "Pause longer at the selected stop", keys: "p" },
+  Command { id: :pause_less, label: "Pause less", keys: "shift+p" },
+  Command { id: :remove, label: "Remove the stop", keys: "backspace" },
+  Command { id: :call_off, label: "Call off a drag", keys: "escape" },
+  Command { id: :undo, label: "Undo", keys: "mod+z" },
+  Command { id: :redo, label: "Redo", keys: "mod+shift+z" },
+]
+
+var listener = shortcuts.Listener()
+
+pub fn hear(event: KeyEvent) {
+  order = @listener.press(event, commands) else return
+
+  // A drag began from the route as it was, and would overwrite any other change.
+  chalk.put_down()
+  match order {
+    :go_on => if not event.repeat { pedals.go_on() }
+    :earlier => pedals.inspect(pedals.shown_tick - ticks_per_second)
+    :later => pedals.inspect(pedals.shown_tick + ticks_per_second)
+    else => if treadle.clock is none { change_route(order) }
+  }
+}
+
+fn change_route(order: Order) {
+  match (order, plan.selected) {
+    (:undo, _) => plan.undo_change()
+    (:redo, _) => plan.redo_change()
+    (:pause_longer, some(index)) => plan.adjust_stop(index, seconds: 1)
+    (:pause_less, some(index)) => plan.adjust_stop(index, seconds: -1)
+    (:remove, some(index)) => plan.remove_stop(index)
+    else => return
+  }
+}
+
+pub view KeyList() {
+  <details class="keys wide-only">
+    <summary>"Dragging, and the keys"</summary>
+    <p>
+      "Drag a stop to move it, or the small square between two stops to put in another. While the figure has the focus, the arrows aim, Enter marks a stop, and Shift with an arrow moves the selected one."
+    </p>
+    <shortcuts.Sheet commands={commands}/>
+  </details>
+}
