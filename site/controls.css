@@ -100,6 +100,8 @@
 .book .report .next { --button: var(--pale-teal); font-weight: bold }
 .diploma { padding: 0.6rem; border: 4px double var(--deep-teal); background: var(--pale-teal); text-align: center }
 
+.sound { margin-left: auto }
+
 /* The exercises are thumb tabs, standing on the rule under the title. */
 
 .masthead [role="tablist"] { gap: 0.3rem; margin: 0 0 -0.5rem; padding: 0; border: 0; box-shadow: none; overflow: visible }

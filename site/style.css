@@ -36,7 +36,7 @@ html, body, .book { background: var(--page); color: var(--ink) }
 .masthead {
   display: flex;
   flex-wrap: wrap;
-  gap: 0.5rem 2rem;
+  gap: 0.5rem;
   align-items: end;
   justify-content: space-between;
   margin-bottom: 1rem;

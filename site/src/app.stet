@@ -7,6 +7,7 @@ import ./panels/pedals { Pedals }
 import ./panels/published_timetable { PublishedTimetable }
 import ./panels/report { Report }
 import ./panels/route_table { RouteTable }
+import ./panels/sound { SoundSwitch }
 import ./state/plan
 import ./state/treadle
 
@@ -19,6 +20,7 @@ view Page() {
         <p>"A practical course, as taught in Lomé"</p>
         <h1>"Trousers While You Wait"</h1>
       </hgroup>
+      <SoundSwitch/>
       <ChapterTabs/>
     </header>
     <tabs.Panel id="exercises" class="spread">

@@ -40,3 +40,18 @@ test "the tape shows when he moves, and when the needle sews and pauses" {
   )
   expect spans == ["2-3 4-5 7-8 13-14", "0-2 5-8", "2-5"]
 }
+
+test "the sound stays off after a reload" {
+  tab = open_tab("/")
+  tab.click("Turn the sound off")
+  tab.reload()
+  expect tab.is_visible("Turn the sound on")
+}
+
+test "the page survives random use" {
+  set_time_limit(120s)
+  tab = open_tab("/")
+  tab.set_frame_rate(4)
+  mark_first_seam(tab)
+  tab.run_random_steps(80)
+}
