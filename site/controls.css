@@ -73,7 +73,6 @@
 
 .stamp {
   justify-self: center;
-  margin: 0.4rem 0 0.6rem;
   padding: 0.15rem 0.9rem;
   border: 4px double;
   color: var(--rust);
@@ -88,6 +87,8 @@
 .report .faults { display: grid; gap: 0.25rem; margin: 0; padding: 0 }
 .report .faults:empty { display: none }
 .faults li { display: grid; grid-template-columns: 4.8rem 1fr; align-items: baseline; justify-items: start; margin: 0 }
+.report p { margin-block: 0 }
+.report .stamp { margin-block: 0.4rem 0.6rem }
 .remark { font-style: italic }
 
 @media (prefers-reduced-motion: no-preference) {
@@ -128,10 +129,14 @@
 .notes { display: grid; gap: 0.3rem; font-size: 0.98rem }
 .book details { margin: 0; padding: 0; border: 0 }
 .book details.keys { margin-top: -0.9rem; font-size: 0.98rem }
+.keys dl > * { padding-block: 0.15rem; border-color: var(--rule) }
+.keys kbd kbd { border: 1px solid var(--rule); background: var(--paper); color: var(--ink); font-size: 0.9rem }
 .book summary { min-height: 0; padding: 0.2rem 0; color: var(--deep-teal); font-weight: bold }
 .book details > :not(summary) { margin: 0 0 0.3rem }
 
 @media (max-width: 36rem) {
+  .masthead hgroup { flex: 1 1 12rem }
+  .book .masthead p { font-size: 0.68rem; letter-spacing: 0.08em }
   .masthead [role="tablist"] { width: 100% }
   .masthead [role="tab"] { flex: 1; min-width: 0 }
   .pedals { grid-template-columns: minmax(0, 1fr) }

@@ -83,7 +83,7 @@ pub const seafront: List<Mark> = [
 ]
 
 pub const signboard: List<Mark> = [
-  line("M -460,-560 L -460,-326 M -290,-560 L -290,-326"),
+  line("M -460,-900 L -460,-326 M -290,-900 L -290,-326"),
   area(:teal, "M -492,-326 L -258,-326 -258,-252 -492,-252 Z"),
   line("M -486,-320 L -264,-320 -264,-258 -486,-258 Z", ink: :paper),
 ]

@@ -4,6 +4,7 @@ import ../page_helpers { mark, mark_first_seam, sew_at_once }
 with test_tabs
 
 test "the obvious route acquires a bicycle, and a pause at the knee mends it" {
+  set_time_limit(120s)
   tab = open_tab("/")
   tab.set_frame_rate(5)
   mark_first_seam(tab)

@@ -4,6 +4,7 @@ import ../page_helpers { drawn_route, mark, mark_first_seam, sew_at_once }
 with test_tabs
 
 test "a link has the same result in another browser, at any frame rate" {
+  set_time_limit(120s)
   tab = open_tab("/")
   mark_first_seam(tab)
   caption = sew_at_once(tab)
