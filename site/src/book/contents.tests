@@ -1,7 +1,7 @@
 import ../art/geometry { Point }
 import ../rules/departure { departure_at, leaving_time, would_be_hidden }
 import ../rules/puppet { extent_of }
-import ../rules/route { seconds_at, steps_of, stop, ticks_per_second }
+import ../rules/route { Route, seconds_at, steps_of, stop, ticks_per_second }
 import ../rules/threads { holes_in, stretched_thread, traces_of }
 
 test "a clean solution allows for an unsteady hand" {
@@ -42,12 +42,16 @@ test "no stitch closes a tight seam's pin while its knee is below the lap" {
   }
 }
 
+fn route_from(numbers: [(i8, i8, u8)]) -> Route {
+  numbers.map(((x, y, pause)) => stop(Int(x) * 2 + 60, Int(y) * 2, pause: Int(pause) % 3))
+}
+
 test "whatever the route, each thing leaves with him, on its stitch or its thread" (
   chapter: Chapter,
   numbers: List<(i8, i8, u8)>,
 ) {
   fitting = chapter.exercise.fitting
-  stops = numbers.map(((x, y, pause)) => stop(Int(x) * 2 + 60, Int(y) * 2, pause: Int(pause) % 3))
+  stops = route_from(numbers)
   result = outcome_of(fitting, stops)
   scene = departure_at(leaving_time, fitting, result)
   just_risen = departure_at(1.2, fitting, result)
@@ -69,5 +73,19 @@ test "whatever the route, each thing leaves with him, on its stitch or its threa
       layers => extent_of(layers.filter(layer => layer.thing == caught.thing)).left
     )
     expect (travel[1] - travel[0]).is_near(290, 1)
+  }
+}
+
+test "whatever the route, each stitch goes through what the figure shows there, and nobody" (
+  chapter: Chapter,
+  numbers: List<(i8, i8, u8)>,
+) {
+  fitting = chapter.exercise.fitting
+  sewing = outcome_of(fitting, route_from(numbers)).sewing
+  for stitch in sewing.stitches {
+    shown = fitting.scene_at(F64(stitch.tick) / 5.0, sewing.closed_by(stitch.tick - 1))
+    under = shown.filter(layer => layer.covers(stitch.at.point())).map(layer => layer.thing)
+    expect stitch.through == under.reversed()
+    expect not under.any(thing => thing is :customer | :friend | :hen | :goat)
   }
 }

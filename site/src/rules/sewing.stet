@@ -24,15 +24,30 @@ pub fn sew(fitting: Fitting, route: [Stop]) -> Sewing {
       and stitch.tick < fitting.timetable.leaves_at * ticks_per_second
   }
 
+  // The tailor skips none of those moments without recording that he held the stitch.
+  claim every tick in 0..min(steps_of(route).size, fitting.timetable.leaves_at * ticks_per_second) {
+    if steps_of(route)[tick].is_down { accounts_for(result, tick) }
+  }
+
   var sewing = Sewing {}
   pins = fitting.pins()
-  for tick, step in steps_of(route) {
+  steps = steps_of(route)
+  for tick, step in steps {
+    invariant every earlier in 0..min(tick, fitting.timetable.leaves_at * ticks_per_second) {
+      if steps[earlier].is_down { accounts_for(sewing, earlier) }
+    }
+
     if step.is_down and tick < fitting.timetable.leaves_at * ticks_per_second {
       sewing.plunge(sewing.scene_met_at(tick, fitting), pins, tick, step.at)
     }
   }
 
   sewing
+}
+
+spec fn accounts_for(sewing: Sewing, tick: Int) -> Bool {
+  (any stitch in sewing.stitches { stitch.tick == tick })
+    or (any held in sewing.held { held.tick == tick })
 }
 
 // The scene that the needle comes down on in this tick.
@@ -52,10 +67,11 @@ fn Sewing.plunge(edit self, scene: [Layer], pins: [Pin], tick: Int, at: Spot) {
   // The needle stays up if anyone is under it, even out of sight. Otherwise it makes one stitch,
   // through all that's there and nothing else.
   claim if would_hurt {
-    @stitches == old @stitches
+    @stitches == old @stitches and @held == old @held + [Held { tick, at }]
   } else {
     @stitches.last() is some(made)
       and @stitches == old @stitches + [made]
+      and @held == old @held
       and made.tick == tick
       and made.at == at
       and every thing: Thing {
