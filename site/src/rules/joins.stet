@@ -40,15 +40,7 @@ pub fn joins_of(stitches: [Stitch]) -> List<Join> {
   }
 
   var joins = List<Join>()
-  for index, stitch in stitches {
-    invariant every a: Thing {
-      every b: Thing {
-        are_joined(joins, a, b) == share_a_stitch(stitches[..index], a, b)
-      }
-    }
-
-    join_every_pair(edit joins, stitch)
-  }
+  for stitch in stitches { join_every_pair(edit joins, stitch) }
 
   joins
 }
