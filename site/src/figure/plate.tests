@@ -1,0 +1,39 @@
+import test_tabs { BrowserTab, css, open_tab, wait }
+import ../page_helpers { mark, sew_at_once }
+
+with test_tabs
+
+// The x and y at the end of an element's transform.
+fn place_of(tab: BrowserTab, selector: Str) -> Text {
+  transform = tab.attribute(css(selector), "transform") else panic("it has no transform")
+  transform.replace("(", " ").replace(")", "").words().list().last() else ""
+}
+
+test "the pins move with the leg, and what's behind the leg shows through it" {
+  tab = open_tab("/")
+  knee_pin = ":nth-child(5 of .pin)"
+  expect place_of(tab, knee_pin) == "162.0,32.0"
+  tab.click("Crosses his legs.")
+  expect place_of(tab, knee_pin) == "112.0,46.0"
+  tab.click("Leans over to greet her.")
+  expect place_of(tab, ".hidden-parts [data-thing=bicycle]") == "184.0,215.0"
+}
+
+test "the needle waits at the stop where it was told to" {
+  tab = open_tab("/?exercise=clerk&route=69.8.0_162.32.6_142.163.0")
+  tab.set_frame_rate(5)
+  wait(3s)
+  expect place_of(tab, ".needle-head") == "162.0,32.0"
+  wait(2s)
+  expect place_of(tab, ".needle-head") == "162.0,32.0"
+}
+
+test "he leaves with the chair if it's sewn on, and that earns no pass" {
+  tab = open_tab("/")
+  mark(tab, 100, 48)
+  expect sew_at_once(tab) == "Fig. 2. The customer has acquired a chair."
+  expect place_of(tab, ".scene [data-thing=yoke]") == "290.0,-126.0"
+  chair = tab.bounding_box(css(".scene [data-thing=chair]"))
+  expect chair.overlaps(tab.bounding_box(css(".scene [data-thing=yoke]")))
+  expect tab.count(css("[role=tab] svg")) == 0 and not tab.is_visible("Next customer")
+}
