@@ -52,3 +52,15 @@ test "each exercise keeps its own route, and turning the page stops the machine"
   tab.click("Exercise 1")
   expect drawn_route(tab) == "69,8 162,32 142,163"
 }
+
+test "two tabs on different exercises don't lose each other's work" {
+  (first, second) = (open_tab("/"), open_tab("/"))
+  second.click("Exercise 2")
+  mark(first, 0, 100)
+  mark(second, 20, 150)
+  mark(first, 40, 100)
+  first.reload()
+  expect drawn_route(first) == "20,150"
+  first.click("Exercise 1")
+  expect drawn_route(first) == "0,100 40,100"
+}
