@@ -1,5 +1,8 @@
 import ../art/geometry { Point }
+import ../route_helpers { scribbles }
 import ../rules/departure { departure_at, leaving_time, would_be_hidden }
+import ../rules/fitting { Fitting }
+import ../rules/pose { floor }
 import ../rules/puppet { extent_of }
 import ../rules/route { Route, seconds_at, steps_of, stop, ticks_per_second }
 import ../rules/threads { holes_in, stretched_thread, traces_of }
@@ -46,12 +49,7 @@ fn route_from(numbers: [(i8, i8, u8)]) -> Route {
   numbers.map(((x, y, pause)) => stop(Int(x) * 2 + 60, Int(y) * 2, pause: Int(pause) % 3))
 }
 
-test "whatever the route, each thing leaves with him, on its stitch or its thread" (
-  chapter: Chapter,
-  numbers: List<(i8, i8, u8)>,
-) {
-  fitting = chapter.exercise.fitting
-  stops = route_from(numbers)
+fn expect_all_to_leave(fitting: Fitting, stops: Route) {
   result = outcome_of(fitting, stops)
   scene = departure_at(leaving_time, fitting, result)
   just_risen = departure_at(1.2, fitting, result)
@@ -62,8 +60,13 @@ test "whatever the route, each thing leaves with him, on its stitch or its threa
     ends = [caught.thing, caught.holder]
       .filter_map(thing => holes.last_where(hole => scene[hole.layer].thing == thing))
       .map(hole => scene[hole.layer].frame.place(hole.at))
+    is_on_thread = (ends[0] - ends[1]).length() <= 5.0 or thread.contains(ends[0].svg())
+    lowest = extent_of(scene.filter(layer => layer.thing == caught.thing)).bottom
     if would_be_hidden(caught) {
-      expect (ends[0] - ends[1]).length() <= 5.0 or thread.contains(ends[0].svg())
+      expect is_on_thread
+    } else if lowest.is_near(floor, 0.001) {
+      // The floor holds it up, straight above its stitch.
+      expect is_on_thread and ends[0].x.is_near(ends[1].x, 0.001) and ends[0].y < ends[1].y + 0.001
     } else {
       expect (ends[0] - ends[1]).length() < 0.001
     }
@@ -74,6 +77,20 @@ test "whatever the route, each thing leaves with him, on its stitch or its threa
     )
     expect (travel[1] - travel[0]).is_near(290, 1)
   }
+}
+
+test "whatever the route, each thing leaves with him, on its stitch or its thread" (
+  chapter: Chapter,
+  numbers: List<(i8, i8, u8)>,
+  seed: u32,
+) {
+  fitting = chapter.exercise.fitting
+  expect_all_to_leave(fitting, route_from(numbers))
+  for stops in scribbles(fitting, seed, 4) { expect_all_to_leave(fitting, stops) }
+}
+
+test "a chair that's sewn to a crossed ankle is dragged along the floor" {
+  expect_all_to_leave(traveller.exercise.fitting, [stop(-36, -7), stop(-6, 95), stop(-81, -88)])
 }
 
 test "whatever the route, each stitch goes through what the figure shows there, and nobody" (

@@ -3,6 +3,7 @@ import math { tau }
 import ../art/geometry { Point }
 import ../art/shop
 import ../rules/pose { floor }
+import ../rules/puppet { Extent }
 import ./layers { Cutout, Marks }
 
 const corner = Point(-510, -350)
@@ -18,10 +19,23 @@ pub fn point_of(event: PointerEvent) -> Point {
   corner + Point(event.x, event.y) * (size.x / event.width)
 }
 
-// The transform that makes room for a standing man, as `share` goes from 0 to 1.
+// To make room for a standing man, the picture shrinks by this much toward this point.
+const full_shrink = 0.24
+const still_point = Point(corner.x, 140)
+
+// The transform that does so, as `share` goes from 0 to 1.
 pub fn drawn_back(share: F64) -> Text {
-  shrink = 0.24 * share
-  "translate({(Point(corner.x, 140) * shrink).svg()}) scale({(1.0 - shrink).to_fixed(3)})"
+  shrink = full_shrink * share
+  "translate({(still_point * shrink).svg()}) scale({(1.0 - shrink).to_fixed(3)})"
+}
+
+// The part of the shop that's inside the frame once the picture has shrunk.
+pub const last_figure = part_shown(full_shrink)
+
+fn part_shown(shrink: F64) -> Extent {
+  from = (corner - still_point * shrink) / (1.0 - shrink)
+  to = from + size / (1.0 - shrink)
+  Extent { left: from.x, right: to.x, top: from.y, bottom: to.y }
 }
 
 pub view Backdrop() {

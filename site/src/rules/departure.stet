@@ -5,7 +5,7 @@ import ./fitting { Fitting, widest_sag }
 import ./joins { Catch }
 import ./outcome { Outcome }
 import ./pose { Bend, Pose, floor, standing }
-import ./puppet { Layer, Limb, extent_of, layers_of }
+import ./puppet { Extent, Layer, Limb, extent_of, layers_of }
 import ./threads { holes_in }
 import ./timetable { goes_with, is_carried }
 
@@ -33,7 +33,13 @@ pub fn departure_at(seconds: F64, fitting: Fitting, result: Outcome) -> List<Lay
   for caught in result.catches {
     as_sewn = result.sewing.scene_met_at(caught.join.tick, fitting)
     var hung = hang(caught, as_sewn, scene, 0.07 + 0.04 * stride(walked))
-    if would_be_hidden(caught) { procession.add(edit hung, caught.join.at.x > 0) }
+    if would_be_hidden(caught) {
+      // The width is taken as it was sewn, so that a thing doesn't change sides as it swings.
+      sewn = extent_of(as_sewn.filter(layer => goes_with(layer.thing, caught.thing)))
+      procession.add(edit hung, sewn.right - sewn.left, caught.join.at.x > 0)
+    }
+
+    keep_in_view(edit hung, procession.middle)
     for edit layer in scene {
       target = hung.first_where(it => it.thing == layer.thing) else continue
       layer.frame += (target.frame - layer.frame) * risen
@@ -115,18 +121,24 @@ pub fn would_be_hidden(caught: Catch) -> Bool {
 // `right` are how far it is from his middle to the next free place.
 type Procession { middle: F64, left: F64 = 110.0, right: F64 = 96.0 }
 
-const room_on_right = 490.0
-
-fn Procession.add(edit self, edit layers: List<Layer>, prefers_right: Bool) {
+fn Procession.add(edit self, edit layers: List<Layer>, width: F64, prefers_right: Bool) {
   extent = extent_of(layers)
-
-  // The width is taken upright, so that a thing doesn't change sides as it swings.
-  upright = extent_of(layers.map(layer => Layer { ..layer, frame: Frame(Point(0, 0)) }))
-  width = upright.right - upright.left
-  goes_right = prefers_right and @right + width <= room_on_right
+  goes_right = prefers_right and @right + width <= room.right
   across = if goes_right { @middle + @right - extent.left } else { @middle - @left - extent.right }
   if goes_right { @right += width } else { @left += width }
-  for edit layer in layers {
-    layer.frame.origin += Point(across, min(floor - extent.bottom, 0.0))
-  }
+  for edit layer in layers { layer.frame.origin.x += across }
+}
+
+// The space that the last figure has for what he leaves with. Its sides are measured from his
+// middle.
+const room = Extent { left: -780.0, right: 490.0, top: -490.0, bottom: floor }
+
+// A thing that would hang through the floor or out of the figure stops there, and the thread gives.
+fn keep_in_view(edit layers: List<Layer>, middle: F64) {
+  extent = extent_of(layers)
+  shift = Point(
+    max(middle + room.left - extent.left, 0.0) + min(middle + room.right - extent.right, 0.0),
+    max(room.top - extent.top, 0.0) + min(room.bottom - extent.bottom, 0.0),
+  )
+  for edit layer in layers { layer.frame.origin += shift }
 }

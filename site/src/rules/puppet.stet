@@ -20,18 +20,20 @@ pub fn Layer.covers(self, point: Point) -> Bool {
   @drawing.marks.any(mark => mark.covers(local))
 }
 
-pub data Extent { left: F64, right: F64, bottom: F64 }
+pub data Extent { left: F64, right: F64, top: F64, bottom: F64 }
 
 pub fn extent_of(layers: [Layer]) -> Extent {
-  var left = F64.max_value(), right = F64.min_value(), bottom = F64.min_value()
+  var left = F64.max_value(), right = F64.min_value()
+  var top = F64.max_value(), bottom = F64.min_value()
   for layer in layers {
     for corner in layer.drawing.marks.flat_map(mark => mark.corners()) {
       point = layer.frame.place(corner)
-      (left, right, bottom) = (min(left, point.x), max(right, point.x), max(bottom, point.y))
+      (left, right) = (min(left, point.x), max(right, point.x))
+      (top, bottom) = (min(top, point.y), max(bottom, point.y))
     }
   }
 
-  Extent { left, right, bottom }
+  Extent { left, right, top, bottom }
 }
 
 pub data Outfit { face: Drawing, hat: Drawing?, has_patch: Bool = false, has_turn_up: Bool = false }

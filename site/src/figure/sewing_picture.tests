@@ -1,0 +1,71 @@
+import test_tabs { BoundingBox, css, open_tab }
+import ../book/contents { Chapter }
+import ../route_helpers { scribbles }
+import ../rules/notation { read_route }
+import ../rules/outcome { outcome_of }
+import ../rules/departure { leaving_time }
+import ../rules/pose { floor }
+import ../rules/puppet { extent_of }
+import ../rules/route { Stop }
+import ../rules/things { Thing }
+import ../rules/timetable { goes_with }
+import ./workshop { last_figure }
+
+// Routes that put `thing` at an edge of the last figure. The first three once put it outside.
+table Awkward        | chapter: Chapter | thing: Thing | route: Str {
+  under_the_floor    | :traveller       | :chair       | "-36.-7.0_-6.95.0_-81.-88.0"
+  on_a_crossed_ankle | :clerk           | :chair       | "-55.194.8_-40.179.2_-54.-190.0"
+  far_right          | :goalkeeper      | :flag        | "-96.-270.1_215.-72.0_-122.-267.0_260.8.0_447.-68.0"
+  far_left           | :traveller       | :suitcase    | "151.-215.7_-134.184.0_196.-186.0"
+  high_up            | :trombonist      | :chair       | "-189.35.8_100.-268.0_150.162.1"
+}
+
+fn expect_in_last_figure(chapter: Chapter, stops: [Stop]) {
+  result = outcome_of(chapter.exercise.fitting, stops)
+  scene = departure_at(leaving_time, chapter.exercise.fitting, result)
+  for layer in scene {
+    is_caught = result.acquired().any(thing => goes_with(layer.thing, thing))
+    if not is_caught and not layer.thing.is_worn() and layer.thing != :customer { continue }
+
+    // An extent goes by the middle of a thick stroke, and the thickest reaches this much further.
+    ink = 10.0
+    extent = extent_of([layer])
+    expect last_figure.left <= extent.left - ink and extent.right + ink <= last_figure.right
+    expect last_figure.top <= extent.top - ink and extent.bottom + ink <= last_figure.bottom
+    expect not is_caught or extent.bottom <= floor + 0.001
+  }
+}
+
+test "whatever the route, he and all that he leaves with are in the last figure" (seed: u32) {
+  for chapter in Chapter.all {
+    for stops in scribbles(chapter.exercise.fitting, seed, 2) {
+      expect_in_last_figure(chapter, stops)
+    }
+  }
+}
+
+test "the awkward routes leave everything in the last figure" {
+  awkward = each(Awkward.all)
+  expect_in_last_figure(awkward.chapter, read_route(awkward.route) else panic("it's mistyped"))
+}
+
+fn is_inside(box: BoundingBox, frame: BoundingBox) -> Bool {
+  frame.x <= box.x
+    and box.x + box.width <= frame.x + frame.width
+    and frame.y <= box.y
+    and box.y + box.height <= frame.y + frame.height
+}
+
+test "the browser draws an awkward catch and its letter inside the frame" with test_tabs {
+  set_time_limit(120s)
+  awkward = each(Awkward.all)
+  tab = open_tab("/?exercise={awkward.chapter.name}&route={awkward.route}")
+  tab.click("Skip to the end")
+  expect tab.has_text(css(".legend"), awkward.thing.title)
+  for width in [1280, 390] {
+    tab.resize(width, 800)
+    frame = tab.bounding_box(css(".plate"))
+    expect is_inside(tab.bounding_box(css(".scene [data-thing={awkward.thing.name}]")), frame)
+    expect tab.bounding_boxes(css(".callout circle")).all(box => is_inside(box, frame))
+  }
+}
