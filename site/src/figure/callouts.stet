@@ -2,6 +2,7 @@
 import ../art/geometry { Point }
 import ../rules/puppet { Layer }
 import ../rules/things { Thing }
+import ./workshop { last_figure }
 
 // A point on the thing's own drawing, and the way from there to its letter.
 table leader(thing: Thing) -> (Point, Point) {
@@ -24,14 +25,41 @@ table leader(thing: Thing) -> (Point, Point) {
 
 fn letter(index: Int) -> Text { "{Char(u8(97 + index))}" }
 
-pub view Callouts(named: [Thing], scene: [Layer]) {
-  for index, thing in named key index {
+const radius = 13.0
+
+// The letter for `named[index]` is printed `at` one point, and has a line to the `tip` on the thing.
+pub data Callout { key index: Int, at: Point, tip: Point }
+
+// A letter moves in from the edge of the figure, and aside if an earlier one has its place.
+pub fn callouts_for(named: [Thing], scene: [Layer]) -> List<Callout> {
+  var callouts = List<Callout>()
+  for index, thing in named {
     layer = scene.first_where(it => it.thing == thing) else continue
     (from, way) = leader(thing)
-    <g class="callout" transform="translate({(layer.frame.place(from) + way).svg()})">
-      <path d="M 0,0 L {(-way).svg()}"/>
-      <circle r="13"/>
-      <text y="6.5">{letter(index)}</text>
+    tip = layer.frame.place(from)
+    var at = inside_frame(tip + way)
+    inward = if at.x > 0.0 { -radius } else { radius }
+    while callouts.any(other => (other.at - at).length() < 2.0 * radius) { at.x += inward }
+    callouts.push(Callout { index, at, tip })
+  }
+
+  callouts
+}
+
+fn inside_frame(at: Point) -> Point {
+  margin = radius + 2.0
+  Point(
+    at.x.clamp(last_figure.left + margin, last_figure.right - margin),
+    at.y.clamp(last_figure.top + margin, last_figure.bottom - margin),
+  )
+}
+
+pub view Callouts(named: [Thing], scene: [Layer]) {
+  for callout in callouts_for(named, scene) {
+    <g class="callout" transform="translate({callout.at.svg()})">
+      <path d="M 0,0 L {(callout.tip - callout.at).svg()}"/>
+      <circle r={radius}/>
+      <text y="6.5">{letter(callout.index)}</text>
     </g>
   }
 }

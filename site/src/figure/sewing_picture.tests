@@ -9,15 +9,18 @@ import ../rules/puppet { extent_of }
 import ../rules/route { Stop }
 import ../rules/things { Thing }
 import ../rules/timetable { goes_with }
+import ./callouts { callouts_for }
 import ./workshop { last_figure }
 
-// Routes that put `thing` at an edge of the last figure. The first three once put it outside.
+// Routes that leave `thing` in an awkward place. The first three once put it outside the figure,
+// and the last put its letter on top of the chair's.
 table Awkward        | chapter: Chapter | thing: Thing | route: Str {
   under_the_floor    | :traveller       | :chair       | "-36.-7.0_-6.95.0_-81.-88.0"
   on_a_crossed_ankle | :clerk           | :chair       | "-55.194.8_-40.179.2_-54.-190.0"
   far_right          | :goalkeeper      | :flag        | "-96.-270.1_215.-72.0_-122.-267.0_260.8.0_447.-68.0"
   far_left           | :traveller       | :suitcase    | "151.-215.7_-134.184.0_196.-186.0"
   high_up            | :trombonist      | :chair       | "-189.35.8_100.-268.0_150.162.1"
+  behind_the_chair   | :traveller       | :suitcase    | "134.59.1_-173.182.0"
 }
 
 fn expect_in_last_figure(chapter: Chapter, stops: [Stop]) {
@@ -33,6 +36,15 @@ fn expect_in_last_figure(chapter: Chapter, stops: [Stop]) {
     expect last_figure.left <= extent.left - ink and extent.right + ink <= last_figure.right
     expect last_figure.top <= extent.top - ink and extent.bottom + ink <= last_figure.bottom
     expect not is_caught or extent.bottom <= floor + 0.001
+  }
+
+  // A letter is on a disc that's 26 across.
+  letters = callouts_for(result.acquired(), scene).map(callout => callout.at)
+  expect letters.size == result.acquired().size
+  for index, at in letters {
+    expect last_figure.left <= at.x - 13.0 and at.x + 13.0 <= last_figure.right
+    expect last_figure.top <= at.y - 13.0 and at.y + 13.0 <= last_figure.bottom
+    expect letters[..index].all(other => (other - at).length() >= 26.0)
   }
 }
 
@@ -66,6 +78,7 @@ test "the browser draws an awkward catch and its letter inside the frame" with t
     tab.resize(width, 800)
     frame = tab.bounding_box(css(".plate"))
     expect is_inside(tab.bounding_box(css(".scene [data-thing={awkward.thing.name}]")), frame)
-    expect tab.bounding_boxes(css(".callout circle")).all(box => is_inside(box, frame))
+    letters = tab.bounding_boxes(css(".callout circle"))
+    expect letters.size == tab.count(css(".legend i")) and letters.all(box => is_inside(box, frame))
   }
 }
