@@ -4,7 +4,8 @@ import ../rules/departure { departure_at, leaving_time, would_be_hidden }
 import ../rules/fitting { Fitting }
 import ../rules/pose { floor }
 import ../rules/puppet { extent_of }
-import ../rules/route { Route, seconds_at, steps_of, stop, ticks_per_second }
+import ../rules/route { Pause, Route, seconds_at, steps_of, stop, ticks_per_second }
+import ../rules/things { Thing }
 import ../rules/threads { holes_in, stretched_thread, traces_of }
 
 test "a clean solution allows for an unsteady hand" {
@@ -105,4 +106,31 @@ test "whatever the route, each stitch goes through what the figure shows there, 
     expect stitch.through == under.reversed()
     expect not under.any(thing => thing is :customer | :friend | :hen | :goat)
   }
+}
+
+// What a single stitch at (x, y) goes through at this second, or none if the tailor holds it.
+fn one_stitch(chapter: Chapter, second: Pause, x: Int, y: Int) -> List<Thing>? {
+  sewing = outcome_of(chapter.exercise.fitting, [stop(x, y, pause: second)]).sewing
+  expect sewing.stitches.size + sewing.held.size == 1
+  sewing.stitches.first()?.through
+}
+
+test "the tailor spares Afi's face, arm and foot, and sews her skirt" {
+  expect one_stitch(:clerk, 0, 430, -185) is none
+  expect one_stitch(:clerk, 0, 364, -55) is none
+  expect one_stitch(:clerk, 0, 414, 200) is none
+  expect one_stitch(:bridegroom, 18, 200, -185) is none
+  expect one_stitch(:clerk, 0, 430, -20) == [:pagne]
+}
+
+test "the tailor spares the hen and the goat, and sews the goat's coat" {
+  expect one_stitch(:egg_merchant, 0, -128, 0) is none
+  expect one_stitch(:egg_merchant, 4, -128, 0) == [:patch, :left_outer]
+  expect one_stitch(:traveller, 0, 270, 85) is none
+  expect one_stitch(:traveller, 0, 380, 130) == [:goat_coat]
+}
+
+test "the tailor spares a goat's leg that's out of sight behind the customer's" {
+  expect one_stitch(:traveller, 5, 126, 175) is none
+  expect one_stitch(:traveller, 15, 126, 175) == [:right_inner]
 }

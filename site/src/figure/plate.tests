@@ -1,4 +1,5 @@
 import test_tabs { BrowserTab, css, open_tab, wait }
+import ../art/marks { Ink }
 import ../page_helpers { mark, sew_at_once }
 
 with test_tabs
@@ -36,4 +37,15 @@ test "he leaves with the chair if it's sewn on, and that earns no pass" {
   chair = tab.bounding_box(css(".scene [data-thing=chair]"))
   expect chair.overlaps(tab.bounding_box(css(".scene [data-thing=yoke]")))
   expect tab.count(css("[role=tab] svg")) == 0 and not tab.is_visible("Next customer")
+}
+
+// He's drawn outside the scene, so only the machine's reach keeps the needle off him.
+test "no stop can be marked on the tailor" {
+  tab = open_tab("/")
+  mark(tab, -428, -88)
+  furthest = tab.bounding_box(css(".stop circle"))
+  skin = tab.bounding_boxes(
+    css("#plan :is([fill='{Ink.skin.paint}'], [stroke='{Ink.skin.paint}']):not([data-thing] *)")
+  )
+  expect skin.all(box => box.x + box.width < furthest.x)
 }

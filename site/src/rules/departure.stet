@@ -108,7 +108,7 @@ fn hang(caught: Catch, as_sewn: [Layer], scene: [Layer], tilt: F64) -> List<Laye
   as_sewn.filter(layer => goes_with(layer.thing, caught.thing)).map(layer => {
     // The far end is tipped up, as it would be by a tug.
     tipped = Frame(hook, tilt: if layer.frame.origin.x > stitch.x { -tilt } else { tilt })
-    Layer { ..layer, frame: tipped.moved_to(-stitch).carry(layer.frame) }
+    layer.placed(tipped.moved_to(-stitch).carry(layer.frame))
   })
 }
 

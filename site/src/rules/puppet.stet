@@ -13,7 +13,17 @@ pub table Limb | outer: Thing | inner: Thing | is_left: Bool | is_thigh: Bool {
 }
 
 // One drawing in its place. A piece of the trousers also says which limb it's on.
-pub data Layer { thing: Thing, drawing: Drawing, frame: Frame, limb: Limb? = none }
+pub type Layer { pub readonly thing: Thing, pub readonly drawing: Drawing, pub frame: Frame, pub readonly limb: Limb? = none }
+  // A person or an animal can't be drawn in a scene except as a living thing.
+  claim @drawing.is_alive == @thing.is_alive()
+
+pub fn Layer.new(thing: Thing, drawing: Drawing, frame: Frame) -> Layer {
+  proved require drawing.is_alive == thing.is_alive()
+
+  Layer { thing, drawing, frame }
+}
+
+pub fn Layer.placed(self, frame: Frame) -> Layer { Layer { ..self, frame } }
 
 pub fn Layer.covers(self, point: Point) -> Bool {
   local = @frame.find(point) else return false
@@ -36,7 +46,10 @@ pub fn extent_of(layers: [Layer]) -> Extent {
   Extent { left, right, top, bottom }
 }
 
-pub data Outfit { face: Drawing, hat: Drawing?, has_patch: Bool = false, has_turn_up: Bool = false }
+pub type Face = Drawing where it.is_alive
+pub type Garment = Drawing where not it.is_alive
+
+pub data Outfit { face: Face, hat: Garment?, has_patch: Bool = false, has_turn_up: Bool = false }
 
 // The layers of a man, from back to front. `sag` says how far a limb's inner piece hangs open.
 pub fn layers_of(outfit: Outfit, pose: Pose, sag: fn(Limb) -> F64) -> List<Layer> {
@@ -57,6 +70,8 @@ fn length_of(limb: Limb) -> F64 {
 }
 
 fn piece(pose: Pose, limb: Limb, thing: Thing, drawing: Drawing) -> Layer {
+  proved require not thing.is_alive() and not drawing.is_alive
+
   bend = bend_of(pose, limb)
   hip = Point(if limb.is_left { -36.0 } else { 36.0 }, 0)
   (from, to) = if limb.is_thigh { (hip, bend.joint) } else { (bend.joint, bend.end) }

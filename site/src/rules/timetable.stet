@@ -70,8 +70,8 @@ pub fn Timetable.props_at(self, seconds: F64, in_front: Bool) -> List<Layer> {
   for prop in Prop.all {
     if prop.is_in_front != in_front { continue }
     frame = @frame_at(prop, seconds) else continue
-    if prop.wearer is some((thing, drawing)) { layers.push(Layer { thing, drawing, frame }) }
-    layers.push(Layer { thing: prop.thing, drawing: prop.drawing, frame })
+    if prop.wearer is some((thing, drawing)) { layers.push(Layer(thing, drawing, frame)) }
+    layers.push(Layer(prop.thing, prop.drawing, frame))
   }
 
   layers
