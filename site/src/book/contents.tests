@@ -134,3 +134,13 @@ test "the tailor spares a goat's leg that's out of sight behind the customer's" 
   expect one_stitch(:traveller, 5, 126, 175) is none
   expect one_stitch(:traveller, 15, 126, 175) == [:right_inner]
 }
+
+test "a shoe that's sewn to its trouser leg spoils work that's otherwise clean" {
+  exercise = traveller.exercise
+  var stops = copy exercise.solution
+  (shoe, index, x) = each((Thing.left_shoe, 2, -139), (Thing.right_shoe, 6, 139))
+  stops.insert(index, stop(x, 181))
+  result = outcome_of(exercise.fitting, stops)
+  expect result.open_pins.is_empty() and result.acquired().is_empty() and not result.is_clean()
+  expect result.mishaps().map(join => join.second) == [shoe, shoe]
+}

@@ -4,7 +4,7 @@ import ./joins { Catch, Join, are_joined, catches_of, joins_of, share_a_stitch }
 import ./route { Stop }
 import ./seams { Pin }
 import ./sewing { Sewing, sew }
-import ./things { Thing, belong_together }
+import ./things { Thing, belong_together, make_a_proper_seam }
 
 pub type Outcome {
   pub readonly sewing: Sewing,
@@ -28,7 +28,7 @@ fn judge(sewing: Sewing, pins: [Pin]) -> Outcome {
   claim result.is_clean()
     == ((every pin in pins { sewing.has_closed(pin) }) and every a: Thing {
       every b: Thing {
-        if share_a_stitch(sewing.stitches, a, b) { belong_together(a, b) }
+        if share_a_stitch(sewing.stitches, a, b) { make_a_proper_seam(a, b) }
       }
     })
 

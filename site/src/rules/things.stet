@@ -38,11 +38,32 @@ pub table Thing | kind: Kind | title: Str {
 
 pub fn Thing.is_alive(self) -> Bool { @kind == :living }
 
-pub fn Thing.is_worn(self) -> Bool { @kind is :left_leg | :right_leg | :worn }
+pub fn Thing.is_worn(self) -> Bool {
+  claim result == is_his_clothing(self)
+
+  @kind is :left_leg | :right_leg | :worn
+}
 
 pub fn Thing.is_trousers(self) -> Bool { self == :yoke or @kind is :left_leg | :right_leg }
 
 // In a proper pair of trousers, a piece is joined only to others of its own leg, or to the top.
 pub fn belong_together(a: Thing, b: Thing) -> Bool {
+  claim result == make_a_proper_seam(a, b)
+
   a.is_trousers() and b.is_trousers() and (a.kind == b.kind or a == :yoke or b == :yoke)
+}
+
+// The claims go by these lists of names, so that they don't share a slip in the table's kinds.
+spec fn is_in_left_half(thing: Thing) -> Bool { thing is :yoke | :left_outer | :left_inner | :patch }
+
+spec fn is_in_right_half(thing: Thing) -> Bool {
+  thing is :yoke | :right_outer | :right_inner | :turn_up
+}
+
+pub spec fn make_a_proper_seam(a: Thing, b: Thing) -> Bool {
+  (is_in_left_half(a) and is_in_left_half(b)) or (is_in_right_half(a) and is_in_right_half(b))
+}
+
+pub spec fn is_his_clothing(thing: Thing) -> Bool {
+  is_in_left_half(thing) or is_in_right_half(thing) or thing is :shirt | :left_shoe | :right_shoe | :hat
 }
