@@ -144,3 +144,8 @@ test "a shoe that's sewn to its trouser leg spoils work that's otherwise clean" 
   expect result.open_pins.is_empty() and result.acquired().is_empty() and not result.is_clean()
   expect result.mishaps().map(join => join.second) == [shoe, shoe]
 }
+
+test "a thing that's caught in the last second still leaves with him" {
+  result = outcome_of(bridegroom.exercise.fitting, [stop(-100, 48, pause: 27)])
+  expect result.acquired() == [:chair]
+}

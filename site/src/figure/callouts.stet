@@ -27,7 +27,8 @@ fn letter(index: Int) -> Text { "{Char(u8(97 + index))}" }
 
 const radius = 13.0
 
-// The letter for `named[index]` is printed `at` one point, and has a line to the `tip` on the thing.
+// The letter for `named[index]` is printed `at` one point, and has a line to the `tip` on the
+// thing.
 pub data Callout { key index: Int, at: Point, tip: Point }
 
 // A letter moves in from the edge of the figure, and aside if an earlier one has its place.

@@ -84,20 +84,26 @@ pub fn is_leaving(thing: Thing, catches: [Catch]) -> Bool {
   thing.is_worn() or catches.any(caught => caught.thing == thing)
 }
 
+// Things stay joined as he leaves: both of them go, or both stay.
+pub spec fn leaves_none_behind(joins: [Join], catches: [Catch]) -> Bool {
+  every join in joins {
+    is_leaving(join.first, catches) == is_leaving(join.second, catches)
+  }
+}
+
+// Nothing goes unless a chain of joins leads from it to his clothes.
+pub spec fn are_chained_to_him(joins: [Join], catches: [Catch]) -> Bool {
+  every index in 0..catches.size {
+    joins.has(catches[index].join)
+      and catches[index].join.is_between(catches[index].thing, catches[index].holder)
+      and is_leaving(catches[index].holder, catches[..index])
+  }
+}
+
 // All that leaves with the customer besides his clothes. Each comes after the one that holds it.
 pub fn catches_of(joins: [Join]) -> List<Catch> {
-  // Things stay joined as he leaves: both of them go, or both stay.
-  claim every join in joins {
-    is_leaving(join.first, result) == is_leaving(join.second, result)
-  }
-
-  // Nothing goes unless a chain of joins leads from it to his clothes.
-  claim every index in 0..result.size {
-    joins.has(result[index].join)
-      and result[index].join.is_between(result[index].thing, result[index].holder)
-      and is_leaving(result[index].holder, result[..index])
-  }
-
+  claim leaves_none_behind(joins, result)
+  claim are_chained_to_him(joins, result)
   claim every caught in result { not caught.thing.is_worn() }
 
   var catches = List<Catch>()

@@ -1,10 +1,13 @@
 // How a sewing turned out.
 import ./fitting { Fitting }
-import ./joins { Catch, Join, are_joined, catches_of, joins_of, share_a_stitch }
+import ./joins {
+  Catch, Join, are_chained_to_him, are_joined, catches_of, is_leaving, joins_of, leaves_none_behind,
+  share_a_stitch,
+}
 import ./route { Stop }
 import ./seams { Pin }
 import ./sewing { Sewing, sew }
-import ./things { Thing, belong_together, make_a_proper_seam }
+import ./things { Thing, belong_together, is_his_clothing, make_a_proper_seam }
 
 pub type Outcome {
   pub readonly sewing: Sewing,
@@ -12,9 +15,38 @@ pub type Outcome {
   pub readonly catches: List<Catch>,
   pub readonly open_pins: List<Pin>,
 }
+  // Things are joined exactly when one of its stitches passed through both.
+  claim every a: Thing {
+    every b: Thing {
+      are_joined(@joins, a, b) == share_a_stitch(@sewing.stitches, a, b)
+    }
+  }
+  claim leaves_none_behind(@joins, @catches)
+  claim are_chained_to_him(@joins, @catches)
 
 pub fn outcome_of(fitting: Fitting, route: [Stop]) -> Outcome {
+  claim identical(result.sewing, sew(fitting, route))
+  claim result.is_clean() == is_good_work(result.sewing, fitting.pins())
+
+  // The customer is never told that all is well while he's carrying something off.
+  claim if result.is_clean() { result.catches.is_empty() }
+
   judge(sew(fitting, route), fitting.pins())
+}
+
+// Work is clean just when every pin is sewn, and no stitch joins things that should be apart.
+spec fn is_good_work(sewing: Sewing, pins: [Pin]) -> Bool {
+  (every pin in pins { sewing.has_closed(pin) }) and makes_only_proper_seams(sewing)
+}
+
+spec fn makes_only_proper_seams(sewing: Sewing) -> Bool {
+  opaque
+
+  every a: Thing {
+    every b: Thing {
+      if share_a_stitch(sewing.stitches, a, b) { make_a_proper_seam(a, b) }
+    }
+  }
 }
 
 // This would be refused if a clock, chance or anything stored had a part in the outcome.
@@ -24,26 +56,18 @@ pub proof fn same_route_same_result(fitting: Fitting, route: [Stop], again: [Sto
 }
 
 fn judge(sewing: Sewing, pins: [Pin]) -> Outcome {
-  // Work is clean just when every pin is sewn, and no stitch joins things that should be apart.
-  claim result.is_clean()
-    == ((every pin in pins { sewing.has_closed(pin) }) and every a: Thing {
-      every b: Thing {
-        if share_a_stitch(sewing.stitches, a, b) { make_a_proper_seam(a, b) }
-      }
-    })
-
-  // The customer is never told that all is well while he's carrying something off.
+  claim identical(result.sewing, sewing)
+  claim result.is_clean() == is_good_work(sewing, pins)
   claim if result.is_clean() { result.catches.is_empty() }
 
   joins = joins_of(sewing.stitches)
   catches = catches_of(joins)
-  prove every join in joins { are_joined(joins, join.first, join.second) }
-  prove every join in joins { share_a_stitch(sewing.stitches, join.first, join.second) }
   prove if catches.first() is some(caught) {
     not belong_together(caught.join.first, caught.join.second)
   }
 
   open_pins = pins.filter(pin => not sewing.has_closed(pin))
+  prove open_pins.is_empty() == every pin in pins { sewing.has_closed(pin) }
   Outcome { sewing, catches, joins, open_pins }
 }
 
@@ -53,10 +77,47 @@ pub fn Outcome.mishaps(self) -> List<Join> {
 }
 
 pub fn Outcome.is_clean(self) -> Bool {
+  claim result == (@open_pins.is_empty() and makes_only_proper_seams(@sewing))
+
+  prove every join in @joins { are_joined(@joins, join.first, join.second) }
+  prove every join in @joins { share_a_stitch(@sewing.stitches, join.first, join.second) }
   @open_pins.is_empty() and @joins.all(join => belong_together(join.first, join.second))
 }
 
-pub fn Outcome.acquired(self) -> List<Thing> { @catches.map(caught => caught.thing) }
+// What he leaves with besides his clothes, as the caption and the letters give it.
+pub fn Outcome.acquired(self) -> List<Thing> {
+  // Whatever shares a stitch with something that leaves is never left behind.
+  claim every a: Thing {
+    every b: Thing {
+      if share_a_stitch(@sewing.stitches, a, b) and goes_out(a, result) { goes_out(b, result) }
+    }
+  }
+
+  // And he takes nothing that isn't sewn to his clothes, or to something earlier in the list.
+  claim every index in 0..result.size {
+    share_a_stitch(@sewing.stitches, result[index], @catches[index].holder)
+      and goes_out(@catches[index].holder, result[..index])
+  }
+
+  things = @catches.map(caught => caught.thing)
+  proof lists_the_catches(things, @catches)
+  prove every index in 0..things.size { goes_out(@catches[index].holder, things[..index]) } by {
+    lists_the_catches(things[..index], @catches[..index])
+  }
+
+  prove every index in 0..things.size { are_joined(@joins, things[index], @catches[index].holder) }
+  things
+}
+
+proof fn lists_the_catches(things: [Thing], catches: [Catch]) {
+  require things.size == catches.size
+  require every index, caught in catches { things[index] == caught.thing }
+  claim every thing: Thing { goes_out(thing, things) == is_leaving(thing, catches) }
+}
+
+spec fn goes_out(thing: Thing, acquired: [Thing]) -> Bool {
+  is_his_clothing(thing) or acquired.has(thing)
+}
 
 pub fn Outcome.has_one_leg(self) -> Bool {
   @mishaps().any(join => join.first.is_trousers() and join.second.is_trousers())

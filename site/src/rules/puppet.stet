@@ -13,7 +13,12 @@ pub table Limb | outer: Thing | inner: Thing | is_left: Bool | is_thigh: Bool {
 }
 
 // One drawing in its place. A piece of the trousers also says which limb it's on.
-pub type Layer { pub readonly thing: Thing, pub readonly drawing: Drawing, pub frame: Frame, pub readonly limb: Limb? = none }
+pub type Layer {
+  pub readonly thing: Thing,
+  pub readonly drawing: Drawing,
+  pub frame: Frame,
+  pub readonly limb: Limb? = none,
+}
   // A person or an animal can't be drawn in a scene except as a living thing.
   claim @drawing.is_alive == @thing.is_alive()
 

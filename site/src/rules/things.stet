@@ -54,7 +54,9 @@ pub fn belong_together(a: Thing, b: Thing) -> Bool {
 }
 
 // The claims go by these lists of names, so that they don't share a slip in the table's kinds.
-spec fn is_in_left_half(thing: Thing) -> Bool { thing is :yoke | :left_outer | :left_inner | :patch }
+spec fn is_in_left_half(thing: Thing) -> Bool {
+  thing is :yoke | :left_outer | :left_inner | :patch
+}
 
 spec fn is_in_right_half(thing: Thing) -> Bool {
   thing is :yoke | :right_outer | :right_inner | :turn_up
@@ -65,5 +67,7 @@ pub spec fn make_a_proper_seam(a: Thing, b: Thing) -> Bool {
 }
 
 pub spec fn is_his_clothing(thing: Thing) -> Bool {
-  is_in_left_half(thing) or is_in_right_half(thing) or thing is :shirt | :left_shoe | :right_shoe | :hat
+  is_in_left_half(thing)
+    or is_in_right_half(thing)
+    or thing is :shirt | :left_shoe | :right_shoe | :hat
 }
