@@ -29,6 +29,17 @@ pub fn sew(fitting: Fitting, route: [Stop]) -> Sewing {
     if steps_of(route)[tick].is_down { accounts_for(result, tick) }
   }
 
+  // Each stitch goes through just what's at its point at that moment of the timetable, and nobody.
+  claim every stitch in result.stitches {
+    is_true_to(stitch, result.scene_met_at(stitch.tick, fitting))
+  }
+
+  // He holds a stitch only where the route has one, and only because someone is there just then.
+  claim every held in result.held {
+    steps_of(route).get(held.tick) == Step { at: held.at, is_down: true }
+      and would_hurt(held.at, result.scene_met_at(held.tick, fitting))
+  }
+
   var sewing = Sewing {}
   pins = fitting.pins()
   steps = steps_of(route)
@@ -37,8 +48,18 @@ pub fn sew(fitting: Fitting, route: [Stop]) -> Sewing {
       if steps[earlier].is_down { accounts_for(sewing, earlier) }
     }
 
+    invariant every stitch in sewing.stitches {
+      0 <= stitch.tick < tick and is_true_to(stitch, sewing.scene_met_at(stitch.tick, fitting))
+    }
+
+    invariant every held in sewing.held {
+      0 <= held.tick < tick and would_hurt(held.at, sewing.scene_met_at(held.tick, fitting))
+    }
+
     if step.is_down and tick < fitting.timetable.leaves_at * ticks_per_second {
+      spec before = sewing
       sewing.plunge(sewing.scene_met_at(tick, fitting), pins, tick, step.at)
+      proof keeps_past_scenes(before, sewing, fitting, tick)
     }
   }
 
@@ -50,8 +71,34 @@ spec fn accounts_for(sewing: Sewing, tick: Int) -> Bool {
     or (any held in sewing.held { held.tick == tick })
 }
 
+// Whether a person or an animal is drawn at this spot, even out of sight.
+spec fn would_hurt(at: Spot, scene: [Layer]) -> Bool {
+  opaque
+
+  any layer in scene { layer.drawing.is_alive and layer.covers(at.point()) }
+}
+
+spec fn is_true_to(stitch: Stitch, scene: [Layer]) -> Bool {
+  opaque
+
+  not would_hurt(stitch.at, scene) and every thing: Thing {
+    stitch.through.has(thing)
+      == any layer in scene { layer.thing == thing and layer.covers(stitch.at.point()) }
+  }
+}
+
+// Closing a tight seam changes the scenes to come, but not those that the needle has already met.
+proof fn keeps_past_scenes(before: Sewing, after: Sewing, fitting: Fitting, now: Int) {
+  require every tick in -1..now { after.closed_by(tick) == before.closed_by(tick) }
+  claim every tick in 0..=now {
+    identical(after.scene_met_at(tick, fitting), before.scene_met_at(tick, fitting))
+  }
+}
+
 // The scene that the needle comes down on in this tick.
 pub fn Sewing.scene_met_at(self, tick: Int, fitting: Fitting) -> List<Layer> {
+  claim identical(result, fitting.scene_at(F64(tick) / F64(ticks_per_second), @closed_by(tick - 1)))
+
   fitting.scene_at(seconds_at(tick), @closed_by(tick - 1))
 }
 
@@ -62,11 +109,8 @@ pub fn Sewing.closed_by(self, tick: Int) -> List<Pin> {
 pub fn Sewing.has_closed(self, pin: Pin) -> Bool { @closures.any(closure => closure.pin == pin) }
 
 fn Sewing.plunge(edit self, scene: [Layer], pins: [Pin], tick: Int, at: Spot) {
-  spec would_hurt = any layer in scene { layer.thing.is_alive() and layer.covers(at.point()) }
-
-  // The needle stays up if anyone is under it, even out of sight. Otherwise it makes one stitch,
-  // through all that's there and nothing else.
-  claim if would_hurt {
+  // The needle stays up if anyone is under it. Otherwise it makes one stitch.
+  claim if would_hurt(at, scene) {
     @stitches == old @stitches and @held == old @held + [Held { tick, at }]
   } else {
     @stitches.last() is some(made)
@@ -74,11 +118,10 @@ fn Sewing.plunge(edit self, scene: [Layer], pins: [Pin], tick: Int, at: Spot) {
       and @held == old @held
       and made.tick == tick
       and made.at == at
-      and every thing: Thing {
-        made.through.has(thing)
-          == any layer in scene { layer.thing == thing and layer.covers(at.point()) }
-      }
+      and is_true_to(made, scene)
   }
+
+  claim every earlier in -1..tick { @closed_by(earlier) == (old self).closed_by(earlier) }
 
   stitch = stitch_through(things_under(at.point(), scene), tick, at) else {
     @held.push(Held { tick, at })
