@@ -35,6 +35,15 @@ pub fn Pin.place_in(self, scene: [Layer]) -> Point {
 }
 
 pub fn Pin.is_closed_by(self, stitch: Point, scene: [Layer]) -> Bool {
+  claim if result {
+    (any layer in scene {
+      layer.limb == @limb and layer.thing == @piece and layer.covers(stitch)
+    })
+      and any layer in scene {
+        layer.limb == @limb and layer.thing != @piece and layer.covers(stitch)
+      }
+  }
+
   (@place_in(scene) - stitch).length() <= pin_reach
     and @layer_in(scene).covers(stitch)
     and scene.any(layer => layer.limb == @limb and layer.thing != @piece and layer.covers(stitch))

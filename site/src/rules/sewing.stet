@@ -40,6 +40,20 @@ pub fn sew(fitting: Fitting, route: [Stop]) -> Sewing {
       and would_hurt(held.at, result.scene_met_at(held.tick, fitting))
   }
 
+  // A pin counts as sewn just when one of the stitches closed it.
+  claim every pin in fitting.pins() {
+    result.has_closed(pin) == any stitch in result.stitches {
+      closes(stitch, pin, result.scene_met_at(stitch.tick, fitting))
+    }
+  }
+
+  // So a piece never loses its pin while no thread holds it to anything.
+  claim every closure in result.closures {
+    any stitch in result.stitches {
+      stitch.tick == closure.tick and holds_on(stitch, closure.pin.piece)
+    }
+  }
+
   var sewing = Sewing {}
   pins = fitting.pins()
   steps = steps_of(route)
@@ -54,6 +68,18 @@ pub fn sew(fitting: Fitting, route: [Stop]) -> Sewing {
 
     invariant every held in sewing.held {
       0 <= held.tick < tick and would_hurt(held.at, sewing.scene_met_at(held.tick, fitting))
+    }
+
+    invariant every pin in pins {
+      sewing.has_closed(pin) == any stitch in sewing.stitches {
+        closes(stitch, pin, sewing.scene_met_at(stitch.tick, fitting))
+      }
+    }
+
+    invariant every closure in sewing.closures {
+      any stitch in sewing.stitches {
+        stitch.tick == closure.tick and holds_on(stitch, closure.pin.piece)
+      }
     }
 
     if step.is_down and tick < fitting.timetable.leaves_at * ticks_per_second {
@@ -85,6 +111,18 @@ spec fn is_true_to(stitch: Stitch, scene: [Layer]) -> Bool {
     stitch.through.has(thing)
       == any layer in scene { layer.thing == thing and layer.covers(stitch.at.point()) }
   }
+}
+
+spec fn closes(stitch: Stitch, pin: Pin, scene: [Layer]) -> Bool {
+  opaque
+
+  pin.is_closed_by(stitch.at.point(), scene)
+}
+
+spec fn holds_on(stitch: Stitch, piece: Thing) -> Bool {
+  opaque
+
+  stitch.through.has(piece) and any other in stitch.through { other != piece }
 }
 
 // Closing a tight seam changes the scenes to come, but not those that the needle has already met.
@@ -123,12 +161,43 @@ fn Sewing.plunge(edit self, scene: [Layer], pins: [Pin], tick: Int, at: Spot) {
 
   claim every earlier in -1..tick { @closed_by(earlier) == (old self).closed_by(earlier) }
 
+  claim every pin in pins {
+    @has_closed(pin)
+      == ((old self).has_closed(pin)
+        or (not would_hurt(at, scene)
+          and @stitches.last() is some(made)
+          and closes(made, pin, scene)))
+  }
+
+  claim every closure in @closures {
+    (old @closures).has(closure)
+      or (not would_hurt(at, scene)
+        and closure.tick == tick
+        and @stitches.last() is some(made)
+        and holds_on(made, closure.pin.piece))
+  }
+
   stitch = stitch_through(things_under(at.point(), scene), tick, at) else {
     @held.push(Held { tick, at })
     return
   }
 
+  @closures += @closures_by(stitch, pins, scene)
   @stitches.push(stitch)
-  closed = pins.filter(pin => not @has_closed(pin) and pin.is_closed_by(at.point(), scene))
-  @closures += closed.map(pin => Closure { pin, tick })
+}
+
+fn Sewing.closures_by(self, stitch: Stitch, pins: [Pin], scene: [Layer]) -> List<Closure> {
+  proved require is_true_to(stitch, scene)
+  claim every closure in result {
+    closure.tick == stitch.tick and holds_on(stitch, closure.pin.piece)
+  }
+
+  claim every pin in pins {
+    (any closure in result { closure.pin == pin })
+      == (not @has_closed(pin) and closes(stitch, pin, scene))
+  }
+
+  closed = pins.filter(pin => not @has_closed(pin) and pin.is_closed_by(stitch.at.point(), scene))
+  prove every pin in closed { holds_on(stitch, pin.piece) }
+  closed.map(pin => Closure { pin, tick: stitch.tick })
 }

@@ -38,6 +38,11 @@ test "a route beside the pins closes none" {
   expect sew(resting_hand, [stop(69, -10), stop(139, 8)]).closures.is_empty()
 }
 
+// The first pin is at about (69, 8), and these two spots are 12 and 14 further up its seam.
+test "a stitch on the seam closes a pin only from nearby" {
+  expect [stop(57, 5), stop(55, 5)].map(it => sew(resting_hand, [it]).closures.size) == [1, 0]
+}
+
 test "the tailor holds his stitches over a hand, and carries on beyond it" {
   sewing = sew(resting_hand, [stop(69, 8, pause: 4), stop(139, 26)])
   expect sewing.held.map(held => held.at.x) == [112, 121]
