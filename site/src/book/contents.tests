@@ -2,6 +2,7 @@ import ../art/geometry { Point }
 import ../route_helpers { scribbles }
 import ../rules/departure { departure_at, leaving_time, would_be_hidden }
 import ../rules/fitting { Fitting }
+import ../rules/joins { Stitch }
 import ../rules/pose { floor }
 import ../rules/puppet { extent_of }
 import ../rules/route { Pause, Route, seconds_at, steps_of, stop, ticks_per_second }
@@ -88,6 +89,53 @@ test "whatever the route, each thing leaves with him, on its stitch or its threa
   fitting = chapter.exercise.fitting
   expect_all_to_leave(fitting, route_from(numbers))
   for stops in scribbles(fitting, seed, 4) { expect_all_to_leave(fitting, stops) }
+}
+
+// What leaves the shop, worked out from the stitches alone.
+fn tied_to_him(stitches: [Stitch]) -> Set<Thing> {
+  var tied = Set.of(Thing.all.filter(thing => thing.is_worn() or thing == :customer))
+  for _ in Thing.all {
+    for stitch in stitches {
+      if not stitch.through.any(thing => tied.has(thing)) { continue }
+      for thing in stitch.through { _ = tied.add(thing) }
+    }
+  }
+
+  if tied.has(:pagne) { _ = tied.add(:friend) }
+  if tied.has(:goat_coat) { _ = tied.add(:goat) }
+  tied
+}
+
+test "whatever the route, just what's sewn to him walks off, with whoever is wearing it" (
+  chapter: Chapter,
+  seed: u32,
+) {
+  fitting = chapter.exercise.fitting
+  for stops in scribbles(fitting, seed, 4) {
+    result = outcome_of(fitting, stops)
+    tied = tied_to_him(result.sewing.stitches)
+    just_risen = departure_at(1.2, fitting, result)
+    scene = departure_at(leaving_time, fitting, result)
+
+    // Stitches find their layers by position, so those can't change as he stands.
+    expect scene.map(it => it.drawing) == fitting.scene_at(0.0, []).map(it => it.drawing)
+    for index, layer in scene {
+      if layer.thing.is_worn() or layer.thing == :customer { continue }
+      travel = layer.frame.origin.x - just_risen[index].frame.origin.x
+      expect if tied.has(layer.thing) { travel.is_near(290, 1) } else { travel == 0.0 }
+    }
+  }
+}
+
+// A prop that the first line leaves out would never appear, whatever the later lines say of it.
+test "he can keep each timetable: its lines are in order, and move only props that are there" {
+  timetable = each(Chapter.all).exercise.fitting.timetable
+  first = timetable.entries[0]
+  expect first.second == 0
+  for index, entry in timetable.entries {
+    expect entry.second < (timetable.entries.get(index + 1)?.second else timetable.leaves_at)
+    expect entry.moves.all(move => first.moves.any(it => it.prop == move.prop))
+  }
 }
 
 test "a chair that's sewn to a crossed ankle is dragged along the floor" {
