@@ -1,5 +1,5 @@
-// A slow model of what a browser paints for a mark. It reads the path by itself, follows curves more
-// finely than marks.stet does, and fills by SVG's rule of nonzero winding.
+// A slow model of what a browser paints for a mark. It reads the path by itself, follows curves
+// more finely than marks.stet does, and fills by SVG's rule of nonzero winding.
 import ./geometry { Point }
 import ./marks { Mark, Style }
 

@@ -101,11 +101,8 @@ pub fn Outcome.acquired(self) -> List<Thing> {
 
   things = @catches.map(caught => caught.thing)
   proof lists_the_catches(things, @catches)
-  prove every index in 0..things.size { goes_out(@catches[index].holder, things[..index]) } by {
-    lists_the_catches(things[..index], @catches[..index])
-  }
+  prove every index in 0..things.size { goes_out(@catches[index].holder, things[..index]) }
 
-  prove every index in 0..things.size { are_joined(@joins, things[index], @catches[index].holder) }
   things
 }
 

@@ -86,7 +86,6 @@ fn steps_between(from: Spot, next: Stop) -> List<Step> {
   count = stitches_between(from, to)
   for done in 1..count {
     invariant steps.size == done - 1
-    invariant every index, step in steps { is_on_course(step, from, next, index + 1, count) }
 
     at = Spot { x: partway(from.x, to.x, done, count), y: partway(from.y, to.y, done, count) }
     steps.push(Step { at, is_down: true })

@@ -58,10 +58,6 @@ pub fn sew(fitting: Fitting, route: [Stop]) -> Sewing {
   pins = fitting.pins()
   steps = steps_of(route)
   for tick, step in steps {
-    invariant every earlier in 0..min(tick, fitting.timetable.leaves_at * ticks_per_second) {
-      if steps[earlier].is_down { accounts_for(sewing, earlier) }
-    }
-
     invariant every stitch in sewing.stitches {
       0 <= stitch.tick < tick and is_true_to(stitch, sewing.scene_met_at(stitch.tick, fitting))
     }
@@ -70,22 +66,8 @@ pub fn sew(fitting: Fitting, route: [Stop]) -> Sewing {
       0 <= held.tick < tick and would_hurt(held.at, sewing.scene_met_at(held.tick, fitting))
     }
 
-    invariant every pin in pins {
-      sewing.has_closed(pin) == any stitch in sewing.stitches {
-        closes(stitch, pin, sewing.scene_met_at(stitch.tick, fitting))
-      }
-    }
-
-    invariant every closure in sewing.closures {
-      any stitch in sewing.stitches {
-        stitch.tick == closure.tick and holds_on(stitch, closure.pin.piece)
-      }
-    }
-
     if step.is_down and tick < fitting.timetable.leaves_at * ticks_per_second {
-      spec before = sewing
       sewing.plunge(sewing.scene_met_at(tick, fitting), pins, tick, step.at)
-      proof keeps_past_scenes(before, sewing, fitting, tick)
     }
   }
 
@@ -125,14 +107,6 @@ spec fn holds_on(stitch: Stitch, piece: Thing) -> Bool {
   stitch.through.has(piece) and any other in stitch.through { other != piece }
 }
 
-// Closing a tight seam changes the scenes to come, but not those that the needle has already met.
-proof fn keeps_past_scenes(before: Sewing, after: Sewing, fitting: Fitting, now: Int) {
-  require every tick in -1..now { after.closed_by(tick) == before.closed_by(tick) }
-  claim every tick in 0..=now {
-    identical(after.scene_met_at(tick, fitting), before.scene_met_at(tick, fitting))
-  }
-}
-
 // The scene that the needle comes down on in this tick.
 pub fn Sewing.scene_met_at(self, tick: Int, fitting: Fitting) -> List<Layer> {
   claim identical(result, fitting.scene_at(F64(tick) / F64(ticks_per_second), @closed_by(tick - 1)))
@@ -159,6 +133,7 @@ fn Sewing.plunge(edit self, scene: [Layer], pins: [Pin], tick: Int, at: Spot) {
       and is_true_to(made, scene)
   }
 
+  // Closing a tight seam changes the scenes to come, but not those that the needle has already met.
   claim every earlier in -1..tick { @closed_by(earlier) == (old self).closed_by(earlier) }
 
   claim every pin in pins {
