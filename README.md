@@ -19,32 +19,51 @@ It's written in Stet, whose pages are experimental. It has been tried only in Ch
 
 ## The rules, and how they're checked
 
-**Things are joined exactly when a stitch passed through both.** That's proved for any stitches. So
-is the verdict: work is clean just when every pin is sewn and nothing is joined that should be
-apart, and a customer with clean work carries nothing off. Which pins a stitch closes is only
-tested, including that a tight seam needs a raised knee.
+**The needle follows the route.** It's proved that it goes straight from stop to stop, to within a
+unit, in the fewest even stitches that cover the distance, and waits out each pause before that
+stop's stitch. It does so at the times that are worked out for the route's table and the tape.
 
 **The tailor sews through whatever lies on the route.** It's proved that each stitch is where the
-route puts the needle at that moment, that none is left out unless he records holding it, and that a
-stitch goes through just the things that cover its point. The geometry of covering, and that the
-needle meets the scene of the right moment, are only tested. The needle and the picture use the same
-paths. Sewing ends when the customer leaves, and the shop and its view can't be sewn.
+needle is at that moment, and goes through just the things that cover its point in that moment's
+scene, and that none is left out unless he records holding it. Sewing ends when the customer leaves,
+and the shop and its view can't be sewn. Where the timetable puts things is only tested. So is what
+a drawing covers, which is compared with a model of a browser's painting, to within a unit.
 
-**The needle never hurts anyone.** It's proved that no stitch goes through a person or an animal,
-and that the tailor holds a stitch just when one is under the needle. That means their bare parts,
-since he can sew a garment with someone in it.
+**The needle never hurts anyone.** It's proved that a drawing of a person or an animal can be in a
+scene only as a living thing, that no stitch goes through one, and that the tailor holds a stitch
+just when one is under the needle. That means their bare parts, since he can sew a garment with
+someone in it. A table says which drawings those are. It's proved that no other has any skin in it,
+but a new animal would have to be marked by hand. That the tailor himself is out of reach is tested.
 
-**Things stay joined as he leaves.** It's proved that joined things both go or both stay, and that
-nothing goes without a chain of joins to his clothes. That the last figure draws them so is only
-tested. Until he leaves he keeps to his timetable, and the thread pays out to let him.
+**Things are joined exactly when a stitch passed through both.** That's proved of every outcome. The
+time and place that are reported for a join are only tested.
+
+**Work is clean just when every pin is sewn and nothing is joined that should be apart.** That's
+proved, against a list by name of the pieces that may be joined, and so is that a customer with
+clean work carries nothing off. It's proved that a pin counts as sewn just when a stitch closed it,
+and that such a stitch holds its piece to something else. Where the pins are, how near the stitch
+has to be, and that a tight seam needs a raised knee, are only tested.
+
+**Things stay joined as he leaves.** It's proved of every outcome, and of the list of acquisitions
+that the caption is given, that joined things both go or both stay, and that nothing goes without a
+chain of stitches to his clothes. Until he leaves he keeps to his timetable, and the thread pays out
+to let him.
+
+**The last figure shows all that he leaves with.** A thing that would hang through the floor or out
+of the frame stops there, on its thread. This rule is only tested. Random routes check that just
+what's sewn to him walks off, along with whoever is wearing it, that it and its letter are inside
+the frame, and that no letter covers another. A few awkward routes are also measured in Chromium.
 
 **The same route always has the same result.** It's proved that the outcome depends on the exercise
 and the route alone. That the page shows the same at different frame rates is tested.
 
 **Every exercise has a clean solution.** That's proved, by having the build sew the book's own
-answers, and likewise for the special orders. That the answers allow for an unsteady hand is tested.
+answers, and likewise for the special orders. What counts as filling an order is only tested, as is
+that the answers allow for an unsteady hand.
 
-The proofs are about calls that return. Editing, saving, links and captions are only tested, and no
+The proofs are about calls that return. It's checked at run time that a stop is within the machine's
+reach, that a customer's face is a living drawing and his hat isn't, and that each seam is on a piece
+that he's wearing. What the page draws, editing, saving, links and captions are only tested, and no
 test listens to the sound.
 
 ## The code
