@@ -49,7 +49,11 @@ pub fn caption_of(outcome: Outcome, praise: Str) -> Text {
     return "{capitalized(join.first.title)} is now part of {join.second.title}."
   }
 
-  "The customer is ventilated."
+  if outcome.pleat is none {
+    "The customer is ventilated."
+  } else {
+    "The customer has been pleated."
+  }
 }
 
 pub fn remarks_on(outcome: Outcome) -> List<Text> {
@@ -68,6 +72,13 @@ pub fn faults_in(outcome: Outcome) -> List<Fault> {
     if not faults.any(fault => fault.words == words) {
       faults.push(Fault { tick: join.tick, words })
     }
+  }
+
+  if outcome.pleat is some(stitch) {
+    faults.push(Fault {
+      tick: stitch.tick,
+      words: "A stitch caught a leg where it was folded double.",
+    })
   }
 
   if outcome.sewing.held.first() is some(first) {

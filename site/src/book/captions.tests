@@ -21,6 +21,7 @@ expect caption([hip, knee]) == "The customer is ventilated."
 expect caption([]) == "The customer is ventilated."
 expect caption([stop(0, -44)]) == "The customer will have to undress all at once."
 expect caption([stop(-60, 0, pause: 14), stop(-54, 0)]) == "The customer has been made a skirt."
+expect caption([stop(0, 20, pause: 14)]) == "The customer has been pleated."
 expect caption([stop(430, 35)]) == "The bicycle is now part of Afi’s outfit."
 
 expect listed(["a", "b", "c"]) == "a, b and c"

@@ -1,5 +1,5 @@
 // The pins in the cloth, and the marks that show where something went amiss.
-import ../rules/joins { Join }
+import ../rules/outcome { Blunder }
 import ../rules/sewing { Held }
 import ../rules/puppet { Layer }
 import ../rules/seams { Pin }
@@ -18,11 +18,11 @@ pub view Pins(pins: [Pin], scene: [Layer], missed: [Pin] = []) {
 }
 
 // A burst at each stitch that joined things that should be apart.
-pub view Mishaps(joins: [Join]) {
-  for index, join in joins key index {
+pub view Mishaps(blunders: [Blunder]) {
+  for index, blunder in blunders key index {
     <path
       class="mishap"
-      transform="translate({join.at.point().svg()})"
+      transform="translate({blunder.at.point().svg()})"
       d="M 0,-26 L 6,-13 19,-19 13,-6 26,0 13,6 19,19 6,13 0,26 -6,13 -19,19 -13,6 -26,0 -13,-6 -19,-19 -6,-13 Z"
     />
   }

@@ -34,7 +34,7 @@ pub view PlanningPicture() {
     <Callouts named={plan.props} scene={plan.scene}/>
     <RouteLine stops={chalk.stops}/>
     if treadle.is_tried {
-      <Mishaps joins={plan.result.mishaps()}/>
+      <Mishaps blunders={plan.result.blunders()}/>
       <HeldStitches held={plan.result.sewing.held}/>
     }
     <Pins

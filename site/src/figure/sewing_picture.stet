@@ -34,7 +34,7 @@ pub view SewingPicture(seconds: F64, tick: Int) {
       <Pins pins={plan.exercise.fitting.pins().filter(pin => not @closed.has(pin))} scene={@scene}/>
       if not treadle.has_risen {
         <HeldStitches held={plan.result.sewing.held.filter(it => is_recent(it.tick, tick))}/>
-        <Mishaps joins={plan.result.mishaps().filter(it => is_recent(it.tick, tick))}/>
+        <Mishaps blunders={plan.result.blunders().filter(it => is_recent(it.tick, tick))}/>
       }
       if treadle.is_over {
         <Callouts named={plan.result.acquired()} scene={@scene}/>

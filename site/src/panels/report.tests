@@ -42,3 +42,11 @@ test "a route across his face makes no stitches" {
   expect tab.texts(css(".faults span"))
     == ["The tailor left out 5 stitches, so as not to hurt anyone."]
 }
+
+test "a stitch through a folded leg is reported, and marked on the plan" {
+  tab = open_tab("/?exercise=traveller&route=0.20.1")
+  tab.click("Skip to the end")
+  expect tab.texts(css(".faults span")) == ["A stitch caught a leg where it was folded double."]
+  tab.click("See 1.0 s")
+  expect tab.attribute(css(".mishap"), "transform") == "translate(0.0,20.0)"
+}

@@ -25,7 +25,7 @@ task accompany {
     strike(if tick % 2 == 0 { 310.0 } else { 230.0 }, 0.05)
   }
 
-  if plan.result.mishaps().any(join => join.tick == tick) { strike(1320.0, 0.7) }
+  if plan.result.blunders().any(blunder => blunder.tick == tick) { strike(1320.0, 0.7) }
 }
 
 fn strike(frequency: F64, seconds: F64) {

@@ -1,6 +1,6 @@
 // One customer's visit, and the scene that it makes at each moment.
 import ../art/geometry { Point }
-import ./pose { Pose }
+import ./pose { Pose, standing }
 import ./puppet { Layer, Limb, Outfit, layers_of }
 import ./seams { Pin, Seam }
 import ./things { Thing }
@@ -20,6 +20,11 @@ pub fn Fitting.pins(self) -> List<Pin> { @seams.flat_map(seam => seam.pins()) }
 pub fn Fitting.scene_at(self, seconds: F64, closed: [Pin]) -> List<Layer> {
   pose = @timetable.pose_at(seconds)
   @among_props(layers_of(@outfit, pose, limb => @sag(limb, pose, closed)), seconds)
+}
+
+// A scene in which he's on his feet, so that no part of the trousers is folded over another.
+pub fn Fitting.upright(self) -> List<Layer> {
+  @among_props(layers_of(@outfit, standing, _ => 0.0), 0.0)
 }
 
 pub fn Fitting.among_props(self, customer: [Layer], seconds: F64) -> List<Layer> {

@@ -1,19 +1,22 @@
 // How a sewing turned out.
 import ./fitting { Fitting }
 import ./joins {
-  Catch, Join, are_chained_to_him, are_joined, catches_of, is_leaving, joins_of, leaves_none_behind,
+  Catch, Join, Stitch, are_chained_to_him, are_joined, catches_of, is_leaving, joins_of, leaves_none_behind,
   share_a_stitch,
 }
-import ./route { Stop }
+import ./route { Spot, Stop }
 import ./seams { Pin }
 import ./sewing { Sewing, sew }
 import ./things { Thing, belong_together, is_his_clothing, make_a_proper_seam }
+import ./threads { is_folded_at }
 
 pub type Outcome {
   pub readonly sewing: Sewing,
   pub readonly joins: List<Join>,
   pub readonly catches: List<Catch>,
   pub readonly open_pins: List<Pin>,
+  // The first stitch that sewed a leg of the trousers to itself, or to the top, across a fold.
+  pub readonly pleat: Stitch?,
 }
   // Things are joined exactly when one of its stitches passed through both.
   claim every a: Thing {
@@ -26,15 +29,21 @@ pub type Outcome {
 
 pub fn outcome_of(fitting: Fitting, route: [Stop]) -> Outcome {
   claim identical(result.sewing, sew(fitting, route))
-  claim result.is_clean() == is_good_work(result.sewing, fitting.pins())
+  claim result.is_clean() == (is_good_work(result.sewing, fitting.pins())
+    and every stitch in result.sewing.stitches { not is_pleat(stitch, result.sewing, fitting) })
 
   // The customer is never told that all is well while he's carrying something off.
   claim if result.is_clean() { result.catches.is_empty() }
 
-  judge(sew(fitting, route), fitting.pins())
+  sewing = sew(fitting, route)
+  judge(sewing, fitting.pins(), sewing.stitches.first_where(it => is_pleat(it, sewing, fitting)))
 }
 
-// Work is clean just when every pin is sewn, and no stitch joins things that should be apart.
+fn is_pleat(stitch: Stitch, sewing: Sewing, fitting: Fitting) -> Bool {
+  is_folded_at(stitch.at.point(), sewing.scene_met_at(stitch.tick, fitting), fitting.upright())
+}
+
+// Whether every pin is sewn, and no stitch joins things that should be apart.
 spec fn is_good_work(sewing: Sewing, pins: [Pin]) -> Bool {
   (every pin in pins { sewing.has_closed(pin) }) and makes_only_proper_seams(sewing)
 }
@@ -55,9 +64,9 @@ pub proof fn same_route_same_result(fitting: Fitting, route: [Stop], again: [Sto
   claim identical(outcome_of(fitting, route), outcome_of(fitting, again))
 }
 
-fn judge(sewing: Sewing, pins: [Pin]) -> Outcome {
+fn judge(sewing: Sewing, pins: [Pin], take pleat: Stitch?) -> Outcome {
   claim identical(result.sewing, sewing)
-  claim result.is_clean() == is_good_work(sewing, pins)
+  claim result.is_clean() == (is_good_work(sewing, pins) and pleat is none)
   claim if result.is_clean() { result.catches.is_empty() }
 
   joins = joins_of(sewing.stitches)
@@ -68,7 +77,7 @@ fn judge(sewing: Sewing, pins: [Pin]) -> Outcome {
 
   open_pins = pins.filter(pin => not sewing.has_closed(pin))
   prove open_pins.is_empty() == every pin in pins { sewing.has_closed(pin) }
-  Outcome { sewing, catches, joins, open_pins }
+  Outcome { sewing, catches, joins, open_pins, pleat }
 }
 
 // The joins that have no place in a pair of trousers.
@@ -76,12 +85,21 @@ pub fn Outcome.mishaps(self) -> List<Join> {
   @joins.filter(join => not belong_together(join.first, join.second))
 }
 
+// When and where a stitch spoiled the work.
+pub data Blunder { tick: Int, at: Spot }
+
+pub fn Outcome.blunders(self) -> List<Blunder> {
+  var blunders = @mishaps().map(join => Blunder { tick: join.tick, at: join.at })
+  if @pleat is some(stitch) { blunders.push(Blunder { tick: stitch.tick, at: stitch.at }) }
+  blunders
+}
+
 pub fn Outcome.is_clean(self) -> Bool {
-  claim result == (@open_pins.is_empty() and makes_only_proper_seams(@sewing))
+  claim result == (@open_pins.is_empty() and @pleat is none and makes_only_proper_seams(@sewing))
 
   prove every join in @joins { are_joined(@joins, join.first, join.second) }
   prove every join in @joins { share_a_stitch(@sewing.stitches, join.first, join.second) }
-  @open_pins.is_empty() and @joins.all(join => belong_together(join.first, join.second))
+  @open_pins.is_empty() and @pleat is none and @joins.all(join => belong_together(join.first, join.second))
 }
 
 // What he leaves with besides his clothes, as the caption and the letters give it.

@@ -8,6 +8,10 @@ import ./things { belong_together }
 
 const dash_length = 5.0
 
+// The puppet's layers slide over each other at a hip or a knee, where real cloth would only bend.
+// In the crook of a raised knee, that can part a stitch's holes by nearly this much.
+const joint_slack = 120.0
+
 // A stitch's dash on one layer of the scene, in that layer's own drawing.
 pub data Hole { layer: Int, at: Point, tail: Point }
 
@@ -53,19 +57,26 @@ pub fn stretched_thread(traces: [Trace], scene: [Layer]) -> Text {
   for stitch in traces {
     ends = stitch.holes.map(hole => scene[hole.layer].frame.place(hole.at))
     for index in 1..max(ends.size, 1) {
-      if is_one_cloth(scene[stitch.holes[index - 1].layer], scene[stitch.holes[index].layer]) {
-        continue
-      }
-
+      slack = slack_between(scene[stitch.holes[index - 1].layer], scene[stitch.holes[index].layer])
       (from, to) = (ends[index - 1], ends[index])
-      if (to - from).length() > dash_length { path.add("M {from.svg()} L {to.svg()} ") }
+      if (to - from).length() > slack { path.add("M {from.svg()} L {to.svg()} ") }
     }
   }
 
   path
 }
 
-// The puppet's layers slide over each other at a hip or a knee, where real cloth would only bend.
-fn is_one_cloth(a: Layer, b: Layer) -> Bool {
-  belong_together(a.thing, b.thing) and a.limb != b.limb
+fn slack_between(a: Layer, b: Layer) -> F64 {
+  if belong_together(a.thing, b.thing) and a.limb != b.limb { joint_slack } else { dash_length }
+}
+
+// Whether a leg of the trousers is doubled over at this point, as when a shin lies across his lap,
+// so that a stitch there would tie places that are far apart once he's `upright`.
+pub fn is_folded_at(at: Point, scene: [Layer], upright: [Layer]) -> Bool {
+  holes = holes_in(scene, at, at)
+  holes.any(a => holes.any(b => {
+    (first, second) = (upright[a.layer], upright[b.layer])
+    belong_together(first.thing, second.thing)
+      and (first.frame.place(a.at) - second.frame.place(b.at)).length() > joint_slack
+  }))
 }
