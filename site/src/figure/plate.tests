@@ -29,6 +29,17 @@ test "the needle waits at the stop where it was told to" {
   expect place_of(tab, ".needle-head") == "162.0,32.0"
 }
 
+test "the needle stays up as it crosses his face" {
+  tab = open_tab("/?exercise=clerk&route=-18.-216.0_18.-216.0_-18.-216.0_18.-216.0")
+  tab.set_frame_rate(20)
+  wait(700ms)
+  for _ in 0..8 {
+    wait(50ms)
+    expect place_of(tab, ".needle-head").ends_with(",-216.0")
+    expect (tab.attribute(css(".needle"), "d") else "").contains(" 0,-16.0 ")
+  }
+}
+
 test "he leaves with the chair if it's sewn on, and that earns no pass" {
   tab = open_tab("/")
   mark(tab, 100, 48)
