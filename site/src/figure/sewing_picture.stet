@@ -1,7 +1,7 @@
 // The figure once the treadle has been pressed.
 import math { pi }
 import ../art/geometry { Point, ease }
-import ../rules/route { ticks_per_second }
+import ../rules/route { Step, ticks_per_second }
 import ../rules/threads { dashes_by_layer, stretched_thread, traces_of }
 import ../state/plan
 import ../state/treadle
@@ -16,6 +16,7 @@ pub view SewingPicture(seconds: F64, tick: Int) {
   live traces = traces_of(plan.result.sewing, plan.exercise.fitting, plan.steps)
   live made = @traces.filter(it => it.tick <= tick)
   live closed = plan.result.sewing.closed_by(tick)
+  live steps = plan.steps[..min(plan.steps.size, plan.last_tick)].list()
   live since_rising = seconds - treadle.leaves_at
   live scene = if treadle.has_risen {
     departure_at(@since_rising, plan.exercise.fitting, plan.result)
@@ -27,7 +28,7 @@ pub view SewingPicture(seconds: F64, tick: Int) {
     <Weaves trousers={plan.exercise.trousers} shirt={plan.exercise.shirt}/>
     <g transform={drawn_back(ease(@since_rising))}>
       <Backdrop/>
-      <Tailor turns={stitches_made(seconds) / 4.0}/>
+      <Tailor turns={stitches_made(seconds, @steps) / 4.0}/>
       <g class="scene"><Layers layers={@scene} dashes={dashes_by_layer(@made)}/></g>
       if not treadle.has_risen { <HiddenParts scene={@scene}/> }
       <path class="stretched-thread" d={stretched_thread(@made, @scene)}/>
@@ -39,7 +40,7 @@ pub view SewingPicture(seconds: F64, tick: Int) {
       if treadle.is_over {
         <Callouts named={plan.result.acquired()} scene={@scene}/>
       }
-      <NeedleArm at={needle_at(seconds)} lift={(stitches_made(seconds) * pi).cos().abs()}/>
+      <NeedleArm at={needle_at(seconds)} lift={needle_lift(seconds, @steps)}/>
     </g>
   </svg>
 }
@@ -53,10 +54,19 @@ fn progress_at(ticks: F64) -> (Int, F64) {
 }
 
 // This grows smoothly, and is halfway between whole numbers just as the needle is in the cloth.
-fn stitches_made(seconds: F64) -> F64 {
-  (index, part) = progress_at(seconds * F64(ticks_per_second) + 0.5)
-  finished = F64(plan.steps[..index].count(step => step.is_down))
-  if plan.steps[index].is_down { finished + part } else { finished }
+fn stitches_made(seconds: F64, steps: [Step]) -> F64 {
+  var made = 0.0
+  for tick, step in steps {
+    if step.is_down {
+      made += (seconds * F64(ticks_per_second) - F64(tick) + 0.5).clamp(0.0, 1.0)
+    }
+  }
+
+  made
+}
+
+fn needle_lift(seconds: F64, steps: [Step]) -> F64 {
+  (stitches_made(seconds, steps) * pi).cos().abs()
 }
 
 fn needle_at(seconds: F64) -> Point {

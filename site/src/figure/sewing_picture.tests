@@ -6,7 +6,7 @@ import ../rules/outcome { outcome_of }
 import ../rules/departure { leaving_time }
 import ../rules/pose { floor }
 import ../rules/puppet { extent_of }
-import ../rules/route { Stop }
+import ../rules/route { Stop, steps_of }
 import ../rules/things { Thing }
 import ../rules/timetable { goes_with }
 import ./callouts { callouts_for }
@@ -80,5 +80,28 @@ test "the browser draws an awkward catch and its letter inside the frame" with t
     expect is_inside(tab.bounding_box(css(".scene [data-thing={awkward.thing.name}]")), frame)
     letters = tab.bounding_boxes(css(".callout circle"))
     expect letters.size == tab.count(css(".legend i")) and letters.all(box => is_inside(box, frame))
+  }
+}
+
+test "whatever the route, the needle is seen to go in just where nobody is under it" (
+  chapter: Chapter,
+  seed: u32,
+) {
+  fitting = chapter.exercise.fitting
+  last_tick = fitting.timetable.leaves_at * 5
+  for stops in scribbles(fitting, seed, 2) {
+    (steps, sewing) = (steps_of(stops), outcome_of(fitting, stops).sewing)
+    for tick in -5..last_tick + 5 {
+      scene = sewing.scene_met_at(tick, fitting)
+      goes_in = tick < last_tick
+        and steps.get(tick) is some(step)
+        and step.is_down
+        and not scene.any(layer => layer.drawing.is_alive and layer.covers(step.at.point()))
+      for offset in [-0.4, 0.0, 0.4] {
+        lift = needle_lift((F64(tick) + offset) / 5.0, steps[..min(steps.size, last_tick)])
+        if not goes_in { expect lift.is_near(1.0, 0.001) }
+        if goes_in and offset == 0.0 { expect lift.is_near(0.0, 0.001) }
+      }
+    }
   }
 }
