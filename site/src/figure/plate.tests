@@ -1,4 +1,4 @@
-import test_tabs { BrowserTab, css, open_tab, wait }
+import test_tabs { BrowserTab, becomes_true, css, open_tab, wait }
 import ../art/marks { Ink }
 import ../page_helpers { mark, sew_at_once }
 
@@ -38,6 +38,15 @@ test "the needle stays up as it crosses his face" {
     expect place_of(tab, ".needle-head").ends_with(",-216.0")
     expect (tab.attribute(css(".needle"), "d") else "").contains(" 0,-16.0 ")
   }
+}
+
+test "the needle goes down as it crosses his thigh" {
+  tab = open_tab("/?exercise=clerk&route=69.8.0_162.32.0")
+  tab.set_frame_rate(20)
+  expect becomes_true(
+    1s,
+    () => not (tab.attribute(css(".needle"), "d") else "").contains(" 0,-16.0 "),
+  )
 }
 
 test "he leaves with the chair if it's sewn on, and that earns no pass" {

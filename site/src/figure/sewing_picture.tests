@@ -98,7 +98,7 @@ test "whatever the route, the needle is seen to go in just where nobody is under
         and step.is_down
         and not scene.any(layer => layer.drawing.is_alive and layer.covers(step.at.point()))
       for offset in [-0.4, 0.0, 0.4] {
-        lift = needle_lift((F64(tick) + offset) / 5.0, steps[..min(steps.size, last_tick)])
+        lift = needle_lift((F64(tick) + offset) / 5.0, sewing.stitches)
         if not goes_in { expect lift.is_near(1.0, 0.001) }
         if goes_in and offset == 0.0 { expect lift.is_near(0.0, 0.001) }
       }
