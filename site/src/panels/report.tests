@@ -50,3 +50,11 @@ test "a stitch through a folded leg is reported, and marked on the plan" {
   tab.click("See 1.0 s")
   expect tab.attribute(css(".mishap"), "transform") == "translate(0.0,20.0)"
 }
+
+test "the table and the report both say so if he leaves during the last pause" {
+  tab = open_tab("/?exercise=clerk&route=100.48.15")
+  tab.click("Skip to the end")
+  expect tab.is_visible("Mr Agbeko left before the needle had finished.")
+  tab.press("t")
+  expect tab.texts(css(".arrival")) == ["0.0 s, waits too long"]
+}
