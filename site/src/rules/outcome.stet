@@ -1,8 +1,8 @@
 // How a sewing turned out.
 import ./fitting { Fitting }
 import ./joins {
-  Catch, Join, Stitch, are_chained_to_him, are_joined, catches_of, is_leaving, joins_of, leaves_none_behind,
-  share_a_stitch,
+  Catch, Join, Stitch, are_chained_to_him, are_joined, catches_of, is_leaving, joins_of,
+  leaves_none_behind, share_a_stitch,
 }
 import ./route { Spot, Stop }
 import ./seams { Pin }
@@ -29,8 +29,9 @@ pub type Outcome {
 
 pub fn outcome_of(fitting: Fitting, route: [Stop]) -> Outcome {
   claim identical(result.sewing, sew(fitting, route))
-  claim result.is_clean() == (is_good_work(result.sewing, fitting.pins())
-    and every stitch in result.sewing.stitches { not is_pleat(stitch, result.sewing, fitting) })
+  claim result.is_clean()
+    == (is_good_work(result.sewing, fitting.pins())
+      and every stitch in result.sewing.stitches { not is_pleat(stitch, result.sewing, fitting) })
 
   // The customer is never told that all is well while he's carrying something off.
   claim if result.is_clean() { result.catches.is_empty() }
@@ -99,7 +100,9 @@ pub fn Outcome.is_clean(self) -> Bool {
 
   prove every join in @joins { are_joined(@joins, join.first, join.second) }
   prove every join in @joins { share_a_stitch(@sewing.stitches, join.first, join.second) }
-  @open_pins.is_empty() and @pleat is none and @joins.all(join => belong_together(join.first, join.second))
+  @open_pins.is_empty()
+    and @pleat is none
+    and @joins.all(join => belong_together(join.first, join.second))
 }
 
 // What he leaves with besides his clothes, as the caption and the letters give it.
