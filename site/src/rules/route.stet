@@ -148,6 +148,15 @@ spec fn is_partway(at: Int, from: Int, to: Int, done: Int, count: Int) -> Bool {
 // The ticks at which the needle gets to a stop, and at which its pause there is over.
 pub data Visit { arrives: Int, leaves: Int }
 
+// Whether the customer, who gets up at `last_tick`, is gone before this stop's stitch.
+pub fn Visit.is_missed(self, last_tick: Int) -> Bool { @arrives >= last_tick }
+
+// The player is told of a missed stop just when the route has a step that there's no time for.
+pub proof fn a_cut_route_misses_a_stop(route: [Stop], last_tick: Size) {
+  claim (steps_of(route).size > last_tick)
+    == any visit in visits_of(route) { visit.is_missed(last_tick) }
+}
+
 pub fn visits_of(route: [Stop]) -> List<Visit> {
   // The needle starts at the first stop, makes a stitch a tick, and waits out each pause.
   claim result.size == route.size
