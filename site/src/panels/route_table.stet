@@ -5,7 +5,7 @@ import extra/data_table
 import ../rules/route { longest_pause, seconds_at }
 import ../state/plan
 
-data Line { number: Int, arrives: Int, pause: Int }
+data Line { number: Int, arrives: Int, pause: Int, is_missed: Bool }
 Line is fields.Fields
 
 pub view RouteTable() {
@@ -13,6 +13,7 @@ pub view RouteTable() {
     number: index + 1,
     arrives: plan.visits[index].arrives,
     pause: plan.stops[index].pause,
+    is_missed: plan.visits[index].is_missed(plan.last_tick),
   })
 
   live columns = [
@@ -50,7 +51,7 @@ pub view RouteTable() {
         view cell(line, field) {
           match field {
             "number" => <StopButton number={line.number}/>
-            "arrives" => <Arrival tick={line.arrives}/>
+            "arrives" => <Arrival tick={line.arrives} is_missed={line.is_missed}/>
             else => <PauseControls number={line.number} pause={line.pause}/>
           }
         }
@@ -70,10 +71,12 @@ view StopButton(number: Int) {
   </button>
 }
 
-view Arrival(tick: Int) {
+view Arrival(tick: Int, is_missed: Bool) {
   <span class="arrival">
     "{seconds_at(tick).to_fixed(1)} s"
-    if tick >= plan.last_tick { <em>", too late"</em> }
+    if is_missed {
+      <em>if tick < plan.last_tick { ", waits too long" } else { ", too late" }</em>
+    }
   </span>
 }
 

@@ -149,7 +149,7 @@ spec fn is_partway(at: Int, from: Int, to: Int, done: Int, count: Int) -> Bool {
 pub data Visit { arrives: Int, leaves: Int }
 
 // Whether the customer, who gets up at `last_tick`, is gone before this stop's stitch.
-pub fn Visit.is_missed(self, last_tick: Int) -> Bool { @arrives >= last_tick }
+pub fn Visit.is_missed(self, last_tick: Int) -> Bool { @leaves >= last_tick }
 
 // The player is told of a missed stop just when the route has a step that there's no time for.
 pub proof fn a_cut_route_misses_a_stop(route: [Stop], last_tick: Size) {
