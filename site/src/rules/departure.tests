@@ -1,4 +1,6 @@
 import ../book/clerk { exercise }
+import ../book/goalkeeper
+import ./fitting { things_under }
 import ./things { Thing }
 import ./outcome { outcome_of }
 import ./route { Stop }
@@ -18,4 +20,10 @@ test "after clean work he walks off alone, and the newspaper is left on the floo
 test "a newspaper that's sewn to him goes too" {
   origin = final_layer(:newspaper, exercise.special_solution).frame.origin
   expect origin.x > 220.0 and origin.y < -100.0
+}
+
+test "a tight seam that was never sewn is still open as he starts to rise" {
+  fitting = goalkeeper.exercise.fitting
+  scene = departure_at(0.0, fitting, outcome_of(fitting, []))
+  expect things_under(Point(100, 37), scene) == [:customer]
 }
