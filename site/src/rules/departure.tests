@@ -1,5 +1,7 @@
 import ../book/clerk { exercise }
+import ../book/contents { Chapter }
 import ../book/goalkeeper
+import ../route_helpers { scribbles }
 import ./fitting { things_under }
 import ./things { Thing }
 import ./outcome { outcome_of }
@@ -26,4 +28,16 @@ test "a tight seam that was never sewn is still open as he starts to rise" {
   fitting = goalkeeper.exercise.fitting
   scene = departure_at(0.0, fitting, outcome_of(fitting, []))
   expect things_under(Point(100, 37), scene) == [:customer]
+}
+
+test "whatever the route, he rises from just the scene that the sewing left" (
+  chapter: Chapter,
+  seed: u32,
+) {
+  fitting = chapter.exercise.fitting
+  for stops in scribbles(fitting, seed, 2) + [chapter.exercise.solution] {
+    result = outcome_of(fitting, stops)
+    seated = result.sewing.scene_met_at(fitting.timetable.leaves_at * 5, fitting)
+    for index, layer in departure_at(0.0, fitting, result) { expect layer == seated[index] }
+  }
 }
