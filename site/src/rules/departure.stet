@@ -62,10 +62,11 @@ fn customer_at(risen: F64, walked: F64, fitting: Fitting, result: Outcome) -> Li
     (stepping(stride(walked)), 5.0)
   }
 
+  closed = fitting.pins().filter(pin => result.sewing.has_closed(pin))
   var layers = layers_of(
     fitting.outfit,
     seated + (upright - seated) * risen,
-    limb => sag_of(limb, result) * risen,
+    limb => fitting.sag(limb, seated, closed) * (1.0 - risen) + sag_of(limb, result) * risen,
   )
   offset = rise * risen + walk * walked - Point(0, stride(walked).abs() * bounce)
   for edit layer in layers { layer.frame.origin += offset }

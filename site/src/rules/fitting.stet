@@ -31,7 +31,7 @@ pub fn Fitting.among_props(self, customer: [Layer], seconds: F64) -> List<Layer>
   @timetable.props_at(seconds, false) + customer + @timetable.props_at(seconds, true)
 }
 
-fn Fitting.sag(self, limb: Limb, pose: Pose, closed: [Pin]) -> F64 {
+pub fn Fitting.sag(self, limb: Limb, pose: Pose, closed: [Pin]) -> F64 {
   seam = Seam.tight(limb)
   if not @seams.has(seam) or seam.pins().all(pin => closed.has(pin)) { return 0.0 }
   knee = if limb.is_left { pose.left_leg.joint } else { pose.right_leg.joint }
