@@ -1,8 +1,8 @@
 // The letters that point things out in a figure, and the key that explains them.
 import ../art/geometry { Point }
-import ../rules/puppet { Layer }
+import ../rules/fitting { things_under }
+import ../rules/puppet { Extent, Layer }
 import ../rules/things { Thing }
-import ./workshop { last_figure }
 
 // A point on the thing's own drawing, and the way from there to its letter.
 table leader(thing: Thing) -> (Point, Point) {
@@ -32,13 +32,13 @@ const radius = 13.0
 pub data Callout { key index: Int, at: Point, tip: Point }
 
 // A letter moves in from the edge of the figure, and aside if an earlier one has its place.
-pub fn callouts_for(named: [Thing], scene: [Layer]) -> List<Callout> {
+pub fn callouts_for(named: [Thing], scene: [Layer], frame: Extent) -> List<Callout> {
   var callouts = List<Callout>()
   for index, thing in named {
     layer = scene.first_where(it => it.thing == thing) else continue
     (from, way) = leader(thing)
-    tip = layer.frame.place(from)
-    var at = inside_frame(tip + way)
+    tip = point_in_view(layer, from, scene)
+    var at = inside(frame, tip + way)
     inward = if at.x > 0.0 { -radius } else { radius }
     while callouts.any(other => (other.at - at).length() < 2.0 * radius) { at.x += inward }
     callouts.push(Callout { index, at, tip })
@@ -47,16 +47,31 @@ pub fn callouts_for(named: [Thing], scene: [Layer]) -> List<Callout> {
   callouts
 }
 
-fn inside_frame(at: Point) -> Point {
+// The `usual` point of the layer's drawing, or if something is in front of that, one that shows.
+fn point_in_view(layer: Layer, usual: Point, scene: [Layer]) -> Point {
+  corners =
+    layer.drawing.marks.flat_map(mark => mark.corners()).sorted_by(it => (it - usual).length())
+
+  // A corner could be taken for part of the thing next to it, so it's better to stop short of one.
+  for local in [usual] + corners.map(it => usual + (it - usual) * 0.85) + corners {
+    point = layer.frame.place(local)
+    if things_under(point, scene).first() == layer.thing { return point }
+  }
+
+  // All of it is hidden, so the letter can only say where it is.
+  layer.frame.place(usual)
+}
+
+fn inside(frame: Extent, at: Point) -> Point {
   margin = radius + 2.0
   Point(
-    at.x.clamp(last_figure.left + margin, last_figure.right - margin),
-    at.y.clamp(last_figure.top + margin, last_figure.bottom - margin),
+    at.x.clamp(frame.left + margin, frame.right - margin),
+    at.y.clamp(frame.top + margin, frame.bottom - margin),
   )
 }
 
-pub view Callouts(named: [Thing], scene: [Layer]) {
-  for callout in callouts_for(named, scene) {
+pub view Callouts(named: [Thing], scene: [Layer], frame: Extent) {
+  for callout in callouts_for(named, scene, frame) {
     <g class="callout" transform="translate({callout.at.svg()})">
       <path d="M 0,0 L {(callout.tip - callout.at).svg()}"/>
       <circle r={radius}/>

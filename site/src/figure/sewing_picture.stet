@@ -9,7 +9,7 @@ import ../state/treadle
 import ./layers { HiddenParts, Layers }
 import ./needlework { HeldStitches, Mishaps, Pins }
 import ./weaves { Weaves }
-import ./workshop { Backdrop, NeedleArm, Tailor, drawn_back, needle_rest, view_box }
+import ./workshop { Backdrop, NeedleArm, Tailor, drawn_back, last_figure, needle_rest, view_box }
 import ./callouts { Callouts }
 import ../rules/departure { departure_at }
 
@@ -39,7 +39,7 @@ pub view SewingPicture(seconds: F64, tick: Int) {
         <Mishaps blunders={plan.result.blunders().filter(it => is_recent(it.tick, tick))}/>
       }
       if treadle.is_over {
-        <Callouts named={plan.result.acquired()} scene={@scene}/>
+        <Callouts named={plan.result.acquired()} scene={@scene} frame={last_figure}/>
       }
       <NeedleArm at={needle_at(seconds)} lift={needle_lift(seconds, @stitches)}/>
     </g>

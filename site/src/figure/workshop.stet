@@ -29,7 +29,8 @@ pub fn drawn_back(share: F64) -> Text {
   "translate({(still_point * shrink).svg()}) scale({(1.0 - shrink).to_fixed(3)})"
 }
 
-// The part of the shop that's inside the frame once the picture has shrunk.
+// The part of the shop that's inside the frame, before and after the picture has shrunk.
+pub const first_figure = part_shown(0.0)
 pub const last_figure = part_shown(full_shrink)
 
 fn part_shown(shrink: F64) -> Extent {
