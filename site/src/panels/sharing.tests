@@ -29,6 +29,16 @@ test "a friend's solution neither replaces one's own route nor earns a pass" {
   expect drawn_route(tab) == "0,100" and tab.count(css("[role=tab] svg")) == 0
 }
 
+test "a click on a stop of a friend's route doesn't replace one's own" {
+  tab = open_tab("/")
+  mark(tab, 0, 100)
+  tab.visit("/?exercise=clerk&route=69.8.0_162.32.6_142.163.0")
+  for _ in 0..2 { tab.press("t") }
+  mark(tab, 162, 32)
+  tab.reload()
+  expect drawn_route(tab) == "0,100"
+}
+
 test "a damaged link just opens the book" {
   tab = open_tab(each("/?exercise=clerk&route=69.8", "/?exercise=nobody&route=69.8.0"))
   expect drawn_route(tab) == "" and tab.is_disabled("Press the treadle")
