@@ -1,3 +1,4 @@
+import random
 import test_tabs { css, open_tab, wait }
 import ../page_helpers { drawn_route, mark, mark_first_seam, sew_at_once }
 
@@ -37,6 +38,35 @@ test "a click on a stop of a friend's route doesn't replace one's own" {
   mark(tab, 162, 32)
   tab.reload()
   expect drawn_route(tab) == "0,100"
+}
+
+// All that can be done to the route below without making a different one.
+type Look = click_stop | show_stop | pause_less | push_on_edge | undo | redo | later | sew
+
+test "nothing that's saved changes, however a friend's route is looked over" {
+  set_time_limit(120s)
+  tab = open_tab("/")
+  mark(tab, 475, 0)
+  saved = tab.stored(:local, "trousers.work") else panic("the route wasn't saved")
+  tab.visit("/?exercise=clerk&route=475.-100.0_475.0.0")
+  for _ in 0..2 { tab.press("t") }
+
+  var dice = random.new(each(1, 2)), looks = Look.all[..] + Look.all
+  dice.shuffle(edit looks)
+  for look in looks {
+    match look {
+      :click_stop => mark(tab, 475, 0)
+      :show_stop => tab.click("Show stop 1")
+      :pause_less => tab.press("shift+p")
+      :push_on_edge => tab.press_in(css("#plan"), "shift+right")
+      :undo => tab.press("ctrl+z")
+      :redo => tab.press("ctrl+shift+z")
+      :later => tab.press(".")
+      :sew => for _ in 0..3 { tab.press("t") }
+    }
+
+    expect tab.stored(:local, "trousers.work") == saved
+  }
 }
 
 test "a damaged link just opens the book" {
