@@ -46,7 +46,7 @@ pub view Brief() {
 
 fn copy_answer() {
   treadle.unpick()
-  plan.set_route(plan.exercise.solution, 0)
+  plan.adopt_answer()
 }
 
 pub view Notes() {

@@ -69,6 +69,24 @@ test "nothing that's saved changes, however a friend's route is looked over" {
   }
 }
 
+test "a friend's route comes with a warning, and is one's own once it's changed" {
+  tab = open_tab("/?exercise=clerk&route=69.8.0_162.32.0")
+  for _ in 0..2 { tab.press("t") }
+  expect tab.has_text(css(".stops"), "came from a link")
+  tab.click("Remove stop 1")
+  expect not tab.has_text(css(".stops"), "came from a link")
+  tab.reload()
+  expect drawn_route(tab) == "162,32"
+}
+
+test "the book's answer earns a pass, even just after a link to the same route" {
+  tab = open_tab("/?exercise=clerk&route=69.8.0_162.32.6_142.163.0")
+  tab.click("A hint")
+  tab.click("Copy the answer from the back of the book")
+  _ = sew_at_once(tab)
+  expect tab.is_visible("Next customer")
+}
+
 test "a damaged link just opens the book" {
   tab = open_tab(each("/?exercise=clerk&route=69.8", "/?exercise=nobody&route=69.8.0"))
   expect drawn_route(tab) == "" and tab.is_disabled("Press the treadle")

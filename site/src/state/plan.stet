@@ -3,15 +3,17 @@ import extra/undo
 import ../book/contents { Chapter }
 import ../rules/route { Route, Stop, longest_pause, steps_of, stop, ticks_per_second, visits_of }
 import ../rules/outcome { outcome_of }
+import ../rules/slate { Slate }
 import ./notebook
 
 pub var chapter = notebook.last_chapter()
 pub var tick = 0
-pub var stops: Route = notebook.route_for(notebook.last_chapter())
-pub var history = undo.History<Route>.new()
+var slate = Slate(notebook.route_for(notebook.last_chapter()))
+pub var history = undo.History<Slate>.new()
 pub var selected: Int? = none
-pub var is_borrowed = false
 
+pub live stops = @slate.shown()
+pub live is_borrowed = @slate.borrowed is not none
 pub live exercise = @chapter.exercise
 pub live last_tick = @exercise.fitting.timetable.leaves_at * ticks_per_second
 pub live steps = steps_of(@stops)
@@ -24,18 +26,16 @@ pub live scene = @result.sewing.scene_met_at(@tick, @exercise.fitting)
 
 pub fn open(wanted: Chapter) {
   @chapter = wanted
-  @stops = notebook.route_for(wanted)
+  @slate = Slate(notebook.route_for(wanted))
   @history.clear()
   @selected = none
-  @is_borrowed = false
   @tick = 0
   notebook.note_chapter(wanted)
 }
 
-// Shows someone else's route. It isn't saved until it's worked on, and Undo brings back one's own.
+// Shows someone else's route. It isn't saved until it's changed, and Undo brings back one's own.
 pub fn borrow_route(theirs: Route) {
-  @is_borrowed = theirs != @stops
-  @history.change(edit @stops, it => it = copy theirs)
+  @history.change(edit @slate, it => it.borrow(theirs))
 }
 
 pub fn show_tick(wanted: Int) { @tick = wanted.clamp(0, @last_tick) }
@@ -48,14 +48,20 @@ pub fn select(index: Int) {
 
 fn settle(selecting: Int) {
   select(selecting)
-  @is_borrowed = false
-  notebook.note_route(@chapter, @stops)
+  notebook.note_route(@chapter, @slate.own)
 }
 
 // Changes the route, as one step that can be undone.
 pub fn set_route(next: Route, selecting: Int) {
-  @history.change(edit @stops, it => it = copy next)
+  @history.change(edit @slate, it => it.redraw(next))
   settle(selecting)
+}
+
+// The book's answer becomes one's own, even if a friend's link has just shown the same route.
+pub fn adopt_answer() {
+  answer = Slate(@exercise.solution)
+  @history.change(edit @slate, it => it = copy answer)
+  settle(0)
 }
 
 pub fn add_stop(added: Stop) { set_route(@stops + [added], @stops.size) }
@@ -76,9 +82,9 @@ pub fn adjust_stop(index: Int, right: Int = 0, down: Int = 0, seconds: Int = 0) 
 }
 
 pub fn undo_change() {
-  if @history.undo(edit @stops) { settle(@stops.size) }
+  if @history.undo(edit @slate) { settle(@stops.size) }
 }
 
 pub fn redo_change() {
-  if @history.redo(edit @stops) { settle(@stops.size) }
+  if @history.redo(edit @slate) { settle(@stops.size) }
 }
