@@ -64,3 +64,11 @@ test "two tabs on different exercises don't lose each other's work" {
   first.click("Exercise 1")
   expect drawn_route(first) == "0,100 40,100"
 }
+
+test "a tab that was left open doesn't erase the route that another has made since" {
+  (first, second) = (open_tab("/"), open_tab("/"))
+  mark_first_seam(first)
+  mark(second, 0, 100)
+  first.reload()
+  expect drawn_route(first) == "69,8 162,32 142,163 0,100"
+}
