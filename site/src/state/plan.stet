@@ -24,6 +24,9 @@ pub live is_order_filled = @result.delivers(@exercise.special_order)
 pub live props = @exercise.fitting.timetable.entries[0].moves.map(move => move.prop.thing)
 pub live scene = @result.sewing.scene_met_at(@tick, @exercise.fitting)
 
+// Any change is made to the route that's saved, so it can't erase work that isn't on the screen.
+tested claim @slate.own == notebook.route_for(@chapter)
+
 pub fn open(wanted: Chapter) {
   @chapter = wanted
   @slate = Slate(notebook.route_for(wanted))
