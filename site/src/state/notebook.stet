@@ -4,12 +4,23 @@ import storage
 import ../book/contents { Chapter }
 import ../rules/notation { read_route, write_route }
 import ../rules/route { Route, Stop }
+import ./other_tabs
 
 pub data Work { route: Text = "", is_passed: Bool = false, is_delivered: Bool = false }
 Work is Json
 
-live pages = storage.slot("trousers.work", Map<Text, Work>())
+live pages =
+  storage.slot("trousers.work", Map<Text, Work>(), on.outside_change: other_tabs.catch_up())
+
 live bookmark = storage.slot("trousers.bookmark", "")
+
+// A tab that's frozen in the background doesn't hear the others save.
+task read_on_return {
+  loop {
+    await Window.wait_for(["visibilitychange"])
+    @pages.read_again()
+  }
+}
 
 pub fn work_on(chapter: Chapter) -> Work { @pages.value.get(chapter.name) else Work {} }
 

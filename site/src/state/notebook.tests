@@ -1,6 +1,6 @@
 import random
 import test_tabs { css, open_tab }
-import ../page_helpers { drawn_route, mark }
+import ../page_helpers { drawn_route, mark, point_to }
 
 with test_tabs
 
@@ -51,4 +51,53 @@ test "two tabs on one exercise keep to one route, whichever of them does what" {
       if latest != route or seen.count(css(".report")) == 0 { expect drawn_route(seen) == latest }
     }
   }
+}
+
+test "a change in another tab calls off a drag, which began from the old route" {
+  (first, second) = (open_tab("/"), open_tab("/"))
+  point_to(first, 0, 100)
+  first.pointer_down()
+  second.press_in(css("#plan"), "enter")
+  first.pointer_up()
+  expect drawn_route(first) == "69,8" and drawn_route(second) == "69,8"
+}
+
+test "the machine stops if another tab clears its route, but not for work on another exercise" {
+  (first, second) = (open_tab("/"), open_tab("/"))
+  mark(first, 0, 100)
+  first.click("Press the treadle")
+  second.click("Exercise 2")
+  mark(second, 0, 100)
+  expect first.is_visible("Skip to the end")
+  second.click("Exercise 1")
+  second.click("Clear")
+  expect first.is_disabled("Press the treadle")
+}
+
+test "a friend's route stays up while one's own changes in another tab" {
+  (own, linked) = (open_tab("/"), open_tab("/?exercise=clerk&route=69.8.0"))
+  mark(own, 0, 100)
+  linked.click("Skip to the end")
+  linked.press("t")
+  expect drawn_route(linked) == "69,8"
+  linked.click("Undo")
+  expect drawn_route(linked) == "0,100" and drawn_route(own) == "0,100"
+}
+
+test "a tab that was frozen catches up when it's shown" {
+  tab = open_tab("/")
+  tab.hide()
+  tab.store(:local, "trousers.work", `{"clerk":{"route":"0.100.0"}}`, is_heard: false)
+  tab.show()
+  expect drawn_route(tab) == "0,100"
+}
+
+test "a route that can't be saved lasts for the visit" {
+  tab = open_tab("/")
+  tab.set_storage_full(true)
+  mark(tab, 0, 100)
+  tab.hide()
+  tab.show()
+  for label in ["Exercise 2", "Exercise 1"] { tab.click(label) }
+  expect drawn_route(tab) == "0,100"
 }

@@ -41,6 +41,16 @@ pub fn borrow_route(theirs: Route) {
   @history.change(edit @slate, it => it.borrow(theirs))
 }
 
+// Takes up a route that another tab has saved. The history goes, or Undo would erase that work.
+pub fn read_saved_route() {
+  (saved, borrowed) = (notebook.route_for(@chapter), copy @slate.borrowed)
+  if saved == @slate.own { return }
+  @slate = Slate(saved)
+  @history.clear()
+  @selected = none
+  if borrowed is some(theirs) { borrow_route(theirs) }
+}
+
 pub fn show_tick(wanted: Int) { @tick = wanted.clamp(0, @last_tick) }
 
 // Selects the nearest stop that there is to `index`, and shows the needle about to leave it.
