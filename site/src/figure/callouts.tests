@@ -14,7 +14,8 @@ test "the letter for a chair that's mostly behind him points at a part that show
 }
 
 fn expect_to_point_at(named: [Thing], scene: [Layer], frame: Extent) {
-  expect callouts_for(named, scene, frame).filter_map(it => things_under(it.tip, scene).first()) == named
+  expect callouts_for(named, scene, frame).filter_map(it => things_under(it.tip, scene).first())
+    == named
 }
 
 test "whatever the route, each thing that he leaves with shows where its letter points" (

@@ -37,7 +37,9 @@ pub view RouteTable() {
       </button>
     </header>
     if plan.is_borrowed {
-      <p class="remark">"This route came from a link, and Undo brings back yours. If you change or clear this one, it takes the place of yours."</p>
+      <p class="remark">
+        "This route came from a link, and Undo brings back yours. If you change or clear this one, it takes the place of yours."
+      </p>
     }
     if plan.stops.is_empty() {
       <ol class="method">
@@ -78,7 +80,9 @@ view Arrival(tick: Int, is_missed: Bool) {
   <span class="arrival">
     "{seconds_at(tick).to_fixed(1)} s"
     if is_missed {
-      <em>if tick < plan.last_tick { ", waits too long" } else { ", too late" }</em>
+      <em>
+        if tick < plan.last_tick { ", waits too long" } else { ", too late" }
+      </em>
     }
   </span>
 }

@@ -37,9 +37,7 @@ pub fn open(wanted: Chapter) {
 }
 
 // Shows someone else's route. It isn't saved until it's changed, and Undo brings back one's own.
-pub fn borrow_route(theirs: Route) {
-  @history.change(edit @slate, it => it.borrow(theirs))
-}
+pub fn borrow_route(theirs: Route) { @history.change(edit @slate, it => it.borrow(theirs)) }
 
 // Takes up a route that another tab has saved. The history goes, or Undo would erase that work.
 pub fn read_saved_route() {
