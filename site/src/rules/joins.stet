@@ -32,12 +32,28 @@ pub spec fn share_a_stitch(stitches: [Stitch], a: Thing, b: Thing) -> Bool {
   a != b and any stitch in stitches { stitch.through.has(a) and stitch.through.has(b) }
 }
 
+// Each join gives the time and place of a stitch that went through both of its things.
+pub spec fn are_made_by(joins: [Join], stitches: [Stitch]) -> Bool {
+  every join in joins {
+    any stitch in stitches { is_made_by(join, stitch) }
+  }
+}
+
+spec fn is_made_by(join: Join, stitch: Stitch) -> Bool {
+  stitch.tick == join.tick
+    and stitch.at == join.at
+    and stitch.through.has(join.first)
+    and stitch.through.has(join.second)
+}
+
 // Each pair of things that's joined, in the order in which it happened.
 pub fn joins_of(stitches: [Stitch]) -> List<Join> {
   // Things are joined exactly when a stitch passed through both.
   claim every a: Thing {
     every b: Thing { are_joined(result, a, b) == share_a_stitch(stitches, a, b) }
   }
+
+  claim are_made_by(result, stitches)
 
   var joins = List<Join>()
   for stitch in stitches { join_every_pair(edit joins, stitch) }
@@ -47,6 +63,7 @@ pub fn joins_of(stitches: [Stitch]) -> List<Join> {
 
 fn join_every_pair(edit joins: List<Join>, stitch: Stitch) {
   claim adds(old joins, joins, stitch.through, stitch.through)
+  claim every join in joins { (old joins).has(join) or is_made_by(join, stitch) }
 
   for index, first in stitch.through {
     invariant adds(old joins, joins, stitch.through[..index], stitch.through)
@@ -56,7 +73,9 @@ fn join_every_pair(edit joins: List<Join>, stitch: Stitch) {
 }
 
 fn join_to_the_rest(edit joins: List<Join>, first: Thing, stitch: Stitch) {
+  proved require stitch.through.has(first)
   claim adds(old joins, joins, [first], stitch.through)
+  claim every join in joins { (old joins).has(join) or is_made_by(join, stitch) }
 
   for index, second in stitch.through {
     invariant adds(old joins, joins, [first], stitch.through[..index])

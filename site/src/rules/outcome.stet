@@ -1,8 +1,8 @@
 // How a sewing turned out.
 import ./fitting { Fitting }
 import ./joins {
-  Catch, Join, Stitch, are_chained_to_him, are_joined, catches_of, is_leaving, joins_of,
-  leaves_none_behind, share_a_stitch,
+  Catch, Join, Stitch, are_chained_to_him, are_joined, are_made_by, catches_of, is_leaving,
+  joins_of, leaves_none_behind, share_a_stitch,
 }
 import ./route { Spot, Stop }
 import ./seams { Pin }
@@ -24,11 +24,13 @@ pub type Outcome {
       are_joined(@joins, a, b) == share_a_stitch(@sewing.stitches, a, b)
     }
   }
+  claim are_made_by(@joins, @sewing.stitches)
   claim leaves_none_behind(@joins, @catches)
   claim are_chained_to_him(@joins, @catches)
 
 pub fn outcome_of(fitting: Fitting, route: [Stop]) -> Outcome {
   claim identical(result.sewing, sew(fitting, route))
+  claim result.open_pins == fitting.pins().filter(pin => not result.sewing.has_closed(pin))
   claim result.is_clean()
     == (is_good_work(result.sewing, fitting.pins())
       and every stitch in result.sewing.stitches { not is_pleat(stitch, result.sewing, fitting) })
@@ -67,6 +69,7 @@ pub proof fn same_route_same_result(fitting: Fitting, route: [Stop], again: [Sto
 
 fn judge(sewing: Sewing, pins: [Pin], take pleat: Stitch?) -> Outcome {
   claim identical(result.sewing, sewing)
+  claim result.open_pins == pins.filter(pin => not sewing.has_closed(pin))
   claim result.is_clean() == (is_good_work(sewing, pins) and pleat is none)
   claim if result.is_clean() { result.catches.is_empty() }
 
@@ -143,6 +146,11 @@ pub fn Outcome.has_one_leg(self) -> Bool {
 
 // Whether the seams are closed, and the customer leaves with just these things.
 pub fn Outcome.delivers(self, order: [Thing]) -> Bool {
+  claim result
+    == (@open_pins.is_empty() and every thing: Thing { order.has(thing) == @acquired().has(thing) })
+
   acquired = @acquired()
-  @open_pins.is_empty() and acquired.size == order.size and order.all(thing => acquired.has(thing))
+  @open_pins.is_empty()
+    and acquired.all(thing => order.has(thing))
+    and order.all(thing => acquired.has(thing))
 }
