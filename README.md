@@ -17,11 +17,24 @@ work is kept in the browser, and a result can be shared as a link. The page list
 
 It's written in Stet, whose pages are experimental. It has been tried only in Chromium.
 
+## Questions for the owner
+
+- Should a special order need wearable trousers? Now it needs only closed seams and the right things,
+  and the book's own answer to the fifth sews his shirt to his waistband.
+- Should a sleeve that's sewn to the front of his shirt spoil the work? Now the shirt is one thing,
+  so a short thread shows and it's no fault.
+- Should a stitch hold him back before he leaves? Now he keeps to his timetable, and the thread pays
+  out. That's so even of a tight seam that's partly sewn, which falls open when the knee comes down.
+- Should a changed copy of a friend's route be kept beside one's own? Now each exercise saves one
+  route, so it takes that one's place. The page warns of this, and Undo reverses it until the page is
+  turned or reloaded.
+
 ## The rules, and how they're checked
 
 **The needle follows the route.** It's proved that it goes straight from stop to stop, to within a
 unit, in the fewest even stitches that cover the distance, and waits out each pause before that
-stop's stitch. It does so at the times that are worked out for the route's table and the tape.
+stop's stitch. It does so at the times that are worked out for the route's table and the tape. It's
+also proved that some stop counts as missed just when he leaves before the route is finished.
 
 **The tailor sews through whatever lies on the route.** It's proved that each stitch is where the
 needle is at that moment, and goes through just the things that cover its point in that moment's
@@ -33,10 +46,11 @@ a drawing covers, which is compared with a model of a browser's painting, to wit
 scene only as a living thing, that no stitch goes through one, and that the tailor holds a stitch
 just when one is under the needle. That means their bare parts, since he can sew a garment with
 someone in it. A table says which drawings those are. It's proved that no other has any skin in it,
-but a new animal would have to be marked by hand. That the tailor himself is out of reach is tested.
+but a new animal would have to be marked by hand. It's tested that the tailor himself is out of
+reach, and that the needle in the picture goes in just where nobody is under it.
 
-**Things are joined exactly when a stitch passed through both.** That's proved of every outcome. The
-time and place that are reported for a join are only tested.
+**Things are joined exactly when a stitch passed through both.** That's proved of every outcome, and
+so is that a join has the time and place of such a stitch.
 
 **Work is clean just when every pin is sewn and nothing is joined that should be apart.** That's
 proved, against a list by name of the pieces that may be joined, and so is that a customer with
@@ -44,22 +58,34 @@ clean work carries nothing off. It's proved that a pin counts as sewn just when 
 and that such a stitch holds its piece to something else. Where the pins are, how near the stitch
 has to be, and that a tight seam needs a raised knee, are only tested.
 
+A leg mustn't be sewn across a fold either, as when a crossed shin lies on his lap. That's a pleat:
+a stitch whose holes would be over 120 units apart once he stands, which is more than a raised knee
+accounts for. It's proved that no stitch of clean work is found to be one. Finding them is only
+tested, by measuring random stitches on the standing man.
+
 **Things stay joined as he leaves.** It's proved of every outcome, and of the list of acquisitions
 that the caption is given, that joined things both go or both stay, and that nothing goes without a
 chain of stitches to his clothes. Until he leaves he keeps to his timetable, and the thread pays out
-to let him.
+to let him. It's tested that the holes of each stitch are drawn together or with thread between them,
+allowing those 120 units at a hip or a knee.
 
 **The last figure shows all that he leaves with.** A thing that would hang through the floor or out
 of the frame stops there, on its thread. This rule is only tested. Random routes check that just
 what's sewn to him walks off, along with whoever is wearing it, that it and its letter are inside
-the frame, and that no letter covers another. A few awkward routes are also measured in Chromium.
+the frame, and that no letter covers another. Things may overlap, but each has to show where its
+letter points. A few awkward routes are also measured in Chromium.
 
 **The same route always has the same result.** It's proved that the outcome depends on the exercise
 and the route alone. That the page shows the same at different frame rates is tested.
 
 **Every exercise has a clean solution.** That's proved, by having the build sew the book's own
-answers, and likewise for the special orders. What counts as filling an order is only tested, as is
-that the answers allow for an unsteady hand.
+answers, and likewise for the special orders. It's proved that an order is filled just when no pin is
+open and he acquires exactly what it lists. That the answers allow for an unsteady hand is tested.
+
+**A player's route isn't lost to a link or another tab.** It's proved that laying a friend's route
+over one's own, or redrawing it unchanged, leaves one's own alone. That the page saves only one's
+own is tested. Every page test also checks, after each event, that one's own route is the one that's
+saved. So a tab takes up another's changes, and then forgets its Undo steps and stops its machine.
 
 The proofs are about calls that return. It's checked at run time that a stop is within the machine's
 reach, that a customer's face is a living drawing and his hat isn't, and that each seam is on a piece
