@@ -17,17 +17,15 @@ work is kept in the browser, and a result can be shared as a link. The page list
 
 It's written in Stet, whose pages are experimental. It has been tried only in Chromium.
 
-## Questions for the owner
+## What the owner has settled
 
-- Should a special order need wearable trousers? Now it needs only closed seams and the right things,
-  and the book's own answer to the fifth sews his shirt to his waistband.
-- Should a sleeve that's sewn to the front of his shirt spoil the work? Now the shirt is one thing,
-  so a short thread shows and it's no fault.
-- Should a stitch hold him back before he leaves? Now he keeps to his timetable, and the thread pays
-  out. That's so even of a tight seam that's partly sewn, which falls open when the knee comes down.
-- Should a changed copy of a friend's route be kept beside one's own? Now each exercise saves one
-  route, so it takes that one's place. The page warns of this, and Undo reverses it until the page is
-  turned or reloaded.
+- A special order needs only closed seams and just the listed things. The trousers needn't be
+  wearable, and the book's own answer to the fifth sews his shirt to his waistband.
+- The shirt is one thing, so a sleeve that's sewn to its front is no fault.
+- He keeps to his timetable whatever is sewn, and the thread pays out. That's so even of a tight seam
+  that's partly sewn, which falls open when the knee comes down.
+- A changed copy of a friend's route replaces one's own, after the page's warning. Undo reverses that
+  until the page is turned or reloaded.
 
 ## The rules, and how they're checked
 
