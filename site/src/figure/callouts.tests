@@ -13,6 +13,15 @@ test "the letter for a chair that's mostly behind him points at a part that show
   expect things_under(callouts_for([:chair], scene, last_figure)[0].tip, scene).first() == :chair
 }
 
+test "the letter for a chair that's sewn to his crossed ankle isn't on his trouser leg" {
+  fitting = Chapter.traveller.exercise.fitting
+  result = outcome_of(fitting, [stop(-36, -7), stop(-6, 95), stop(-81, -88)])
+  scene = departure_at(leaving_time, fitting, result)
+  callout = callouts_for([:chair], scene, last_figure)[0]
+  expect things_under(callout.at, scene).all(thing => thing == :chair)
+  expect things_under(callout.tip, scene).first() == :chair
+}
+
 fn expect_to_point_at(named: [Thing], scene: [Layer], frame: Extent) {
   expect callouts_for(named, scene, frame).filter_map(it => things_under(it.tip, scene).first())
     == named
