@@ -1,11 +1,12 @@
 import test_tabs { BoundingBox, css, open_tab }
 import ../book/contents { Chapter }
 import ../route_helpers { scribbles }
+import ../rules/fitting { things_under }
 import ../rules/notation { read_route }
 import ../rules/outcome { outcome_of }
 import ../rules/departure { leaving_time }
 import ../rules/pose { floor }
-import ../rules/puppet { extent_of }
+import ../rules/puppet { Layer, extent_of }
 import ../rules/route { Stop, steps_of }
 import ../rules/things { Thing }
 import ../rules/timetable { goes_with }
@@ -44,7 +45,15 @@ fn expect_in_last_figure(chapter: Chapter, stops: [Stop]) {
     expect last_figure.left <= at.x - 13.0 and at.x + 13.0 <= last_figure.right
     expect last_figure.top <= at.y - 13.0 and at.y + 13.0 <= last_figure.bottom
     expect letters[..index].all(other => (other - at).length() >= 26.0)
+    expect things_under_disc(at, scene).filter(thing => thing.is_worn() or thing == :customer) == []
   }
+}
+
+// This looks a unit further than a letter's disc reaches, to allow for an outline.
+fn things_under_disc(middle: Point, scene: [Layer]) -> List<Thing> {
+  List
+    .filled_by(49, n => Point(F64(n % 7 - 3), F64(n / 7 - 3)) * 5.0)
+    .flat_map(way => things_under(middle + way.direction() * min(way.length(), 14.0), scene))
 }
 
 test "whatever the route, he and all that he leaves with are in the last figure" (seed: u32) {
