@@ -1,8 +1,9 @@
 // The letters that point things out in a figure, and the key that explains them.
 import ../art/geometry { Point }
 import ../rules/fitting { things_under }
-import ../rules/puppet { Extent, Layer }
+import ../rules/puppet { Extent, Layer, extent_of }
 import ../rules/things { Thing }
+import ./workshop { first_figure, last_figure }
 
 // A point on the thing's own drawing, and the way from there to its letter.
 table leader(thing: Thing) -> (Point, Point) {
@@ -26,52 +27,98 @@ table leader(thing: Thing) -> (Point, Point) {
 fn letter(index: Int) -> Text { "{Char(u8(97 + index))}" }
 
 const radius = 13.0
+const margin = radius + 2.0
 
 // The letter for `named[index]` is printed `at` one point, and has a line to the `tip` on the
 // thing.
 pub data Callout { key index: Int, at: Point, tip: Point }
 
-// A letter moves in from the edge of the figure, and aside if an earlier one has its place.
-pub fn callouts_for(named: [Thing], scene: [Layer], frame: Extent) -> List<Callout> {
+pub fn plan_callouts(named: [Thing], scene: [Layer]) -> List<Callout> {
+  callouts_for(named, scene, first_figure, _ => true)
+}
+
+// A letter that lay on the customer, or between his legs, would seem to label him.
+pub fn last_callouts(named: [Thing], scene: [Layer]) -> List<Callout> {
+  him = extent_of(scene.filter(layer => layer.thing == :customer or layer.thing.is_worn()))
+  callouts_for(named, scene, last_figure, at => is_clear_of(him, at))
+}
+
+// A letter moves in from the edge of the figure, and aside if an earlier one has its place. If it
+// isn't allowed there, it goes to the nearest bare place where it is.
+fn callouts_for(
+  named: [Thing],
+  scene: [Layer],
+  frame: Extent,
+  is_allowed: fn(Point) -> Bool,
+) -> List<Callout> {
   var callouts = List<Callout>()
   for index, thing in named {
     layer = scene.first_where(it => it.thing == thing) else continue
     (from, way) = leader(thing)
-    tip = point_in_view(layer, from, scene)
+    tip = point_in_view(layer, from, scene, is_allowed)
+      else point_in_view(layer, from, scene, _ => true)
+      // All of it is hidden, so the letter can only say where it is.
+      else layer.frame.place(from)
     var at = inside(frame, tip + way)
     inward = if at.x > 0.0 { -radius } else { radius }
-    while callouts.any(other => (other.at - at).length() < 2.0 * radius) { at.x += inward }
+    while is_taken(at, callouts) { at.x += inward }
+    if not is_allowed(at) {
+      at = places_around(tip, way)
+          .map(place => inside(frame, place))
+          .first_where(
+            place => is_allowed(place)
+              and not is_taken(place, callouts)
+              and things_under(place, scene).is_empty()
+          )
+        else panic("the figure has no room for a letter")
+    }
+
     callouts.push(Callout { index, at, tip })
   }
 
   callouts
 }
 
-// The `usual` point of the layer's drawing, or if something is in front of that, one that shows.
-fn point_in_view(layer: Layer, usual: Point, scene: [Layer]) -> Point {
+fn is_taken(at: Point, callouts: [Callout]) -> Bool {
+  callouts.any(other => (other.at - at).length() < 2.0 * radius)
+}
+
+// A spiral that sets out along `way`, and reaches the edges of any figure.
+fn places_around(tip: Point, way: Point) -> List<Point> {
+  var places = List<Point>(), heading = way.direction()
+  for distance in 50..1000 by 2 {
+    places.push(tip + heading * F64(distance))
+    heading = (heading + heading.turned_clockwise()).direction()
+  }
+
+  places
+}
+
+// The `usual` point of the layer's drawing, or else the nearest that shows and `will_do`.
+fn point_in_view(layer: Layer, usual: Point, scene: [Layer], will_do: fn(Point) -> Bool) -> Point? {
   corners =
     layer.drawing.marks.flat_map(mark => mark.corners()).sorted_by(it => (it - usual).length())
 
   // A corner could be taken for part of the thing next to it, so it's better to stop short of one.
-  for local in [usual] + corners.map(it => usual + (it - usual) * 0.85) + corners {
-    point = layer.frame.place(local)
-    if things_under(point, scene).first() == layer.thing { return point }
-  }
+  ([usual] + corners.map(it => usual + (it - usual) * 0.85) + corners)
+    .map(local => layer.frame.place(local))
+    .first_where(point => will_do(point) and things_under(point, scene).first() == layer.thing)
+}
 
-  // All of it is hidden, so the letter can only say where it is.
-  layer.frame.place(usual)
+fn is_clear_of(extent: Extent, at: Point) -> Bool {
+  not (extent.left - margin < at.x < extent.right + margin
+    and extent.top - margin < at.y < extent.bottom + margin)
 }
 
 fn inside(frame: Extent, at: Point) -> Point {
-  margin = radius + 2.0
   Point(
     at.x.clamp(frame.left + margin, frame.right - margin),
     at.y.clamp(frame.top + margin, frame.bottom - margin),
   )
 }
 
-pub view Callouts(named: [Thing], scene: [Layer], frame: Extent) {
-  for callout in callouts_for(named, scene, frame) {
+pub view Callouts(callouts: [Callout]) {
+  for callout in callouts {
     <g class="callout" transform="translate({callout.at.svg()})">
       <path d="M 0,0 L {(callout.tip - callout.at).svg()}"/>
       <circle r={radius}/>

@@ -4,27 +4,25 @@ import ../rules/departure { departure_at, leaving_time }
 import ../rules/fitting { things_under }
 import ../rules/outcome { outcome_of }
 import ../rules/route { stop }
-import ./workshop { first_figure, last_figure }
 
 test "the letter for a chair that's mostly behind him points at a part that shows" {
   fitting = Chapter.clerk.exercise.fitting
   result = outcome_of(fitting, [stop(-187, -15, pause: 4), stop(96, 141)])
   scene = departure_at(leaving_time, fitting, result)
-  expect things_under(callouts_for([:chair], scene, last_figure)[0].tip, scene).first() == :chair
+  expect things_under(last_callouts([:chair], scene)[0].tip, scene).first() == :chair
 }
 
 test "the letter for a chair that's sewn to his crossed ankle isn't on his trouser leg" {
   fitting = Chapter.traveller.exercise.fitting
   result = outcome_of(fitting, [stop(-36, -7), stop(-6, 95), stop(-81, -88)])
   scene = departure_at(leaving_time, fitting, result)
-  callout = callouts_for([:chair], scene, last_figure)[0]
+  callout = last_callouts([:chair], scene)[0]
   expect things_under(callout.at, scene).all(thing => thing == :chair)
   expect things_under(callout.tip, scene).first() == :chair
 }
 
-fn expect_to_point_at(named: [Thing], scene: [Layer], frame: Extent) {
-  expect callouts_for(named, scene, frame).filter_map(it => things_under(it.tip, scene).first())
-    == named
+fn expect_to_point_at(named: [Thing], scene: [Layer], callouts: [Callout]) {
+  expect callouts.filter_map(it => things_under(it.tip, scene).first()) == named
 }
 
 test "whatever the route, each thing that he leaves with shows where its letter points" (
@@ -34,7 +32,8 @@ test "whatever the route, each thing that he leaves with shows where its letter 
   fitting = chapter.exercise.fitting
   for stops in scribbles(fitting, seed, 4) {
     result = outcome_of(fitting, stops)
-    expect_to_point_at(result.acquired(), departure_at(leaving_time, fitting, result), last_figure)
+    scene = departure_at(leaving_time, fitting, result)
+    expect_to_point_at(result.acquired(), scene, last_callouts(result.acquired(), scene))
   }
 }
 
@@ -43,8 +42,8 @@ test "at each moment of a plan, each prop shows where its letter points, even on
   props = fitting.timetable.entries[0].moves.map(move => move.prop.thing)
   for tick in 0..=fitting.timetable.leaves_at * 5 {
     scene = fitting.scene_at(F64(tick) / 5.0, [])
-    expect_to_point_at(props, scene, first_figure)
-    for callout in callouts_for(props, scene, first_figure) {
+    expect_to_point_at(props, scene, plan_callouts(props, scene))
+    for callout in plan_callouts(props, scene) {
       expect -269.0 <= callout.at.x - radius and callout.at.x + radius <= 482.0
       expect -350.0 <= callout.at.y - radius and callout.at.y + radius <= 250.0
     }

@@ -3,11 +3,11 @@ import ../state/chalk
 import ../state/plan
 import ./layers { HiddenParts, Layers }
 import ./needlework { HeldStitches, Mishaps, Pins }
-import ./callouts { Callouts }
+import ./callouts { Callouts, plan_callouts }
 import ../state/treadle
 import ./route_marks { Aim, Handles, RouteLine, Sight }
 import ./weaves { Weaves }
-import ./workshop { Backdrop, NeedleArm, Tailor, first_figure, needle_rest, point_of, view_box }
+import ./workshop { Backdrop, NeedleArm, Tailor, needle_rest, point_of, view_box }
 
 pub view PlanningPicture() {
   <svg
@@ -31,7 +31,7 @@ pub view PlanningPicture() {
     <NeedleArm at={needle_rest} lift={1.0}/>
     <g class="scene"><Layers layers={plan.scene}/></g>
     <HiddenParts scene={plan.scene}/>
-    <Callouts named={plan.props} scene={plan.scene} frame={first_figure}/>
+    <Callouts callouts={plan_callouts(plan.props, plan.scene)}/>
     <RouteLine stops={chalk.stops}/>
     if treadle.is_tried {
       <Mishaps blunders={plan.result.blunders()}/>

@@ -9,8 +9,8 @@ import ../state/treadle
 import ./layers { HiddenParts, Layers }
 import ./needlework { HeldStitches, Mishaps, Pins }
 import ./weaves { Weaves }
-import ./workshop { Backdrop, NeedleArm, Tailor, drawn_back, last_figure, needle_rest, view_box }
-import ./callouts { Callouts }
+import ./workshop { Backdrop, NeedleArm, Tailor, drawn_back, needle_rest, view_box }
+import ./callouts { Callouts, last_callouts }
 import ../rules/departure { departure_at }
 
 pub view SewingPicture(seconds: F64, tick: Int) {
@@ -39,7 +39,7 @@ pub view SewingPicture(seconds: F64, tick: Int) {
         <Mishaps blunders={plan.result.blunders().filter(it => is_recent(it.tick, tick))}/>
       }
       if treadle.is_over {
-        <Callouts named={plan.result.acquired()} scene={@scene} frame={last_figure}/>
+        <Callouts callouts={last_callouts(plan.result.acquired(), @scene)}/>
       }
       <NeedleArm at={needle_at(seconds)} lift={needle_lift(seconds, @stitches)}/>
     </g>

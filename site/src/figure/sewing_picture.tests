@@ -10,7 +10,8 @@ import ../rules/puppet { Layer, extent_of }
 import ../rules/route { Stop, steps_of }
 import ../rules/things { Thing }
 import ../rules/timetable { goes_with }
-import ./callouts { callouts_for }
+import ./callouts { last_callouts }
+import ./workshop { last_figure }
 
 // Routes that leave `thing` in an awkward place. The first three once put it outside the figure,
 // and the last put its letter on top of the chair's.
@@ -39,7 +40,7 @@ fn expect_in_last_figure(chapter: Chapter, stops: [Stop]) {
   }
 
   // A letter is on a disc that's 26 across.
-  letters = callouts_for(result.acquired(), scene, last_figure).map(callout => callout.at)
+  letters = last_callouts(result.acquired(), scene).map(callout => callout.at)
   expect letters.size == result.acquired().size
   for index, at in letters {
     expect last_figure.left <= at.x - 13.0 and at.x + 13.0 <= last_figure.right
