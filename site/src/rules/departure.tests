@@ -5,7 +5,7 @@ import ../route_helpers { scribbles }
 import ./fitting { things_under }
 import ./things { Thing }
 import ./outcome { outcome_of }
-import ./route { Stop }
+import ./route { Stop, stop }
 
 fn final_layer(thing: Thing, stops: [Stop]) -> Layer {
   scene = departure_at(leaving_time, exercise.fitting, outcome_of(exercise.fitting, stops))
@@ -39,5 +39,13 @@ test "whatever the route, he rises from just the scene that the sewing left" (
     result = outcome_of(fitting, stops)
     seated = result.sewing.scene_met_at(fitting.timetable.leaves_at * 5, fitting)
     for index, layer in departure_at(0.0, fitting, result) { expect layer == seated[index] }
+  }
+}
+
+test "his knee shows in a seam that's open from hip to ankle" {
+  result = outcome_of(exercise.fitting, [stop(465, 141, pause: 2)])
+  scene = departure_at(leaving_time, exercise.fitting, result)
+  for y in 0..50 {
+    expect things_under(Point(314, F64(y)), scene).first() == :customer
   }
 }
