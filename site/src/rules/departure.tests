@@ -49,3 +49,36 @@ test "his knee shows in a seam that's open from hip to ankle" {
     expect things_under(Point(314, F64(y)), scene).first() == :customer
   }
 }
+
+// The points between a limb's seam and its inner piece, wherever that hangs, at which the scenery
+// shows.
+fn gaps_in(limb: Limb, scene: [Layer]) -> List<Point> {
+  him = scene.filter(layer => layer.thing == :customer or layer.thing.is_worn())
+  [outer, inner] = [limb.outer, limb.inner].filter_map(
+    piece => him.first_where(it => it.limb == limb and it.thing == piece)?.frame
+  ) else panic("a limb has two pieces")
+  var gaps = List<Point>()
+  for along in 0..(if limb.is_thigh { 130 } else { 162 }) {
+    seam = Point(F64(along) + 0.5, 0)
+    for share in [0.35, 0.5, 0.65] {
+      point = outer.place(seam) + (inner.place(seam) - outer.place(seam)) * share
+      if not him.any(layer => layer.covers(point)) { gaps.push(point) }
+    }
+  }
+
+  gaps
+}
+
+test "whichever seams are open, nothing shows through his legs as he leaves" {
+  set_time_limit(120s)
+  book = each(Chapter.all).exercise
+  for cut in 0..book.solution.size {
+    for stops in [book.solution[..cut], book.solution[cut..]] {
+      result = outcome_of(book.fitting, stops)
+      for seconds in [0.0, 0.3, 0.6, 0.9, 1.2, 1.5, 2.0, leaving_time] {
+        scene = departure_at(seconds, book.fitting, result)
+        for limb in Limb.all { expect gaps_in(limb, scene) == [] }
+      }
+    }
+  }
+}
