@@ -67,6 +67,7 @@ fn customer_at(risen: F64, walked: F64, fitting: Fitting, result: Outcome) -> Li
     fitting.outfit,
     seated + (upright - seated) * risen,
     limb => fitting.sag(limb, seated, closed) * (1.0 - risen) + sag_of(limb, result) * risen,
+    risen: risen,
   )
   offset = rise * risen + walk * walked - Point(0, stride(walked).abs() * bounce)
   for edit layer in layers { layer.frame.origin += offset }

@@ -56,12 +56,13 @@ pub type Garment = Drawing where not it.is_alive
 
 pub data Outfit { face: Face, hat: Garment?, has_patch: Bool = false, has_turn_up: Bool = false }
 
-// The layers of a man, from back to front. `sag` says how far a limb's inner piece hangs open.
-pub fn layers_of(outfit: Outfit, pose: Pose, sag: fn(Limb) -> F64) -> List<Layer> {
+// The layers of a man, from back to front. `sag` says how far a limb's inner piece hangs open, and
+// `risen` goes from 0 to 1 as he leaves his chair.
+pub fn layers_of(outfit: Outfit, pose: Pose, sag: fn(Limb) -> F64, risen: F64 = 0.0) -> List<Layer> {
   var layers = [Layer { thing: :yoke, drawing: :yoke, frame: Frame(Point(0, 0)) }].list()
-  layers += leg(pose, :left_thigh, :left_shin, sag)
+  layers += leg(pose, :left_thigh, :left_shin, sag, risen)
   if outfit.has_patch { layers.push(piece(pose, :left_thigh, :patch, :patch)) }
-  layers += leg(pose, :right_thigh, :right_shin, sag)
+  layers += leg(pose, :right_thigh, :right_shin, sag, risen)
   if outfit.has_turn_up { layers.push(piece(pose, :right_shin, :turn_up, :turn_up)) }
   layers + upper_body(outfit, pose)
 }
@@ -84,12 +85,16 @@ fn piece(pose: Pose, limb: Limb, thing: Thing, drawing: Drawing) -> Layer {
   Layer { thing, drawing, frame: if limb.is_left { frame.mirrored() } else { frame }, limb }
 }
 
-fn leg(pose: Pose, thigh: Limb, shin: Limb, sag: fn(Limb) -> F64) -> List<Layer> {
+// While he sits, the cloth of his shin hides his knee. As the leg straightens, a bare thigh has to
+// reach this much further to meet it. It can't do so sooner, as the tailor spares even hidden skin.
+const knee_length = 14.0
+
+fn leg(pose: Pose, thigh: Limb, shin: Limb, sag: fn(Limb) -> F64, risen: F64) -> List<Layer> {
   inner_thigh = piece(pose, thigh, thigh.inner, :inner_thigh)
   inner_shin = piece(pose, shin, shin.inner, :inner_shin)
   [
     shoe(bend_of(pose, shin), shin.is_left),
-    bare_leg(inner_thigh.frame, length_of(thigh), sag(thigh)),
+    bare_leg(inner_thigh.frame, length_of(thigh) + knee_length * risen, sag(thigh)),
     bare_leg(inner_shin.frame, length_of(shin), sag(shin)),
     Layer { ..inner_thigh, frame: inner_thigh.frame.moved_to(Point(0, sag(thigh))) },
     Layer { ..inner_shin, frame: inner_shin.frame.moved_to(Point(0, sag(shin))) },

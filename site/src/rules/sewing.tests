@@ -65,3 +65,7 @@ test "a tight seam that's closed with the knee raised stays shut when it's lower
 test "nothing is sewn once the customer has left" {
   expect sew(resting_hand, [stop(69, 8, pause: 11), stop(139, 26)]).stitches.size == 5
 }
+
+test "the bare part of a seated thigh stops short of the knee, which can be sewn" {
+  expect [stop(152, 50), stop(156, 51)].map(it => sew(tight_thigh, [it]).held.size) == [1, 0]
+}
