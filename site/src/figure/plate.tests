@@ -69,3 +69,11 @@ test "no stop can be marked on the tailor" {
   )
   expect skin.all(box => box.x + box.width < furthest.x)
 }
+
+test "two things that are sewn together and left behind are both lettered" {
+  tab = open_tab("/?exercise=clerk&route=465.141.2")
+  tab.click("Skip to the end")
+  expect tab.texts(css(".caption")) == ["Fig. 2. The bicycle is now part of Afi’s outfit."]
+  expect tab.texts(css(".legend")) == ["a, the bicycle; b, Afi’s outfit."]
+  expect tab.texts(css(".callout")) == ["a", "b"]
+}
