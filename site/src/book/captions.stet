@@ -56,6 +56,9 @@ pub fn caption_of(outcome: Outcome, praise: Str) -> Text {
   }
 }
 
+// The things that the last figure letters.
+pub fn named_by_caption(outcome: Outcome) -> List<Thing> { outcome.acquired() }
+
 pub fn remarks_on(outcome: Outcome) -> List<Text> {
   outcome.acquired().map(thing => "{acquisition(thing).1}")
 }

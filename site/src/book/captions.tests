@@ -1,6 +1,8 @@
+import ../route_helpers { scribbles }
 import ../rules/outcome { outcome_of }
 import ../rules/route { Stop, stop }
 import ./clerk { exercise }
+import ./contents { Chapter }
 
 fn caption(route: [Stop]) -> Text {
   caption_of(outcome_of(exercise.fitting, route), "Well done.")
@@ -26,3 +28,26 @@ expect caption([stop(430, 35)]) == "The bicycle is now part of Afi’s outfit."
 
 expect listed(["a", "b", "c"]) == "a, b and c"
 expect Thing.all.all(thing => (thing.kind == :loose) == (acquisition(thing).1 != ""))
+
+// The things that these words speak of, by either of their names, in order.
+fn things_in(words: Str) -> List<Thing> {
+  Thing.all
+    .filter(thing => thing.kind == :loose)
+    .filter_map(thing => {
+      at = words.lower_ascii().find_bytes(thing.title.lower_ascii())
+        else try words.find_bytes(acquisition(thing).0)
+      some((at, thing))
+    })
+    .sorted_by(it => it.0)
+    .map(it => it.1)
+}
+
+test "whatever the route, the letters are for just what the caption names, in its order" (
+  chapter: Chapter,
+  seed: u32,
+) {
+  for stops in scribbles(chapter.exercise.fitting, seed, 8) {
+    outcome = outcome_of(chapter.exercise.fitting, stops)
+    expect named_by_caption(outcome) == things_in(caption_of(outcome, "Well done."))
+  }
+}

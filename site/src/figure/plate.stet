@@ -1,5 +1,5 @@
 // The numbered figure, with its caption. Each exercise has two: the fitting and the departure.
-import ../book/captions { caption_of }
+import ../book/captions { caption_of, named_by_caption }
 import ../state/plan
 import ../state/treadle
 import ../rules/things { Thing }
@@ -36,6 +36,6 @@ fn caption() -> Text {
 }
 
 fn lettered() -> List<Thing> {
-  if treadle.is_over { return plan.result.acquired() }
+  if treadle.is_over { return named_by_caption(plan.result) }
   if treadle.is_running { [] } else { plan.props }
 }

@@ -1,6 +1,7 @@
 // The figure once the treadle has been pressed.
 import math { pi }
 import ../art/geometry { Point, ease }
+import ../book/captions { named_by_caption }
 import ../rules/joins { Stitch }
 import ../rules/route { ticks_per_second }
 import ../rules/threads { dashes_by_layer, stretched_thread, traces_of }
@@ -39,7 +40,7 @@ pub view SewingPicture(seconds: F64, tick: Int) {
         <Mishaps blunders={plan.result.blunders().filter(it => is_recent(it.tick, tick))}/>
       }
       if treadle.is_over {
-        <Callouts callouts={last_callouts(plan.result.acquired(), @scene)}/>
+        <Callouts callouts={last_callouts(named_by_caption(plan.result), @scene)}/>
       }
       <NeedleArm at={needle_at(seconds)} lift={needle_lift(seconds, @stitches)}/>
     </g>
