@@ -72,7 +72,8 @@ of the frame stops there, on its thread. This rule is only tested. Random routes
 what's sewn to him walks off, along with whoever is wearing it, that it and its letter are inside
 the frame, and that no letter touches another, or him, or his clothes. Things may overlap, but each
 has to show where its letter points. A few awkward routes are also measured in Chromium. It's tested
-too that no scenery shows through an open seam as he leaves.
+too that the letters are for just what the caption names, in its order, even if that stays behind,
+and that no scenery shows through an open seam as he leaves.
 
 **The same route always has the same result.** It's proved that the outcome depends on the exercise
 and the route alone. That the page shows the same at different frame rates is tested.

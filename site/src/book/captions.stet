@@ -1,4 +1,5 @@
 // What the book says about an outcome.
+import ../rules/joins { Join }
 import ../rules/outcome { Outcome }
 import ../rules/things { Thing }
 
@@ -41,14 +42,11 @@ pub fn caption_of(outcome: Outcome, praise: Str) -> Text {
   acquired = outcome.acquired()
   if not acquired.is_empty() { return "The customer has acquired {acquisitions(acquired)}." }
   if outcome.has_one_leg() { return "The customer has been made a skirt." }
-  if outcome.mishaps().any(join => join.first.is_worn()) {
-    return "The customer will have to undress all at once."
-  }
-
-  if outcome.mishaps().first() is some(join) {
+  if join_left_behind(outcome) is some(join) {
     return "{capitalized(join.first.title)} is now part of {join.second.title}."
   }
 
+  if not outcome.mishaps().is_empty() { return "The customer will have to undress all at once." }
   if outcome.pleat is none {
     "The customer is ventilated."
   } else {
@@ -56,8 +54,18 @@ pub fn caption_of(outcome: Outcome, praise: Str) -> Text {
   }
 }
 
+// The first wrong join, if none of them involves the customer.
+fn join_left_behind(outcome: Outcome) -> Join? {
+  mishaps = outcome.mishaps()
+  if mishaps.any(join => join.first.is_worn() or join.second.is_worn()) { return none }
+  mishaps.first()
+}
+
 // The things that the last figure letters.
-pub fn named_by_caption(outcome: Outcome) -> List<Thing> { outcome.acquired() }
+pub fn named_by_caption(outcome: Outcome) -> List<Thing> {
+  join = join_left_behind(outcome) else return outcome.acquired()
+  [join.first, join.second]
+}
 
 pub fn remarks_on(outcome: Outcome) -> List<Text> {
   outcome.acquired().map(thing => "{acquisition(thing).1}")

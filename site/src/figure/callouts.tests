@@ -1,3 +1,4 @@
+import ../book/captions { named_by_caption }
 import ../book/contents { Chapter }
 import ../route_helpers { scribbles }
 import ../rules/departure { departure_at, leaving_time }
@@ -25,7 +26,7 @@ fn expect_to_point_at(named: [Thing], scene: [Layer], callouts: [Callout]) {
   expect callouts.filter_map(it => things_under(it.tip, scene).first()) == named
 }
 
-test "whatever the route, each thing that he leaves with shows where its letter points" (
+test "whatever the route, each thing that the caption names shows where its letter points" (
   chapter: Chapter,
   seed: u32,
 ) {
@@ -33,7 +34,8 @@ test "whatever the route, each thing that he leaves with shows where its letter 
   for stops in scribbles(fitting, seed, 4) {
     result = outcome_of(fitting, stops)
     scene = departure_at(leaving_time, fitting, result)
-    expect_to_point_at(result.acquired(), scene, last_callouts(result.acquired(), scene))
+    named = named_by_caption(result)
+    expect_to_point_at(named, scene, last_callouts(named, scene))
   }
 }
 

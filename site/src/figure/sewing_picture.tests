@@ -39,9 +39,13 @@ fn expect_in_last_figure(chapter: Chapter, stops: [Stop]) {
     expect not is_caught or extent.bottom <= floor + 0.001
   }
 
-  // A letter is on a disc that's 26 across.
-  letters = last_callouts(result.acquired(), scene).map(callout => callout.at)
-  expect letters.size == result.acquired().size
+  expect_letters_to_fit(named_by_caption(result), scene)
+}
+
+// A letter is on a disc that's 26 across.
+fn expect_letters_to_fit(named: [Thing], scene: [Layer]) {
+  letters = last_callouts(named, scene).map(callout => callout.at)
+  expect letters.size == named.size
   for index, at in letters {
     expect last_figure.left <= at.x - 13.0 and at.x + 13.0 <= last_figure.right
     expect last_figure.top <= at.y - 13.0 and at.y + 13.0 <= last_figure.bottom
@@ -68,6 +72,19 @@ test "whatever the route, he and all that he leaves with are in the last figure"
 test "the awkward routes leave everything in the last figure" {
   awkward = each(Awkward.all)
   expect_in_last_figure(awkward.chapter, read_route(awkward.route) else panic("it's mistyped"))
+}
+
+test "any two things that he leaves behind can be lettered, at points that show in the frame" {
+  book = each(Chapter.all).exercise
+  result = outcome_of(book.fitting, book.solution[..each(0, book.solution.size)])
+  scene = departure_at(leaving_time, book.fitting, result)
+  loose = scene.map(layer => layer.thing).filter(thing => thing.kind == :loose)
+  for first in loose {
+    tip = last_callouts([first], scene)[0].tip
+    expect things_under(tip, scene).first() == first
+    expect last_figure.left < tip.x < last_figure.right
+    for second in loose { expect_letters_to_fit([first, second], scene) }
+  }
 }
 
 fn is_inside(box: BoundingBox, frame: BoundingBox) -> Bool {
