@@ -75,6 +75,11 @@ has to show where its letter points. A few awkward routes are also measured in C
 too that the letters are for just what the caption names, in its order, even if that stays behind,
 and that no scenery shows through an open seam as he leaves.
 
+**What stays behind fades as he walks off.** It's proved that the list of things to fade has all but
+the customer, his clothes, his acquisitions, and Afi or the goat if he has acquired what they wear.
+That the figure draws just those in pale ink, and not before he walks, is only tested. The tests read
+the markup, and not the pixels.
+
 **The same route always has the same result.** It's proved that the outcome depends on the exercise
 and the route alone. That the page shows the same at different frame rates is tested.
 

@@ -16,6 +16,7 @@
 .distance { opacity: 0.5 }
 .sign { fill: var(--paper); font-weight: bold; text-anchor: middle }
 .hidden-parts { opacity: 0.33 }
+.pale { filter: url(#pale-ink) }
 
 .pin { stroke: var(--ink); fill: #fffaf0; stroke-width: 2 }
 .pin.missed circle { fill: var(--rust); stroke: var(--paper); scale: 1.4 }
@@ -38,7 +39,7 @@
 
 .stitch-edge { stroke: var(--ink); stroke-width: 4.6 }
 .stitch { stroke: #fffaf0; stroke-width: 2.4 }
-.stretched-thread { stroke: var(--rust); stroke-width: 2 }
+.stretched-thread, .pale-thread { stroke: var(--rust); stroke-width: 2 }
 .mishap { fill: #de8d5599; stroke: var(--rust); stroke-width: 2 }
 .held { fill: var(--pale-teal); stroke: var(--deep-teal) }
 

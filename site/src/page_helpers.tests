@@ -26,3 +26,14 @@ pub fn sew_at_once(tab: BrowserTab) -> Text {
   tab.press_in("Skip to the end", "enter")
   tab.texts(css(".caption")).join("")
 }
+
+// The names of all that's drawn in pale ink, sorted.
+pub fn pale_things(tab: BrowserTab) -> List<Text> {
+  List
+    .filled_by(
+      tab.count(css(".pale")),
+      index => tab.attribute(css(":nth-child({index + 1} of .pale)"), "data-thing")
+        else "a part of the shop",
+    )
+    .sorted()
+}

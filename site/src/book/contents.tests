@@ -1,6 +1,6 @@
 import ../art/geometry { Point }
 import ../route_helpers { scribbles }
-import ../rules/departure { departure_at, leaving_time, would_be_hidden }
+import ../rules/departure { departure_at, leaving_time, left_behind, would_be_hidden }
 import ../rules/fitting { Fitting }
 import ../rules/joins { Stitch }
 import ../rules/pose { floor }
@@ -124,6 +124,15 @@ test "whatever the route, just what's sewn to him walks off, with whoever is wea
       travel = layer.frame.origin.x - just_risen[index].frame.origin.x
       expect if tied.has(layer.thing) { travel.is_near(290, 1) } else { travel == 0.0 }
     }
+  }
+}
+
+test "whatever the route, just what isn't sewn to him fades" (chapter: Chapter, seed: u32) {
+  fitting = chapter.exercise.fitting
+  for stops in scribbles(fitting, seed, 4) {
+    result = outcome_of(fitting, stops)
+    tied = tied_to_him(result.sewing.stitches)
+    expect left_behind(result) == Thing.all.filter(thing => not tied.has(thing))
   }
 }
 

@@ -39,7 +39,7 @@ pub fn plan_callouts(named: [Thing], scene: [Layer]) -> List<Callout> {
 
 // A letter that lay on the customer, or between his legs, would seem to label him.
 pub fn last_callouts(named: [Thing], scene: [Layer]) -> List<Callout> {
-  him = extent_of(scene.filter(layer => layer.thing == :customer or layer.thing.is_worn()))
+  him = extent_of(scene.filter(layer => layer.thing.is_part_of_him()))
   callouts_for(named, scene, last_figure, at => is_clear_of(him, at))
 }
 

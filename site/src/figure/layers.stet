@@ -1,12 +1,17 @@
 // Draws layers in SVG.
 import ../art/drawings { Drawing }
-import ../art/marks { Mark }
+import ../art/marks { Ink, Mark }
 import ../rules/puppet { Layer }
+import ../rules/things { Thing }
 
-// `dashes` has the stitches on each layer, which move with it.
-pub view Layers(layers: [Layer], dashes: Map<Int, Text> = Map()) {
+// `dashes` has the stitches on each layer, which move with it. The `pale` things need a PaleInk.
+pub view Layers(layers: [Layer], dashes: Map<Int, Text> = Map(), pale: [Thing] = []) {
   for index, layer in layers key index {
-    <g data-thing={layer.thing.name} transform={layer.frame.svg()}>
+    <g
+      data-thing={layer.thing.name}
+      class.pale={pale.has(layer.thing)}
+      transform={layer.frame.svg()}
+    >
       <Cutout drawing={layer.drawing}/>
       if dashes.get(index) is some(path) {
         <path class="stitch-edge" d={path}/>
@@ -14,6 +19,15 @@ pub view Layers(layers: [Layer], dashes: Map<Int, Text> = Map()) {
       }
     </g>
   }
+}
+
+// The filter for the class `pale`, which mixes this share of the paper's color into the ink.
+// Opacity won't do, since the scenery would show through people.
+pub view PaleInk(paleness: F64) {
+  <filter id="pale-ink" color-interpolation-filters="sRGB">
+    <feFlood flood-color={Ink.paper.paint} flood-opacity={paleness}/>
+    <feComposite in2="SourceGraphic" operator="atop"/>
+  </filter>
 }
 
 pub view Cutout(drawing: Drawing) {

@@ -1,6 +1,6 @@
 import test_tabs { BrowserTab, becomes_true, css, open_tab, wait }
 import ../art/marks { Ink }
-import ../page_helpers { mark, sew_at_once }
+import ../page_helpers { mark, pale_things, sew_at_once }
 
 with test_tabs
 
@@ -76,4 +76,32 @@ test "two things that are sewn together and left behind are both lettered" {
   expect tab.texts(css(".caption")) == ["Fig. 2. The bicycle is now part of Afi’s outfit."]
   expect tab.texts(css(".legend")) == ["a, the bicycle; b, Afi’s outfit."]
   expect tab.texts(css(".callout")) == ["a", "b"]
+  expect pale_things(tab) == ["bicycle", "chair", "friend", "newspaper", "pagne"]
+}
+
+test "what stays behind is pale in the last figure, and in full ink at an earlier moment" {
+  tab = open_tab("/?exercise=clerk&route=69.8.0_162.32.0_142.163.0")
+  tab.click("Skip to the end")
+  expect pale_things(tab) == ["chair", "friend", "newspaper", "pagne"]
+  tab.click("See 3.0 s")
+  expect pale_things(tab) == []
+}
+
+fn paleness(tab: BrowserTab) -> F64 {
+  tab.attribute(css("#pale-ink > :first-child"), "flood-opacity")?.to_float()
+    else panic("there's no pale ink")
+}
+
+test "things fade by degrees as he walks off, and so does the thread between them" {
+  set_time_limit(120s)
+  tab = open_tab("/?exercise=clerk&route=330.141.3")
+  tab.set_frame_rate(5)
+  expect becomes_true(10s, () => tab.has_text(css(".caption"), "The customer rises."))
+  expect pale_things(tab) == []
+  wait(2400ms)
+  expect pale_things(tab).has("bicycle") and 0.2 < paleness(tab) < 0.45
+  wait(2s)
+  expect paleness(tab) == 0.64
+  expect tab.attribute(css(".stretched-thread"), "d") == ""
+    and tab.attribute(css(".pale-thread"), "d") != ""
 }

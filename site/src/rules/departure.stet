@@ -6,6 +6,7 @@ import ./joins { Catch }
 import ./outcome { Outcome }
 import ./pose { Bend, Pose, floor, standing }
 import ./puppet { Extent, Layer, Limb, extent_of, layers_of }
+import ./things { Thing, is_his_clothing }
 import ./threads { holes_in }
 import ./timetable { goes_with, is_carried }
 
@@ -18,14 +19,35 @@ const doorway = 200.0
 const walk = Point(290, 0)
 const paces = 5.0
 
+// How much of the way he has walked, `seconds` after the end of the timetable.
+pub fn walked_by(seconds: F64) -> F64 { ((seconds - rising_time) / walking_time).clamp(0.0, 1.0) }
+
+// What stays in the shop, and so fades from the figure.
+pub fn left_behind(outcome: Outcome) -> List<Thing> {
+  claim every thing: Thing {
+    result.has(thing) != match thing {
+      :customer => true
+      :friend => outcome.acquired().has(:pagne)
+      :goat => outcome.acquired().has(:goat_coat)
+      :hen => false
+      else => is_his_clothing(thing) or outcome.acquired().has(thing)
+    }
+  }
+
+  acquired = outcome.acquired()
+  Thing.all.filter(
+    thing => not thing.is_part_of_him() and not acquired.any(it => goes_with(thing, it))
+  )
+}
+
 // The scene at `seconds` after the end of the timetable.
 pub fn departure_at(seconds: F64, fitting: Fitting, result: Outcome) -> List<Layer> {
   risen = ease(seconds / rising_time)
-  walked = ((seconds - rising_time) / walking_time).clamp(0.0, 1.0)
+  walked = walked_by(seconds)
   customer = customer_at(risen, walked, fitting, result)
   var scene = fitting.among_props(customer, F64(fitting.timetable.leaves_at))
   for edit layer in scene {
-    if layer.thing != :customer and not layer.thing.is_worn() { clear_away(edit layer, risen) }
+    if not layer.thing.is_part_of_him() { clear_away(edit layer, risen) }
   }
 
   // Each catch comes after its holder, so the holder is already in its place.

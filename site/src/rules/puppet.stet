@@ -58,7 +58,12 @@ pub data Outfit { face: Face, hat: Garment?, has_patch: Bool = false, has_turn_u
 
 // The layers of a man, from back to front. `sag` says how far a limb's inner piece hangs open, and
 // `risen` goes from 0 to 1 as he leaves his chair.
-pub fn layers_of(outfit: Outfit, pose: Pose, sag: fn(Limb) -> F64, risen: F64 = 0.0) -> List<Layer> {
+pub fn layers_of(
+  outfit: Outfit,
+  pose: Pose,
+  sag: fn(Limb) -> F64,
+  risen: F64 = 0.0,
+) -> List<Layer> {
   var layers = [Layer { thing: :yoke, drawing: :yoke, frame: Frame(Point(0, 0)) }].list()
   layers += leg(pose, :left_thigh, :left_shin, sag, risen)
   if outfit.has_patch { layers.push(piece(pose, :left_thigh, :patch, :patch)) }

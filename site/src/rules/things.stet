@@ -44,6 +44,8 @@ pub fn Thing.is_worn(self) -> Bool {
   @kind is :left_leg | :right_leg | :worn
 }
 
+pub fn Thing.is_part_of_him(self) -> Bool { self == :customer or @is_worn() }
+
 pub fn Thing.is_trousers(self) -> Bool { self == :yoke or @kind is :left_leg | :right_leg }
 
 // In a proper pair of trousers, a piece is joined only to others of its own leg, or to the top.
