@@ -7,7 +7,7 @@ import ../rules/outcome { outcome_of }
 import ../rules/departure { leaving_time }
 import ../rules/pose { floor }
 import ../rules/puppet { Layer, extent_of }
-import ../rules/route { Stop, steps_of }
+import ../rules/route { Stop, steps_of, stop }
 import ../rules/things { Thing }
 import ../rules/timetable { goes_with }
 import ./callouts { last_callouts }
@@ -51,6 +51,7 @@ fn expect_letters_to_fit(named: [Thing], scene: [Layer]) {
     expect last_figure.top <= at.y - 13.0 and at.y + 13.0 <= last_figure.bottom
     expect letters[..index].all(other => (other - at).length() >= 26.0)
     expect things_under_disc(at, scene).filter(thing => thing.is_worn() or thing == :customer) == []
+    expect things_under(at, scene).filter(thing => thing != named[index]) == []
   }
 }
 
@@ -85,6 +86,12 @@ test "any two things that he leaves behind can be lettered, at points that show 
     expect last_figure.left < tip.x < last_figure.right
     for second in loose { expect_letters_to_fit([first, second], scene) }
   }
+}
+
+test "the letter for a bicycle that's left with Afi isn't on her foot" {
+  fitting = Chapter.clerk.exercise.fitting
+  scene = departure_at(leaving_time, fitting, outcome_of(fitting, [stop(465, 141, pause: 2)]))
+  expect not things_under_disc(last_callouts([:bicycle], scene)[0].at, scene).has(:friend)
 }
 
 fn is_inside(box: BoundingBox, frame: BoundingBox) -> Bool {
