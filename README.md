@@ -70,8 +70,8 @@ allowing those 120 units at a hip or a knee.
 **The last figure shows all that he leaves with.** A thing that would hang through the floor or out
 of the frame stops there, on its thread. This rule is only tested. Random routes check that just
 what's sewn to him walks off, along with whoever is wearing it, that it and its letter are inside
-the frame, and that no letter touches another, or him, or his clothes. Things may overlap, but each
-has to show where its letter points. A few awkward routes are also measured in Chromium. It's tested
+the frame, and that no letter touches another, or him, or his clothes, or has its middle on another
+thing. Things may overlap, but each has to show where its letter points. A few awkward routes are also measured in Chromium. It's tested
 too that the letters are for just what the caption names, in its order, even if that stays behind,
 and that no scenery shows through an open seam as he leaves.
 

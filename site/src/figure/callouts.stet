@@ -33,65 +33,69 @@ const margin = radius + 2.0
 // thing.
 pub data Callout { key index: Int, at: Point, tip: Point }
 
+// A letter moves in from the edge of the figure, and aside if an earlier one has its place.
 pub fn plan_callouts(named: [Thing], scene: [Layer]) -> List<Callout> {
-  callouts_for(named, scene, first_figure, _ => true)
-}
-
-// A letter that lay on the customer, or between his legs, would seem to label him.
-pub fn last_callouts(named: [Thing], scene: [Layer]) -> List<Callout> {
-  him = extent_of(scene.filter(layer => layer.thing.is_part_of_him()))
-  callouts_for(named, scene, last_figure, at => is_clear_of(him, at))
-}
-
-// A letter moves in from the edge of the figure, and aside if an earlier one has its place. If it
-// isn't allowed there, it goes to the nearest bare place where it is.
-fn callouts_for(
-  named: [Thing],
-  scene: [Layer],
-  frame: Extent,
-  is_allowed: fn(Point) -> Bool,
-) -> List<Callout> {
   var callouts = List<Callout>()
   for index, thing in named {
     layer = scene.first_where(it => it.thing == thing) else continue
     (from, way) = leader(thing)
-    tip = point_in_view(layer, from, scene, is_allowed)
-      else point_in_view(layer, from, scene, _ => true)
-      // All of it is hidden, so the letter can only say where it is.
-      else layer.frame.place(from)
-    var at = inside(frame, tip + way)
+    tip = tip_on(layer, from, scene)
+    var at = inside(first_figure, tip + way)
     inward = if at.x > 0.0 { -radius } else { radius }
     while is_taken(at, callouts) { at.x += inward }
-    if not is_allowed(at) {
-      at = places_around(tip, way)
-          .map(place => inside(frame, place))
-          .first_where(
-            place => is_allowed(place)
-              and not is_taken(place, callouts)
-              and things_under(place, scene).is_empty()
-          )
-        else panic("the figure has no room for a letter")
-    }
-
     callouts.push(Callout { index, at, tip })
   }
 
   callouts
 }
 
+// A letter seems to label whatever it lies on. So in the last figure it takes the nearest place
+// that's beside the customer, and has no other thing or letter.
+pub fn last_callouts(named: [Thing], scene: [Layer]) -> List<Callout> {
+  him = extent_of(scene.filter(layer => layer.thing.is_part_of_him()))
+  var callouts = List<Callout>()
+  for index, thing in named {
+    layer = scene.first_where(it => it.thing == thing) else continue
+    (from, way) = leader(thing)
+    tip = point_in_view(layer, from, scene, it => is_clear_of(him, it))
+      else tip_on(layer, from, scene)
+    others = scene.filter(it => it.thing != thing)
+    at = places_around(tip, way)
+        .map(it => inside(last_figure, it))
+        .first_where(
+          it => is_clear_of(him, it) and not is_taken(it, callouts) and not lies_on(others, it)
+        )
+      else panic("the figure has no room for a letter")
+    callouts.push(Callout { index, at, tip })
+  }
+
+  callouts
+}
+
+fn lies_on(layers: [Layer], at: Point) -> Bool {
+  [Point(0, 0), Point(1, 0), Point(0, 1), Point(-1, 0), Point(0, -1)].any(
+    side => layers.any(layer => layer.covers(at + side * margin))
+  )
+}
+
 fn is_taken(at: Point, callouts: [Callout]) -> Bool {
   callouts.any(other => (other.at - at).length() < 2.0 * radius)
 }
 
-// A spiral that sets out along `way`, and reaches the edges of any figure.
+// A spiral that starts at the end of `way`, and reaches the edges of any figure.
 fn places_around(tip: Point, way: Point) -> List<Point> {
-  var places = List<Point>(), heading = way.direction()
+  var places = [tip + way].list(), heading = way.direction()
   for distance in 50..1000 by 2 {
     places.push(tip + heading * F64(distance))
     heading = (heading + heading.turned_clockwise()).direction()
   }
 
   places
+}
+
+// If all of a thing is hidden, its letter can only say where it is.
+fn tip_on(layer: Layer, usual: Point, scene: [Layer]) -> Point {
+  point_in_view(layer, usual, scene, _ => true) else layer.frame.place(usual)
 }
 
 // The `usual` point of the layer's drawing, or else the nearest that shows and `will_do`.

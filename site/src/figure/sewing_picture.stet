@@ -48,10 +48,10 @@ pub view SewingPicture(seconds: F64, tick: Int) {
         <HeldStitches held={plan.result.sewing.held.filter(it => is_recent(it.tick, tick))}/>
         <Mishaps blunders={plan.result.blunders().filter(it => is_recent(it.tick, tick))}/>
       }
+      <NeedleArm at={needle_at(seconds)} lift={needle_lift(seconds, @stitches)}/>
       if treadle.is_over {
         <Callouts callouts={last_callouts(named_by_caption(plan.result), @scene)}/>
       }
-      <NeedleArm at={needle_at(seconds)} lift={needle_lift(seconds, @stitches)}/>
     </g>
   </svg>
 }
