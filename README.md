@@ -61,6 +61,10 @@ a stitch whose holes would be over 120 units apart once he stands, which is more
 accounts for. It's proved that no stitch of clean work is found to be one. Finding them is only
 tested, by measuring random stitches on the standing man.
 
+**The report gives a stitch one line at most.** A stitch gets one if it wrongly joins two things that
+no earlier line names together, and then the line names all that it went through. The first pleat's
+line tells of the fold, and of nothing else if it has no new wrong join. That's tested.
+
 **Things stay joined as he leaves.** It's proved of every outcome, and of the list of acquisitions
 that the caption is given, that joined things both go or both stay, and that nothing goes without a
 chain of stitches to his clothes. Until he leaves he keeps to his timetable, and the thread pays out

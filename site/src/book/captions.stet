@@ -1,7 +1,7 @@
 // What the book says about an outcome.
-import ../rules/joins { Join }
+import ../rules/joins { Join, Stitch }
 import ../rules/outcome { Outcome }
-import ../rules/things { Thing }
+import ../rules/things { Thing, belong_together }
 
 // What to call a thing that's been acquired, and a remark to follow.
 table acquisition(thing: Thing) -> (Str, Str) {
@@ -73,23 +73,50 @@ pub fn remarks_on(outcome: Outcome) -> List<Text> {
 
 pub data Fault { tick: Int, words: Text }
 
-// The moments that a student should look at again, in order.
-pub fn faults_in(outcome: Outcome) -> List<Fault> {
-  var faults = List<Fault>()
-  for join in outcome.mishaps() {
-    words = "A stitch joined {join.first.title} to {join.second.title}."
-
-    // Both pieces of a leg go by one name, and needn't be reported twice.
-    if not faults.any(fault => fault.words == words) {
-      faults.push(Fault { tick: join.tick, words })
-    }
+// Both pieces of a leg go by one title, which needn't be given twice.
+fn titles_of(things: [Thing]) -> List<Text> {
+  var titles = List<Text>()
+  for thing in things {
+    if not titles.has(thing.title) { titles.push(thing.title) }
   }
 
-  if outcome.pleat is some(stitch) {
-    faults.push(Fault {
-      tick: stitch.tick,
-      words: "A stitch caught a leg where it was folded double.",
-    })
+  titles
+}
+
+fn names_both(stitch: Stitch, a: Thing, b: Thing) -> Bool {
+  stitch.through.any(it => it.title == a.title) and stitch.through.any(it => it.title == b.title)
+}
+
+// The stitches that wrongly join two things which no earlier line names together.
+fn worth_a_line(stitches: [Stitch]) -> List<Stitch> {
+  var chosen = List<Stitch>()
+  for stitch in stitches {
+    is_news = stitch.through.any(
+      a => stitch.through.any(
+        b => a != b and not belong_together(a, b) and not chosen.any(it => names_both(it, a, b))
+      )
+    )
+    if is_news { chosen.push(stitch) }
+  }
+
+  chosen
+}
+
+const fold = "caught a leg where it was folded double"
+
+fn line_for(stitch: Stitch, is_pleat: Bool) -> Fault {
+  titles = titles_of(stitch.through)
+  joined = if titles is [first, second] { "{first} to {second}" } else { listed(titles) }
+  ending = if is_pleat { ", and {fold}." } else { "." }
+  Fault { tick: stitch.tick, words: "A stitch joined {joined}{ending}" }
+}
+
+// The moments that a student should look at again, in order, with one line at most for a stitch.
+pub fn faults_in(outcome: Outcome) -> List<Fault> {
+  var faults = worth_a_line(outcome.sewing.stitches)
+    .map(stitch => line_for(stitch, outcome.pleat?.tick == stitch.tick))
+  if outcome.pleat is some(stitch) and not faults.any(fault => fault.tick == stitch.tick) {
+    faults.push(Fault { tick: stitch.tick, words: "A stitch {fold}." })
   }
 
   if outcome.sewing.held.first() is some(first) {

@@ -58,3 +58,14 @@ test "the table and the report both say so if he leaves during the last pause" {
   tab.press("t")
   expect tab.texts(css(".arrival")) == ["0.0 s, waits too long"]
 }
+
+test "a stitch through four things and a fold has one line" {
+  tab = open_tab("/?exercise=traveller&route=-36.-7.0_-6.95.0_-81.-88.0")
+  tab.click("Skip to the end")
+  expect tab.texts(css(".faults button")) == ["See 0.0 s", "See 5.2 s", "See 6.0 s"]
+  expect tab.texts(css(".faults span")) == [
+    "A stitch joined the right leg, the left leg, the top of the trousers and the chair, and caught a leg where it was folded double.",
+    "A stitch joined the shirt to the top of the trousers.",
+    "The tailor left out 2 stitches, so as not to hurt anyone.",
+  ]
+}
