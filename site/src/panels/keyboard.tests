@@ -14,6 +14,19 @@ test "the keys change the route, but not while it's being sewn" {
   expect tab.texts(css(".pause span")) == ["0 s", "3 s"]
 }
 
+test "each press of T takes one step, whichever control had the focus" {
+  set_time_limit(120s)
+  tab = open_tab("/")
+  mark_first_seam(tab)
+  for control in ["Show stop 1", "Clear", "Moment shown", "Crosses his legs.", css("#plan")] {
+    tab.focus(control)
+    for next in ["Skip to the end", "Unpick", "Press the treadle"] {
+      tab.press("t")
+      expect tab.texts(css(".treadle")) == [next]
+    }
+  }
+}
+
 test "Escape calls off a drag" {
   tab = open_tab("/")
   mark_first_seam(tab)
