@@ -20,6 +20,8 @@ pub fn go_on() {
   } else if treadle.is_running {
     treadle.finish()
   } else {
+    // The route's table is about to be disabled. If it kept the focus, a key could be heard twice.
+    Window.focus("treadle")
     treadle.press()
   }
 }
@@ -34,6 +36,7 @@ pub view Pedals() {
     />
     // The second half of a double click would skip what the first had begun.
     <button
+      id="treadle"
       class="treadle"
       disabled={plan.stops.is_empty()}
       on.click={if event.click_count < 2 { go_on() }}
