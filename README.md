@@ -5,6 +5,7 @@ his pinned trousers, and fidgets to a published timetable. You plan the needle's
 tailor sews through whatever is on it at that moment.
 
 1. Click the figure to mark the route's stops. It has to pass over every pin. Drag a stop to move it.
+   To put one in, use a stop's button in the route's table, or the key I.
 2. Drag the tape measure to see any second, and add pauses to let things go by.
 3. Press the treadle. The customer then stands up, with all that he's now joined to.
 
@@ -90,6 +91,10 @@ and the route alone. That the page shows the same at different frame rates is te
 **Every exercise has a clean solution.** That's proved, by having the build sew the book's own
 answers, and likewise for the special orders. It's proved that an order is filled just when no pin is
 open and he acquires exactly what it lists. That the answers allow for an unsteady hand is tested.
+
+**Any route can take another stop.** It's proved that a stop that's added after another is halfway to
+the next, with a half unit rounded toward the first, that it has no pause, and that the other stops
+are as they were. That the button and the key add it, as one step of Undo, is tested.
 
 **A player's route isn't lost to a link or another tab.** It's proved that laying a friend's route
 over one's own, or redrawing it unchanged, leaves one's own alone. That the page saves only one's

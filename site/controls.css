@@ -45,11 +45,14 @@
 .stops header { display: flex; gap: 0.9rem; align-items: baseline }
 .stops h3 { margin-right: auto }
 .method { margin: 0.3rem 0 0; padding: 0.6rem 0.8rem 0.6rem 2rem; background: var(--pale-teal); list-style: decimal }
+.margin .stops tr > :first-child { width: 5.6rem; text-align: start }
+.stops tr > :last-child { width: 10.2rem }
+.stop-buttons { display: flex; gap: 0.3rem; align-items: center }
 .stop-number { width: 1.5rem; height: 1.5rem; border: 1.5px solid var(--ink); border-radius: 50%; font-size: 0.85rem; font-weight: bold; text-align: center }
 .arrival em { color: var(--rust) }
 .pause { display: flex; gap: 0.2rem; align-items: center; justify-content: end }
 .pause span { width: 2.2rem; text-align: center }
-.pause button { width: 1.6rem; min-width: 0; height: 1.6rem; min-height: 0; margin: 0 }
+.pause button, .stop-buttons .icon { width: 1.6rem; min-width: 0; height: 1.6rem; min-height: 0; margin: 0 }
 
 /* The treadle sinks when it's pressed. */
 
@@ -142,5 +145,5 @@
   .pedals { grid-template-columns: minmax(0, 1fr) }
   .time-strip { margin-inline: 0.75rem }
   .book button.treadle { order: 1; width: 100% }
-  .pause button, .stop-number { width: 2.1rem; height: 2.1rem }
+  .pause button, .stop-buttons .icon, .stop-number { width: 2.1rem; height: 2.1rem }
 }

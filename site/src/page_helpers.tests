@@ -1,5 +1,13 @@
 // Steps and questions that the page's tests share. Points are in the figure's own units.
-import test_tabs { BrowserTab, css }
+import test_tabs { BrowserTab, css, open_blank_tab }
+
+// Opens an exercise, with this route saved as the player's own.
+pub fn open_with_route(exercise: Str, route: Str) -> BrowserTab {
+  tab = open_blank_tab()
+  tab.store(:local, "trousers.work", "\{\"{exercise}\":\{\"route\":\"{route}\"}}")
+  tab.visit("/?exercise={exercise}")
+  tab
+}
 
 pub fn point_to(tab: BrowserTab, x: F64, y: F64) { tab.point_at(css("#plan"), x, y) }
 

@@ -6,7 +6,17 @@ import ../state/plan
 import ../state/treadle
 import ./pedals
 
-type Order = go_on | earlier | later | pause_longer | pause_less | remove | undo | redo | call_off
+type Order =
+  | go_on
+  | earlier
+  | later
+  | pause_longer
+  | pause_less
+  | add_after
+  | remove
+  | undo
+  | redo
+  | call_off
 
 const commands: List<Command<Order>> = [
   Command { id: :go_on, label: "Press the treadle, skip or unpick", keys: "t" },
@@ -14,6 +24,7 @@ const commands: List<Command<Order>> = [
   Command { id: :later, label: "Show a second later", keys: "." },
   Command { id: :pause_longer, label: "Pause longer at the selected stop", keys: "p" },
   Command { id: :pause_less, label: "Pause less", keys: "shift+p" },
+  Command { id: :add_after, label: "Add a stop after the selected one", keys: "i" },
   Command { id: :remove, label: "Remove the stop", keys: "backspace" },
   Command { id: :call_off, label: "Call off a drag", keys: "escape" },
   Command { id: :undo, label: "Undo", keys: "mod+z" },
@@ -24,6 +35,9 @@ var listener = shortcuts.Listener()
 
 pub fn hear(event: KeyEvent) {
   order = @listener.press(event, commands) else return
+  if order == :add_after and not (plan.selected is some(index) and plan.can_add_after(index)) {
+    return
+  }
 
   // A drag began from the route as it was, and would overwrite any other change.
   chalk.put_down()
@@ -41,6 +55,7 @@ fn change_route(order: Order) {
     (:redo, _) => plan.redo_change()
     (:pause_longer, some(index)) => plan.adjust_stop(index, seconds: 1)
     (:pause_less, some(index)) => plan.adjust_stop(index, seconds: -1)
+    (:add_after, some(index)) => plan.add_stop_after(index)
     (:remove, some(index)) => plan.remove_stop(index)
     else => return
   }

@@ -1,5 +1,5 @@
 import test_tabs { css, open_tab }
-import ../page_helpers { drawn_route, mark_first_seam, point_to }
+import ../page_helpers { drawn_route, mark_first_seam, open_with_route, point_to, sew_at_once }
 
 with test_tabs
 
@@ -36,4 +36,28 @@ test "Escape calls off a drag" {
   tab.press("escape")
   tab.pointer_up()
   expect drawn_route(tab) == "69,8 162,32 142,163"
+}
+
+test "I adds a stop after the selected one, which is selected and saved" {
+  tab = open_with_route("clerk", "69.8.0_162.32.6_142.163.0")
+  tab.click("Show stop 2")
+  tab.press("i")
+  expect tab.texts(css(".stop.selected")) == ["3"]
+  tab.reload()
+  expect drawn_route(tab) == "69,8 162,32 152,97 142,163"
+  expect tab.texts(css(".pause span")) == ["0 s", "6 s", "0 s", "0 s"]
+  _ = sew_at_once(tab)
+  expect tab.is_visible("Clean work")
+  tab.click("Dragging, and the keys")
+  expect tab.is_visible("Add a stop after the selected one")
+}
+
+test "I does nothing with no stop selected, or during the sewing, or after it" {
+  tab = open_with_route("clerk", "69.8.0_162.32.6_142.163.0")
+  tab.press_in(css("#plan"), "up")
+  tab.press("i")
+  expect tab.count(css(".aim")) == 1
+  tab.click("Show stop 1")
+  for key in ["t", "i", "t", "i", "t"] { tab.press(key) }
+  expect drawn_route(tab) == "69,8 162,32 142,163" and tab.is_disabled("Undo")
 }

@@ -55,7 +55,10 @@ pub view RouteTable() {
       <data_table.Table table={@table} label="Your route" cards={false}>
         view cell(line, field) {
           match field {
-            "number" => <StopButton number={line.number}/>
+            "number" => <div class="stop-buttons">
+              <StopButton number={line.number}/>
+              if plan.can_add_after(line.number - 1) { <AddButton number={line.number}/> }
+            </div>
             "arrives" => <Arrival tick={line.arrives} is_missed={line.is_missed}/>
             else => <PauseControls number={line.number} pause={line.pause}/>
           }
@@ -73,6 +76,19 @@ view StopButton(number: Int) {
     on.click={plan.select(number - 1)}
   >
     "{number}"
+  </button>
+}
+
+view AddButton(number: Int) {
+  live label = "Add a stop after stop {number}"
+
+  <button
+    class="icon small ghost"
+    aria-label={@label}
+    title={@label}
+    on.click={plan.add_stop_after(number - 1)}
+  >
+    <Icon name={icons.list_plus}/>
   </button>
 }
 

@@ -53,3 +53,21 @@ pub fn take_hold(stops: [Stop], point: Point, pins: [Point], snap: F64) -> Draft
 pub fn Draft.move_to(edit self, point: Point, pins: [Point], snap: F64) {
   @stops[@held] = stop_near(point, pins, snap, pause: @stops[@held].pause)
 }
+
+// The route with a new stop halfway from the one at `index` to the next.
+pub fn with_stop_after(stops: [Stop], index: Int) -> Route {
+  require 0 <= index < stops.size - 1
+  claim result.size == stops.size + 1 and result[..=index] + result[index + 2..] == stops
+  claim result[index + 1].pause == 0
+  claim is_halfway(result[index + 1].at.x, stops[index].at.x, stops[index + 1].at.x)
+  claim is_halfway(result[index + 1].at.y, stops[index].at.y, stops[index + 1].at.y)
+
+  (from, to) = (stops[index].at, stops[index + 1].at)
+  added = stop(from.x + (to.x - from.x) / 2, from.y + (to.y - from.y) / 2)
+  stops[..=index] + [added] + stops[index + 1..]
+}
+
+// A half unit is rounded toward `from`.
+spec fn is_halfway(at: Int, from: Int, to: Int) -> Bool {
+  min(from, to) <= at <= max(from, to) and 0 <= (to - at).abs() - (at - from).abs() <= 1
+}

@@ -12,3 +12,6 @@ test "a stop that's moved keeps its pause, and stays in the machine's reach" {
   draft.move_to(Point(-400, 20), pins, 14)
   expect draft.stops == [stop(-250, 20, pause: 3), stop(100, 0)]
 }
+
+expect with_stop_after([stop(-10, 5, pause: 2), stop(-13, 6)], 0)
+  == [stop(-10, 5, pause: 2), stop(-11, 5), stop(-13, 6)]

@@ -1,6 +1,7 @@
 // The exercise that's open, the route that's being laid out, and the moment that the figure shows.
 import extra/undo
 import ../book/contents { Chapter }
+import ../rules/drafting { with_stop_after }
 import ../rules/route { Route, Stop, longest_pause, steps_of, stop, ticks_per_second, visits_of }
 import ../rules/outcome { outcome_of }
 import ../rules/slate { Slate }
@@ -76,6 +77,12 @@ pub fn adopt_answer() {
 }
 
 pub fn add_stop(added: Stop) { set_route(@stops + [added], @stops.size) }
+
+pub fn can_add_after(index: Int) -> Bool { index < @stops.size - 1 }
+
+pub fn add_stop_after(index: Int) {
+  if can_add_after(index) { set_route(with_stop_after(@stops, index), index + 1) }
+}
 
 pub fn remove_stop(index: Int) {
   if index < @stops.size { set_route(@stops[..index] + @stops[index + 1..], index - 1) }
