@@ -64,7 +64,8 @@ tested, by measuring random stitches on the standing man.
 
 **The report gives a stitch one line at most.** A stitch gets one if it wrongly joins two things that
 no earlier line names together, and then the line names all that it went through. The first pleat's
-line tells of the fold, and of nothing else if it has no new wrong join. That's tested.
+line tells of the fold, and of nothing else if it has no new wrong join. That's tested. So is that a
+phone scrolls by itself to show the last figure, its caption and the verdict together, at 390 by 800.
 
 **Things stay joined as he leaves.** It's proved of every outcome, and of the list of acquisitions
 that the caption is given, that joined things both go or both stay, and that nothing goes without a

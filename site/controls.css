@@ -84,6 +84,7 @@
   font-variant-caps: small-caps;
   letter-spacing: 0.1em;
   rotate: -4deg;
+  scroll-margin: 1rem;
 }
 
 .stamp.passed { color: var(--deep-teal) }

@@ -71,7 +71,7 @@ h3, .masthead p {
 
 /* The figure, under a screen of pale dots that fades it like an old print. */
 
-figure { margin: 0 }
+figure { margin: 0; scroll-margin: 0.5rem }
 .plate { position: relative; overflow: clip; border: 2px solid var(--ink); background: var(--paper) }
 
 .plate::after {

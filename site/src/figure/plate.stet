@@ -10,7 +10,7 @@ import ./sewing_picture { SewingPicture }
 pub view Plate() {
   live number = plan.chapter.number() * 2 - (if treadle.has_risen { 0 } else { 1 })
 
-  <figure>
+  <figure id="figure">
     <div class="plate">
       if (treadle.clock, treadle.tick) is (some(seconds), some(tick)) {
         <SewingPicture seconds={seconds} tick={tick}/>

@@ -11,9 +11,17 @@ import ./sharing { ShareButton }
 pub view Report() {
   live pins = plan.exercise.fitting.pins().size
 
+  // When style.css has one column, the report starts below the screen.
+  task bring_into_view {
+    if not Window.matches_media("(max-width: 56rem)") { return }
+    await next_draw()
+    Window.scroll_into_view("verdict")
+    Window.scroll_into_view("figure")
+  }
+
   <section class="report">
     <h3>"Examiner’s report"</h3>
-    <p class="stamp" class.passed={plan.result.is_clean() or plan.is_order_filled}>
+    <p id="verdict" class="stamp" class.passed={plan.result.is_clean() or plan.is_order_filled}>
       if plan.result.is_clean() {
         "Clean work"
       } else if plan.is_order_filled {

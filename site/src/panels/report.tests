@@ -1,5 +1,7 @@
-import test_tabs { css, open_tab, wait }
-import ../page_helpers { mark, mark_first_seam, sew_at_once }
+import test_tabs { BrowserTab, css, open_tab, wait }
+import ../book/contents { Chapter }
+import ../page_helpers { mark, mark_first_seam, open_with_route, pale_things, sew_at_once }
+import ../rules/notation { write_route }
 
 with test_tabs
 
@@ -68,4 +70,35 @@ test "a stitch through four things and a fold has one line" {
     "A stitch joined the shirt to the top of the trousers.",
     "The tailor left out 2 stitches, so as not to hurt anyone.",
   ]
+}
+
+fn expect_result_on_screen(tab: BrowserTab) {
+  for part in [".plate", ".caption", ".legend", ".stamp"] {
+    box = tab.bounding_box(css(part))
+    expect 0.0 <= box.y and box.y + box.height <= 800.0
+  }
+}
+
+// The special orders have the longest captions.
+test "on a phone, the last figure, its caption and the verdict are on screen together" {
+  set_time_limit(120s)
+  chapter = each(Chapter.all)
+  tab = open_with_route(chapter.name, write_route(chapter.exercise.special_solution))
+  tab.resize(390, 800)
+  _ = sew_at_once(tab)
+  expect tab.texts(css(".stamp")) == ["As ordered"]
+  expect_result_on_screen(tab)
+  if chapter == :traveller { expect pale_things(tab) == ["chair"] }
+}
+
+test "the result comes on screen as he leaves, though the page was scrolled past the figure" {
+  set_time_limit(120s)
+  tab = open_with_route("clerk", "69.8.0_162.32.0_142.163.0")
+  tab.resize(390, 800)
+  tab.set_frame_rate(4)
+  tab.click("Press the treadle")
+  tab.click("A hint")
+  expect tab.bounding_box(css(".plate")).y < 0.0
+  wait(12s)
+  expect_result_on_screen(tab)
 }
