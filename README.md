@@ -104,8 +104,9 @@ saved. So a tab takes up another's changes, and then forgets its Undo steps and 
 
 The proofs are about calls that return. It's checked at run time that a stop is within the machine's
 reach, that a customer's face is a living drawing and his hat isn't, and that each seam is on a piece
-that he's wearing. What the page draws, editing, saving, links and captions are only tested, and no
-test listens to the sound.
+that he's wearing. What the page draws, editing, saving, links and captions are only tested. So is that
+no note is played with the sound off. That test hears the notes that the page asks for, and not what
+the browser makes of them.
 
 ## The code
 

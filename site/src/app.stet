@@ -7,11 +7,13 @@ import ./panels/pedals { Pedals }
 import ./panels/published_timetable { PublishedTimetable }
 import ./panels/report { Report }
 import ./panels/route_table { RouteTable }
-import ./panels/sound { SoundSwitch }
+import ./panels/sound { SoundSwitch, Speaker, WebAudio }
 import ./state/plan
 import ./state/treadle
 
 const config = site.Config { base: "./" }
+
+with Speaker = WebAudio {}
 
 view Page() {
   <main class="book light" on.keydown={keyboard.hear(event)}>

@@ -22,13 +22,24 @@ task accompany {
 
   tick = treadle.tick else return
   if plan.result.sewing.stitches.any(stitch => stitch.tick == tick) {
-    strike(if tick % 2 == 0 { 310.0 } else { 230.0 }, 0.05)
+    Speaker.strike(if tick % 2 == 0 { 310.0 } else { 230.0 }, 0.05)
   }
 
-  if plan.result.blunders().any(blunder => blunder.tick == tick) { strike(1320.0, 0.7) }
+  if plan.result.blunders().any(blunder => blunder.tick == tick) { Speaker.strike(1320.0, 0.7) }
 }
 
-fn strike(frequency: F64, seconds: F64) {
+// Every note goes through this, so that a test can listen.
+pub port Speaker {
+  strike(frequency: F64, seconds: F64)
+}
+
+pub data WebAudio {}
+
+pub WebAudio is Speaker {
+  fn strike(self, frequency: F64, seconds: F64) { play(frequency, seconds) }
+}
+
+fn play(frequency: F64, seconds: F64) {
   if @audio is none and window.supports("AudioContext") { @audio = AudioContext() }
   context = @audio else return
   now = context.current_time
