@@ -62,10 +62,11 @@ a stitch whose holes would be over 120 units apart once he stands, which is more
 accounts for. It's proved that no stitch of clean work is found to be one. Finding them is only
 tested, by measuring random stitches on the standing man.
 
-**The report gives a stitch one line at most.** A stitch gets one if it wrongly joins two things that
-no earlier line names together, and then the line names all that it went through. The first pleat's
-line tells of the fold, and of nothing else if it has no new wrong join. That's tested. So is that a
-phone scrolls by itself to show the last figure, its caption and the verdict together, at 390 by 800.
+**The report names each wrong join.** It's proved that any two things that are wrongly joined are
+named together in the words of one line. The rest is tested. A stitch has one line at most. If it
+wrongly joins two things that no earlier line names together, its line names each thing that it went
+through, once. The first pleat's line tells of the fold, and of nothing else unless it makes such a
+join. At 390 by 800, the page scrolls by itself to show the last figure, its caption and the verdict.
 
 **Things stay joined as he leaves.** It's proved of every outcome, and of the list of acquisitions
 that the caption is given, that joined things both go or both stay, and that nothing goes without a

@@ -1,7 +1,7 @@
 // What the book says about an outcome.
-import ../rules/joins { Join, Stitch }
+import ../rules/joins { Join, Stitch, share_a_stitch }
 import ../rules/outcome { Outcome }
-import ../rules/things { Thing, belong_together }
+import ../rules/things { Thing, belong_together, make_a_proper_seam }
 
 // What to call a thing that's been acquired, and a remark to follow.
 table acquisition(thing: Thing) -> (Str, Str) {
@@ -23,6 +23,8 @@ table acquisition(thing: Thing) -> (Str, Str) {
 }
 
 fn listed(words: [Text]) -> Text {
+  claim every word in words { result.contains(word) }
+
   last = words.last() else return ""
   if words.size == 1 { last } else { "{words[..words.size - 1].join(", ")} and {last}" }
 }
@@ -73,8 +75,16 @@ pub fn remarks_on(outcome: Outcome) -> List<Text> {
 
 pub data Fault { tick: Int, words: Text }
 
+fn Fault.names(self, thing: Thing) -> Bool { @words.contains(thing.title) }
+
+fn are_named_together(faults: [Fault], a: Thing, b: Thing) -> Bool {
+  faults.any(fault => fault.names(a) and fault.names(b))
+}
+
 // Both pieces of a leg go by one title, which needn't be given twice.
 fn titles_of(things: [Thing]) -> List<Text> {
+  claim every thing in things { result.has(thing.title) }
+
   var titles = List<Text>()
   for thing in things {
     if not titles.has(thing.title) { titles.push(thing.title) }
@@ -83,38 +93,59 @@ fn titles_of(things: [Thing]) -> List<Text> {
   titles
 }
 
-fn names_both(stitch: Stitch, a: Thing, b: Thing) -> Bool {
-  stitch.through.any(it => it.title == a.title) and stitch.through.any(it => it.title == b.title)
-}
-
-// The stitches that wrongly join two things which no earlier line names together.
-fn worth_a_line(stitches: [Stitch]) -> List<Stitch> {
-  var chosen = List<Stitch>()
-  for stitch in stitches {
-    is_news = stitch.through.any(
-      a => stitch.through.any(
-        b => a != b and not belong_together(a, b) and not chosen.any(it => names_both(it, a, b))
-      )
-    )
-    if is_news { chosen.push(stitch) }
-  }
-
-  chosen
-}
-
 const fold = "caught a leg where it was folded double"
 
 fn line_for(stitch: Stitch, is_pleat: Bool) -> Fault {
+  claim every thing in stitch.through { result.names(thing) }
+
   titles = titles_of(stitch.through)
   joined = if titles is [first, second] { "{first} to {second}" } else { listed(titles) }
   ending = if is_pleat { ", and {fold}." } else { "." }
   Fault { tick: stitch.tick, words: "A stitch joined {joined}{ending}" }
 }
 
+// Whether any two things that are wrongly joined are named together on a line.
+spec fn tell_every_mishap(faults: [Fault], stitches: [Stitch]) -> Bool {
+  every a: Thing {
+    every b: Thing {
+      if share_a_stitch(stitches, a, b) and not make_a_proper_seam(a, b) {
+        are_named_together(faults, a, b)
+      }
+    }
+  }
+}
+
+// A line for each stitch that wrongly joins two things which no earlier line names together.
+fn lines_about_joins(stitches: [Stitch], pleat_tick: Int?) -> List<Fault> {
+  claim tell_every_mishap(result, stitches)
+
+  var lines = List<Fault>()
+  for index, stitch in stitches {
+    invariant tell_every_mishap(lines, stitches[..index])
+
+    is_news = stitch.through.any(
+      a => stitch.through.any(
+        b => a != b and not belong_together(a, b) and not are_named_together(lines, a, b)
+      )
+    )
+    if is_news { lines.push(line_for(stitch, pleat_tick == stitch.tick)) }
+  }
+
+  lines
+}
+
+proof fn more_lines_tell_as_much(fewer: [Fault], more: [Fault], stitches: [Stitch]) {
+  require tell_every_mishap(fewer, stitches)
+  require every line in fewer { more.has(line) }
+  claim tell_every_mishap(more, stitches)
+}
+
 // The moments that a student should look at again, in order, with one line at most for a stitch.
 pub fn faults_in(outcome: Outcome) -> List<Fault> {
-  var faults = worth_a_line(outcome.sewing.stitches)
-    .map(stitch => line_for(stitch, outcome.pleat?.tick == stitch.tick))
+  claim tell_every_mishap(result, outcome.sewing.stitches)
+
+  var faults = lines_about_joins(outcome.sewing.stitches, outcome.pleat?.tick)
+  spec joined = faults
   if outcome.pleat is some(stitch) and not faults.any(fault => fault.tick == stitch.tick) {
     faults.push(Fault { tick: stitch.tick, words: "A stitch {fold}." })
   }
@@ -127,5 +158,7 @@ pub fn faults_in(outcome: Outcome) -> List<Fault> {
     })
   }
 
-  faults.sorted_by(fault => fault.tick)
+  faults.sort_by(fault => fault.tick)
+  proof more_lines_tell_as_much(joined, faults, outcome.sewing.stitches)
+  faults
 }

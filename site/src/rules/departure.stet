@@ -35,6 +35,8 @@ pub fn left_behind(outcome: Outcome) -> List<Thing> {
   }
 
   acquired = outcome.acquired()
+  prove every thing in acquired { not thing.is_alive() }
+  prove every thing: Thing { Thing.all.has(thing) }
   Thing.all.filter(
     thing => not thing.is_part_of_him() and not acquired.any(it => goes_with(thing, it))
   )

@@ -26,6 +26,8 @@ pub table Prop | thing: Thing | drawing: Drawing | is_in_front: Bool | wearer: (
 
 // Whether `thing` is `prop` itself, or is wearing it.
 pub fn goes_with(thing: Thing, prop: Thing) -> Bool {
+  claim result == (thing == prop or (thing, prop) is (:friend, :pagne) | (:goat, :goat_coat))
+
   thing == prop
     or Prop.all.any(it => it.thing == prop and it.wearer is some((wearer, _)) and wearer == thing)
 }
