@@ -115,8 +115,8 @@ In site/src, rules/ has the sewing, art/ the drawings, and book/ the exercises a
 those has a var or a view. state/ has what the page remembers, figure/ draws the SVG, and panels/
 has the controls around it.
 
-It uses Stet's look, tabs, shortcuts, icons, data_table and undo. It leaves out these parts:
+It uses Stet's look, tabs, shortcuts, tooltips, icons, data_table and undo. It leaves out these parts:
 
 - zoomable, since a drag on the figure already moves a stop. A phone gets a closer crop.
 - sortable, since the order of the stops is the shape of the route, which is edited on the figure.
-- toasts and tooltips, since each message has a place of its own on the page.
+- toasts, since each message has a place of its own on the page.

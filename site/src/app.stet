@@ -1,5 +1,7 @@
 import site
+import widgets/floating
 import widgets/tabs
+import widgets/tooltips
 import ./figure/plate { Plate }
 import ./panels/exercise_text { Brief, ChapterTabs, Notes }
 import ./panels/keyboard { KeyList }
@@ -33,6 +35,7 @@ view Page() {
       </div>
       <Margin/>
     </tabs.Panel>
+    <tooltips.Tooltips placement={floating.Placement { side: :right, align: :center }}/>
   </main>
 }
 

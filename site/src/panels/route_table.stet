@@ -80,12 +80,10 @@ view StopButton(number: Int) {
 }
 
 view AddButton(number: Int) {
-  live label = "Add a stop after stop {number}"
-
   <button
     class="icon small ghost"
-    aria-label={@label}
-    title={@label}
+    aria-label="Add a stop after stop {number}"
+    data-tip="Add a stop after this one"
     on.click={plan.add_stop_after(number - 1)}
   >
     <Icon name={icons.list_plus}/>

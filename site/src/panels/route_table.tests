@@ -1,10 +1,13 @@
-import test_tabs { css }
+import test_tabs { css, role, wait }
 import ../page_helpers { drawn_route, open_with_route }
 
 with test_tabs
 
 test "each stop but the last can have one added after it, as one step to undo" {
   tab = open_with_route("clerk", "69.8.0_162.32.6_142.163.0")
+  tab.hover("Add a stop after stop 1")
+  wait(1s)
+  expect tab.texts(role(:tooltip)) == ["Add a stop after this one"]
   tab.click("Add a stop after stop 1")
   expect drawn_route(tab) == "69,8 115,20 162,32 142,163"
   expect tab.texts(css(".pause span")) == ["0 s", "0 s", "6 s", "0 s"]
