@@ -78,9 +78,9 @@ allowing those 120 units at a hip or a knee.
 of the frame stops there, on its thread. This rule is only tested. Random routes check that just
 what's sewn to him walks off, along with whoever is wearing it, that it and its letter are inside
 the frame, and that no letter touches another, or him, or his clothes, or has its middle on another
-thing. Things may overlap, but each has to show where its letter points. A few awkward routes are also measured in Chromium. It's tested
-too that the letters are for just what the caption names, in its order, even if that stays behind,
-and that no scenery shows through an open seam as he leaves.
+thing. Things may overlap, but each has to show where its letter points. A few awkward routes are
+also measured in Chromium. It's tested too that the letters are for just what the caption names, in
+its order, even if that stays behind, and that no scenery shows through an open seam as he leaves.
 
 **What stays behind fades as he walks off.** It's proved that the list of things to fade has all but
 the customer, his clothes, his acquisitions, and Afi or the goat if he has acquired what they wear.
@@ -104,10 +104,10 @@ own is tested. Every page test also checks, after each event, that one's own rou
 saved. So a tab takes up another's changes, and then forgets its Undo steps and stops its machine.
 
 The proofs are about calls that return. It's checked at run time that a stop is within the machine's
-reach, that a customer's face is a living drawing and his hat isn't, and that each seam is on a piece
-that he's wearing. What the page draws, editing, saving, links and captions are only tested. So is that
-no note is played with the sound off. That test hears the notes that the page asks for, and not what
-the browser makes of them.
+reach, that a customer's face is a living drawing and his hat isn't, that each seam is on a piece
+that he's wearing, and that the last figure has room for each letter. What the page draws, editing,
+saving, links and captions are only tested. So is that no note is played with the sound off. That
+test hears the notes that the page asks for, and not what the browser makes of them.
 
 ## The code
 
@@ -115,7 +115,8 @@ In site/src, rules/ has the sewing, art/ the drawings, and book/ the exercises a
 those has a var or a view. state/ has what the page remembers, figure/ draws the SVG, and panels/
 has the controls around it.
 
-It uses Stet's look, tabs, shortcuts, tooltips, icons, data_table and undo. It leaves out these parts:
+It uses Stet's look, tabs, shortcuts, tooltips, icons, data_table and undo. It leaves out these
+parts:
 
 - zoomable, since a drag on the figure already moves a stop. A phone gets a closer crop.
 - sortable, since the order of the stops is the shape of the route, which is edited on the figure.
