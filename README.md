@@ -18,6 +18,28 @@ work is kept in the browser, and a result can be shared as a link. The page list
 
 It's written in Stet, whose pages are experimental. It has been tried only in Chromium.
 
+## The walk-ins
+
+A seventh tab has a queue of customers, numbered 1 to 365 and all open from the start. Each is
+played, saved and shared as an exercise is, and every rule below holds for him too.
+
+- A number is always the same customer. His figures are 2N + 11 and 2N + 12, and a link calls him
+  `walk_in_N`. A link to any other name is ignored, even `walk_in_07`.
+- His timetable has four to nine true lines, and he leaves by 30 s. A thing at rest is held, lies on
+  him or stands on the floor. Left and right are the reader's.
+- His answer is clean work, even if it's moved by 3 units across, up or down, or both. Without its
+  pauses it isn't, from either end. His special order has at least one thing, and can be filled.
+- Numbers 1 to 10 have seams on one leg, and 11 to 40 on both. From 41 on there are at least three
+  seams, and at least two pauses, none of which can be dropped.
+- No two have the same seams and movements. Each differs from the next three in name, reason and
+  cloth, and his answer isn't clean for them. That goes round from 365 to 1, as the queue does.
+- The first 40 have every kind of seam, every loose thing, Afi, the goat and the hen.
+- The tab opens at the walk-in who was last open, in any of the browser's tabs. "Customer number"
+  opens another, by Enter or by its button, since a phone's number pad may have no Enter. It takes
+  only digits, with any spaces around them, and typing there sets off none of the page's keys.
+- "Next customer" opens the next number that isn't passed, going round, until all are. After
+  exercise 6 it opens this tab. The diploma needs just the six exercises, and shows only on them.
+
 ## What the owner has settled
 
 - A special order needs only closed seams and just the listed things. The trousers needn't be
@@ -81,6 +103,9 @@ the frame, and that no letter touches another, or him, or his clothes, or has it
 thing. Things may overlap, but each has to show where its letter points. A few awkward routes are
 also measured in Chromium. It's tested too that the letters are for just what the caption names, in
 its order, even if that stays behind, and that no scenery shows through an open seam as he leaves.
+
+**Letters can be read.** On the plan, no letter has its middle on a person or another thing. At 390
+wide, the last figure's letters are in type of at least 12 pixels. Both are only tested.
 
 **What stays behind fades as he walks off.** It's proved that the list of things to fade has all but
 the customer, his clothes, his acquisitions, and Afi or the goat if he has acquired what they wear.
