@@ -3,7 +3,7 @@ import ../art/geometry { Point }
 import ../rules/fitting { things_under }
 import ../rules/puppet { Extent, Layer, extent_of }
 import ../rules/things { Thing }
-import ./workshop { first_figure, last_figure }
+import ./workshop { clear_of_the_tailor, last_figure }
 
 // A point on the thing's own drawing, and the way from there to its letter.
 table leader(thing: Thing) -> (Point, Point) {
@@ -33,24 +33,26 @@ const margin = radius + 2.0
 // thing.
 pub data Callout { key index: Int, at: Point, tip: Point }
 
-// A letter moves in from the edge of the figure, and aside if an earlier one has its place.
+// A letter seems to label whatever it lies on. So on the plan it takes the nearest place that has
+// nobody, and no other thing or letter.
 pub fn plan_callouts(named: [Thing], scene: [Layer]) -> List<Callout> {
   var callouts = List<Callout>()
   for index, thing in named {
     layer = scene.first_where(it => it.thing == thing) else continue
     (from, way) = leader(thing)
     tip = tip_on(layer, from, scene)
-    var at = inside(first_figure, tip + way)
-    inward = if at.x > 0.0 { -radius } else { radius }
-    while is_taken(at, callouts) { at.x += inward }
+    others = scene.filter(it => it.thing != thing)
+    at = places_around(tip, way)
+        .map(it => inside(clear_of_the_tailor, it))
+        .first_where(it => not is_taken(it, callouts) and not lies_on(others, it))
+      else panic("the figure has no room for a letter")
     callouts.push(Callout { index, at, tip })
   }
 
   callouts
 }
 
-// A letter seems to label whatever it lies on. So in the last figure it takes the nearest place
-// that's beside the customer, and has no other thing or letter.
+// In the last figure, a letter also has to be beside the customer.
 pub fn last_callouts(named: [Thing], scene: [Layer]) -> List<Callout> {
   him = extent_of(scene.filter(layer => layer.thing.is_part_of_him()))
   var callouts = List<Callout>()

@@ -30,8 +30,11 @@ pub fn drawn_back(share: F64) -> Text {
 }
 
 // The part of the shop that's inside the frame, before and after the picture has shrunk.
-pub const first_figure = part_shown(0.0)
+const first_figure = part_shown(0.0)
 pub const last_figure = part_shown(full_shrink)
+
+// The part of the plan that's beyond the tailor, his sign and his folded needle.
+pub const clear_of_the_tailor = Extent { ..first_figure, left: needle_rest.x + 10.0 }
 
 fn part_shown(shrink: F64) -> Extent {
   from = (corner - still_point * shrink) / (1.0 - shrink)
