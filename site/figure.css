@@ -52,4 +52,9 @@
   .plate { display: grid; grid-template-columns: 100%; align-content: end; aspect-ratio: 5 / 4 }
   .picture { overflow: visible }
   .planning { width: 133%; margin-left: -32% }
+
+  /* The last figure isn't cropped, and has shrunk as well, so its letters are doubled. */
+  .picture:not(.planning) .callout circle { scale: 2 }
+  .picture:not(.planning) .callout text { font-size: 46px }
+  .picture:not(.planning) .callout path { stroke-width: 2 }
 }

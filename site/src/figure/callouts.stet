@@ -27,7 +27,12 @@ table leader(thing: Thing) -> (Point, Point) {
 fn letter(index: Int) -> Text { "{Char(u8(97 + index))}" }
 
 const radius = 13.0
-const margin = radius + 2.0
+
+// figure.css doubles the last figure's letters on a phone, so they're always given room for that.
+const last_radius = 2.0 * radius
+
+// The space that's left around a letter's disc.
+const gap = 2.0
 
 // The letter for `named[index]` is printed `at` one point, and has a line to the `tip` on the
 // thing.
@@ -43,8 +48,8 @@ pub fn plan_callouts(named: [Thing], scene: [Layer]) -> List<Callout> {
     tip = tip_on(layer, from, scene)
     others = scene.filter(it => it.thing != thing)
     at = places_around(tip, way)
-        .map(it => inside(clear_of_the_tailor, it))
-        .first_where(it => not is_taken(it, callouts) and not lies_on(others, it))
+        .map(it => inside(clear_of_the_tailor, it, radius))
+        .first_where(it => is_free(it, radius, others, callouts))
       else panic("the figure has no room for a letter")
     callouts.push(Callout { index, at, tip })
   }
@@ -59,13 +64,13 @@ pub fn last_callouts(named: [Thing], scene: [Layer]) -> List<Callout> {
   for index, thing in named {
     layer = scene.first_where(it => it.thing == thing) else continue
     (from, way) = leader(thing)
-    tip = point_in_view(layer, from, scene, it => is_clear_of(him, it))
+    tip = point_in_view(layer, from, scene, it => is_clear_of(him, it, last_radius))
       else tip_on(layer, from, scene)
     others = scene.filter(it => it.thing != thing)
     at = places_around(tip, way)
-        .map(it => inside(last_figure, it))
+        .map(it => inside(last_figure, it, last_radius))
         .first_where(
-          it => is_clear_of(him, it) and not is_taken(it, callouts) and not lies_on(others, it)
+          it => is_clear_of(him, it, last_radius) and is_free(it, last_radius, others, callouts)
         )
       else panic("the figure has no room for a letter")
     callouts.push(Callout { index, at, tip })
@@ -74,14 +79,11 @@ pub fn last_callouts(named: [Thing], scene: [Layer]) -> List<Callout> {
   callouts
 }
 
-fn lies_on(layers: [Layer], at: Point) -> Bool {
-  [Point(0, 0), Point(1, 0), Point(0, 1), Point(-1, 0), Point(0, -1)].any(
-    side => layers.any(layer => layer.covers(at + side * margin))
-  )
-}
-
-fn is_taken(at: Point, callouts: [Callout]) -> Bool {
-  callouts.any(other => (other.at - at).length() < 2.0 * radius)
+// Whether a disc with a radius of `reach` would be off these layers and letters.
+fn is_free(at: Point, reach: F64, layers: [Layer], callouts: [Callout]) -> Bool {
+  sides = [Point(0, 0), Point(1, 0), Point(0, 1), Point(-1, 0), Point(0, -1)]
+  callouts.all(other => (other.at - at).length() >= 2.0 * reach)
+    and not sides.any(side => layers.any(layer => layer.covers(at + side * (reach + gap))))
 }
 
 // A spiral that starts at the end of `way`, and reaches the edges of any figure.
@@ -111,12 +113,14 @@ fn point_in_view(layer: Layer, usual: Point, scene: [Layer], will_do: fn(Point) 
     .first_where(point => will_do(point) and things_under(point, scene).first() == layer.thing)
 }
 
-fn is_clear_of(extent: Extent, at: Point) -> Bool {
+fn is_clear_of(extent: Extent, at: Point, reach: F64) -> Bool {
+  margin = reach + gap
   not (extent.left - margin < at.x < extent.right + margin
     and extent.top - margin < at.y < extent.bottom + margin)
 }
 
-fn inside(frame: Extent, at: Point) -> Point {
+fn inside(frame: Extent, at: Point, reach: F64) -> Point {
+  margin = reach + gap
   Point(
     at.x.clamp(frame.left + margin, frame.right - margin),
     at.y.clamp(frame.top + margin, frame.bottom - margin),
@@ -128,7 +132,7 @@ pub view Callouts(callouts: [Callout]) {
     <g class="callout" transform="translate({callout.at.svg()})">
       <path d="M 0,0 L {(callout.tip - callout.at).svg()}"/>
       <circle r={radius}/>
-      <text y="6.5">{letter(callout.index)}</text>
+      <text y="0.28em">{letter(callout.index)}</text>
     </g>
   }
 }

@@ -42,14 +42,14 @@ fn expect_in_last_figure(chapter: Chapter, stops: [Stop]) {
   expect_letters_to_fit(named_by_caption(result), scene)
 }
 
-// A letter is on a disc that's 26 across.
+// On a phone, a letter is on a disc that's 52 across.
 fn expect_letters_to_fit(named: [Thing], scene: [Layer]) {
   letters = last_callouts(named, scene).map(callout => callout.at)
   expect letters.size == named.size
   for index, at in letters {
-    expect last_figure.left <= at.x - 13.0 and at.x + 13.0 <= last_figure.right
-    expect last_figure.top <= at.y - 13.0 and at.y + 13.0 <= last_figure.bottom
-    expect letters[..index].all(other => (other - at).length() >= 26.0)
+    expect last_figure.left <= at.x - 26.0 and at.x + 26.0 <= last_figure.right
+    expect last_figure.top <= at.y - 26.0 and at.y + 26.0 <= last_figure.bottom
+    expect letters[..index].all(other => (other - at).length() >= 52.0)
     expect things_under_disc(at, scene).filter(thing => thing.is_worn() or thing == :customer) == []
     expect things_under(at, scene).filter(thing => thing != named[index]) == []
   }
@@ -58,8 +58,8 @@ fn expect_letters_to_fit(named: [Thing], scene: [Layer]) {
 // This looks a unit further than a letter's disc reaches, to allow for an outline.
 fn things_under_disc(middle: Point, scene: [Layer]) -> List<Thing> {
   List
-    .filled_by(49, n => Point(F64(n % 7 - 3), F64(n / 7 - 3)) * 5.0)
-    .flat_map(way => things_under(middle + way.direction() * min(way.length(), 14.0), scene))
+    .filled_by(49, n => Point(F64(n % 7 - 3), F64(n / 7 - 3)) * 9.0)
+    .flat_map(way => things_under(middle + way.direction() * min(way.length(), 27.0), scene))
 }
 
 test "whatever the route, he and all that he leaves with are in the last figure" (seed: u32) {
@@ -114,6 +114,19 @@ test "the browser draws an awkward catch and its letter inside the frame" with t
     letters = tab.bounding_boxes(css(".callout circle"))
     expect letters.size == tab.count(css(".legend i")) and letters.all(box => is_inside(box, frame))
   }
+}
+
+test "on a phone, the last figure's letters are in type of at least 12 pixels" with test_tabs {
+  tab = open_tab("/?exercise=clerk&route=69.8.0_162.32.0_142.163.0")
+  tab.resize(390, 800)
+  tab.click("Skip to the end")
+  expect tab.texts(css(".caption")) == ["Fig. 2. The customer has acquired a bicycle."]
+
+  // The key has the same letter in the same face, at 0.92rem.
+  [letter, in_key, disc] = [".callout text", ".legend i", ".callout circle"].map(
+    it => tab.bounding_box(css(it))
+  ) else panic("there are three")
+  expect letter.height / in_key.height * 0.92 * 16.0 >= 12.0 and disc.width >= 14.0
 }
 
 test "whatever the route, the needle is seen to go in just where nobody is under it" (
