@@ -22,7 +22,7 @@ table acquisition(thing: Thing) -> (Str, Str) {
   else       => ("something", "")
 }
 
-fn listed(words: [Text]) -> Text {
+pub fn listed(words: [Text]) -> Text {
   claim every word in words { result.contains(word) }
 
   last = words.last() else return ""
