@@ -142,7 +142,8 @@ fn order_for(steps: [Step], answer: [Stop], edit dice: Rng) -> Order {
   var order = Order { things: [], route: answer }, seconds_ahead = 0
   for step in steps {
     pause = answer[step.pass.waits_at].pause
-    if step.early?.fidget.prize() is some(thing) and dice.below(4) > 0 {
+    if step.early?.fidget.prize() is some(thing)
+        and (order.things.is_empty() or dice.below(4) > 0) {
       order.ask_for(thing)
       order.route[step.pass.waits_at].pause = 0
       seconds_ahead += pause
@@ -153,7 +154,9 @@ fn order_for(steps: [Step], answer: [Stop], edit dice: Rng) -> Order {
   }
 
   last = steps[steps.size - 1]
-  if last.late is some(spell) and spell.fidget.prize() is some(thing) and dice.below(2) == 0 {
+  if last.late is some(spell)
+      and spell.fidget.prize() is some(thing)
+      and (order.things.is_empty() or dice.below(2) == 0) {
     order.ask_for(thing)
     delay = spell.from - cue_for(order.route, last.pass.waits_at)
     order.route[last.pass.waits_at].pause += delay

@@ -16,7 +16,7 @@ test "a line tells of all that starts or stops in its second, beginning with him
   ]
   expect timetable_of(spells, 10).entries.map(it => "{it.second}: {it.words}") == [
     "0: Reads the newspaper. The goat leans on the left shin.",
-    "4: Lets the newspaper sink to his lap. The goat, bored, goes back to the door.",
+    "4: Lets the newspaper sink to his lap. The goat, bored, goes back toward the door.",
     "7: The goat comes to lean on the right shin.",
   ]
 }

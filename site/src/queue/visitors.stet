@@ -5,7 +5,7 @@ import ../rules/timetable { Move }
 import ./fidgets { Fidget, Need, Side, Stance }
 
 table Lair | need: Need       | way_back: Str {
-  door     | :doorway         | "back to the door"
+  door     | :doorway         | "back toward the door"
   chair    | :under_the_chair | "back under the chair"
 }
 
