@@ -129,6 +129,9 @@
 
 .masthead [role="tab"][aria-selected="true"] { background: var(--orange) }
 .masthead [role="tab"] svg { width: 0.85rem; stroke-width: 3 }
+.masthead [role="tab"]:last-child { flex: none; padding-inline: 0.5rem }
+.marks { display: flex; gap: 0.1rem }
+.marks:empty { display: none }
 
 .notes { display: grid; gap: 0.3rem; font-size: 0.98rem }
 .book details { margin: 0; padding: 0; border: 0 }
@@ -142,7 +145,9 @@
   .masthead hgroup { flex: 1 1 12rem }
   .book .masthead p { font-size: 0.68rem; letter-spacing: 0.08em }
   .masthead [role="tablist"] { width: 100% }
-  .masthead [role="tab"] { flex: 1; min-width: 0 }
+  .masthead [role="tab"] { flex: 1; min-width: 0; padding: 0; font-size: 1rem }
+  .marks { flex-direction: column; gap: 0 }
+  .masthead [role="tab"] svg { height: 0.85rem }
   .pedals { grid-template-columns: minmax(0, 1fr) }
   .time-strip { margin-inline: 0.75rem }
   .book button.treadle { order: 1; width: 100% }

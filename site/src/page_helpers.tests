@@ -35,6 +35,15 @@ pub fn sew_at_once(tab: BrowserTab) -> Text {
   tab.texts(css(".caption")).join("")
 }
 
+pub fn sew_the_answer(tab: BrowserTab) -> Text {
+  tab.click("A hint")
+  tab.click("Copy the answer from the back of the book")
+  sew_at_once(tab)
+}
+
+// Such as "Exercise 2." or "Walk-in 17."
+pub fn heading(tab: BrowserTab) -> Text { tab.texts(css("h2 span")).join("").trim() }
+
 // The names of all that's drawn in pale ink, sorted.
 pub fn pale_things(tab: BrowserTab) -> List<Text> {
   List

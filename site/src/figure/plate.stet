@@ -1,4 +1,4 @@
-// The numbered figure, with its caption. Each exercise has two: the fitting and the departure.
+// The numbered figure, with its caption. Each customer has two: the fitting and the departure.
 import ../book/captions { caption_of, named_by_caption }
 import ../state/plan
 import ../state/treadle
@@ -8,7 +8,7 @@ import ./planning_picture { PlanningPicture }
 import ./sewing_picture { SewingPicture }
 
 pub view Plate() {
-  live number = plan.chapter.number() * 2 - (if treadle.has_risen { 0 } else { 1 })
+  live number = plan.customer.place() * 2 - (if treadle.has_risen { 0 } else { 1 })
 
   <figure id="figure">
     <div class="plate">

@@ -3,43 +3,61 @@ import icons { Icon }
 import widgets/tabs
 import ../book/captions { acquisitions }
 import ../book/contents { Chapter }
+import ../book/customers { Customer }
 import ../state/chalk
-import ../state/notebook
+import ../state/notebook { Work }
 import ../state/plan
 import ../state/treadle
 
-pub fn turn_to(chapter: Chapter) {
-  if chapter == plan.chapter { return }
+pub fn turn_to(customer: Customer) {
+  if customer == plan.customer { return }
   treadle.unpick()
   chalk.put_down()
-  plan.open(chapter)
+  plan.open(customer)
 }
+
+pub fn turn_to_walk_ins() {
+  if plan.customer is :booked(_) { turn_to(:walk_in(notebook.last_walk_in())) }
+}
+
+type Tab = exercise(Chapter) | walk_ins
 
 pub view ChapterTabs() {
   <tabs.Tabs
     id="exercises"
     aria-label="Exercises"
-    items={Chapter.all}
-    selected={plan.chapter}
-    on.select={turn_to(value)}
+    items={Chapter.all.map(it => Tab.exercise(it)) + [Tab.walk_ins]}
+    selected={if plan.customer is :booked(chapter) { Tab.exercise(chapter) } else { Tab.walk_ins }}
+    on.select={
+      if value is :exercise(chapter) { turn_to(:booked(chapter)) } else { turn_to_walk_ins() }
+    }
   >
-    view label(chapter) {
-      <span class="sr-only">"Exercise "</span>
-      "{chapter.number()}"
-      work = notebook.work_on(chapter)
-      if work.is_passed {
-        <Icon name={icons.check}/><span class="sr-only">", passed"</span>
-      }
-      if work.is_delivered {
-        <Icon name={icons.star}/><span class="sr-only">", order filled"</span>
+    view label(tab) {
+      if tab is :exercise(chapter) {
+        <span class="sr-only">"Exercise "</span>
+        "{chapter.number()}"
+        <TabMarks work={notebook.work_on(:booked(chapter))}/>
+      } else {
+        "Walk-ins"
       }
     }
   </tabs.Tabs>
 }
 
+view TabMarks(work: Work) {
+  <span class="marks">
+    if work.is_passed {
+      <Icon name={icons.check}/><span class="sr-only">", passed"</span>
+    }
+    if work.is_delivered {
+      <Icon name={icons.star}/><span class="sr-only">", order filled"</span>
+    }
+  </span>
+}
+
 pub view Brief() {
   <section class="brief">
-    <h2><span>"Exercise {plan.chapter.number()}. "</span>{plan.exercise.title}</h2>
+    <h2><span>"{plan.customer.heading()}. "</span>{plan.exercise.title}</h2>
     <p>{plan.exercise.brief}</p>
   </section>
 }
@@ -55,7 +73,7 @@ pub view Notes() {
       <b>"For advanced students. "</b>
       "Close the seams, and send him home with just {acquisitions(plan.exercise.special_order)}."
     </p>
-    <details key={plan.chapter}>
+    <details key={plan.customer.id()}>
       <summary>"A hint"</summary>
       <p>{plan.exercise.hint}</p>
       <button class="link" on.click={copy_answer()}>

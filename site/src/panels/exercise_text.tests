@@ -1,13 +1,7 @@
 import test_tabs { BrowserTab, css, open_tab, wait }
-import ../page_helpers { drawn_route, mark, mark_first_seam, sew_at_once }
+import ../page_helpers { drawn_route, heading, mark, mark_first_seam, sew_at_once, sew_the_answer }
 
 with test_tabs
-
-fn sew_the_answer(tab: BrowserTab) -> Text {
-  tab.click("A hint")
-  tab.click("Copy the answer from the back of the book")
-  sew_at_once(tab)
-}
 
 test "the answers in the back of the book earn the diploma" {
   set_time_limit(120s)
@@ -71,4 +65,23 @@ test "a tab that was left open doesn't erase the route that another has made sin
   mark(second, 0, 100)
   first.reload()
   expect drawn_route(first) == "69,8 162,32 142,163 0,100"
+}
+
+test "the seventh tab opens at number 1, and later at the walk-in who was last open" {
+  tab = open_tab("/")
+  tab.click("Walk-ins")
+  expect tab.texts(css("h2")) == ["Walk-in 1. Mr Mensah"]
+  expect tab.texts(css(".caption")) == ["Fig. 13. The customer is pinned, and in a hurry."]
+  tab.visit("/?exercise=walk_in_200")
+  expect tab.texts(css("[role=tab][aria-selected=true]")) == ["Walk-ins"]
+
+  // Another tab's choice doesn't take this one's place.
+  _ = open_tab("/?exercise=walk_in_9")
+  tab.click("Walk-ins")
+  expect heading(tab) == "Walk-in 200."
+  tab.press("left")
+  tab.reload()
+  expect heading(tab) == "Exercise 6."
+  tab.click("Walk-ins")
+  expect heading(tab) == "Walk-in 200."
 }

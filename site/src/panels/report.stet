@@ -47,14 +47,18 @@ pub view Report() {
       <p>"{plan.exercise.customer} left before the needle had finished."</p>
     }
     for remark in remarks_on(plan.result) { <p class="remark">{remark}</p> }
-    if plan.result.is_clean() and Chapter.all.all(chapter => notebook.work_on(chapter).is_passed) {
+    if plan.customer is :booked(_)
+        and plan.result.is_clean()
+        and Chapter.all.all(chapter => notebook.work_on(:booked(chapter)).is_passed) {
       <p class="diploma">
         "The student has passed every exercise, and is licensed to sew trousers with people in them."
       </p>
     }
     <div class="row">
-      if notebook.work_on(plan.chapter).is_passed and plan.chapter.next() is some(next) {
-        <button class="next" on.click={turn_to(next)}>"Next customer"</button>
+      if notebook.work_on(plan.customer).is_passed
+          and plan.customer is :booked(chapter)
+          and chapter.next() is some(next) {
+        <button class="next" on.click={turn_to(:booked(next))}>"Next customer"</button>
       }
       <ShareButton/>
     </div>

@@ -1,15 +1,15 @@
 // A route always has the same result, so a link that holds the route can show a friend the result.
 import browser
 import router
-import ../book/contents { Chapter }
+import ../book/customers { customer_with_id }
 import ../rules/notation { read_route, write_route }
 import ../state/plan
 import ../state/treadle
 
 task play_shared_route {
-  chapter = Chapter.from_name(router.query("exercise") else "") else return
+  customer = customer_with_id(router.query("exercise") else "") else return
   stops = read_route(router.query("route") else "") else return
-  plan.open(chapter)
+  plan.open(customer)
   if not stops.is_empty() {
     plan.borrow_route(stops)
     treadle.press()
@@ -20,7 +20,7 @@ task play_shared_route {
 }
 
 fn link() -> Text {
-  "{window.location.origin}{window.location.pathname}?exercise={plan.chapter.name}&route={write_route(plan.stops)}"
+  "{window.location.origin}{window.location.pathname}?exercise={plan.customer.id()}&route={write_route(plan.stops)}"
 }
 
 pub view ShareButton() {

@@ -1,6 +1,7 @@
 import random
 import test_tabs { css, open_tab, wait }
-import ../page_helpers { drawn_route, mark, mark_first_seam, sew_at_once }
+import ../page_helpers { drawn_route, heading, mark, mark_first_seam, sew_at_once }
+import ../queue/walk_ins { walk_in }
 
 with test_tabs
 
@@ -90,4 +91,28 @@ test "the book's answer earns a pass, even just after a link to the same route" 
 test "a damaged link just opens the book" {
   tab = open_tab(each("/?exercise=clerk&route=69.8", "/?exercise=nobody&route=69.8.0"))
   expect drawn_route(tab) == "" and tab.is_disabled("Press the treadle")
+}
+
+test "a link to a walk-in plays, and neither replaces one's own route nor passes him" {
+  set_time_limit(120s)
+  tab = open_tab("/?exercise=walk_in_17")
+  mark(tab, 0, 0)
+  saved = tab.stored(:local, "trousers.work")
+  tab.visit("/?exercise=walk_in_17&route=-250.-335.0")
+  tab.click("Skip to the end")
+  expect tab.texts(css(".caption")) == ["Fig. 46. The customer is ventilated."]
+  tab.click("Copy a link to this")
+  expect (tab.copied() else "").ends_with("/?exercise=walk_in_17&route=-250.-335.0")
+  tab.reload()
+  expect drawn_route(tab) == "0,0"
+
+  tab.visit("/?exercise=walk_in_17&route={write_route(walk_in(17).solution)}")
+  tab.click("Skip to the end")
+  expect tab.is_visible("Clean work") and tab.stored(:local, "trousers.work") == saved
+}
+
+test "a link to a number outside the queue leaves the page where it was" {
+  tab = open_tab("/?exercise=walk_in_17")
+  tab.visit("/?exercise=walk_in_{each(0, 366)}&route=69.8.0")
+  expect heading(tab) == "Walk-in 17." and tab.is_disabled("Press the treadle")
 }

@@ -1,21 +1,21 @@
-// The exercise that's open, the route that's being laid out, and the moment that the figure shows.
+// The customer who's open, the route that's being laid out, and the moment that the figure shows.
 import extra/undo
-import ../book/contents { Chapter }
+import ../book/customers { Customer }
 import ../rules/drafting { with_stop_after }
 import ../rules/route { Route, Stop, longest_pause, steps_of, stop, ticks_per_second, visits_of }
 import ../rules/outcome { outcome_of }
 import ../rules/slate { Slate }
 import ./notebook
 
-pub var chapter = notebook.last_chapter()
+pub var customer = notebook.last_customer()
 pub var tick = 0
-var slate = Slate(notebook.route_for(notebook.last_chapter()))
+var slate = Slate(notebook.route_for(notebook.last_customer()))
 pub var history = undo.History<Slate>.new()
 pub var selected: Int? = none
 
 pub live stops = @slate.shown()
 pub live is_borrowed = @slate.borrowed is not none
-pub live exercise = @chapter.exercise
+pub live exercise = @customer.exercise()
 pub live last_tick = @exercise.fitting.timetable.leaves_at * ticks_per_second
 pub live steps = steps_of(@stops)
 pub live visits = visits_of(@stops)
@@ -26,15 +26,15 @@ pub live props = @exercise.fitting.timetable.entries[0].moves.map(move => move.p
 pub live scene = @result.sewing.scene_met_at(@tick, @exercise.fitting)
 
 // Any change is made to the route that's saved, so it can't erase work that isn't on the screen.
-tested claim @slate.own == notebook.route_for(@chapter)
+tested claim @slate.own == notebook.route_for(@customer)
 
-pub fn open(wanted: Chapter) {
-  @chapter = wanted
+pub fn open(wanted: Customer) {
+  notebook.note_turn(@customer, wanted)
+  @customer = wanted
   @slate = Slate(notebook.route_for(wanted))
   @history.clear()
   @selected = none
   @tick = 0
-  notebook.note_chapter(wanted)
 }
 
 // Shows someone else's route. It isn't saved until it's changed, and Undo brings back one's own.
@@ -42,7 +42,7 @@ pub fn borrow_route(theirs: Route) { @history.change(edit @slate, it => it.borro
 
 // Takes up a route that another tab has saved. The history goes, or Undo would erase that work.
 pub fn read_saved_route() {
-  (saved, borrowed) = (notebook.route_for(@chapter), copy @slate.borrowed)
+  (saved, borrowed) = (notebook.route_for(@customer), copy @slate.borrowed)
   if saved == @slate.own { return }
   @slate = Slate(saved)
   @history.clear()
@@ -60,7 +60,7 @@ pub fn select(index: Int) {
 
 fn settle(selecting: Int) {
   select(selecting)
-  notebook.note_route(@chapter, @slate.own)
+  notebook.note_route(@customer, @slate.own)
 }
 
 // Changes the route, as one step that can be undone.

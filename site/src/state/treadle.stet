@@ -1,5 +1,5 @@
 // Playing back the sewing. The outcome is already settled by the route, and this only reveals it.
-import ../book/contents { Chapter }
+import ../book/customers { Customer }
 import ../rules/departure { leaving_time }
 import ../rules/route { Route, seconds_at, ticks_per_second }
 import ./notebook
@@ -14,10 +14,10 @@ const idle_speed = 5.0
 
 // The second of the timetable that's being shown, or none while the route is being planned.
 pub var clock: F64? = none
-var last_sewn: (Chapter, Route)? = none
+var last_sewn: (Customer, Route)? = none
 
 // What went wrong is marked on the plan only once it has been seen, and until the route changes.
-pub live is_tried = @last_sewn == (plan.chapter, plan.stops)
+pub live is_tried = @last_sewn == (plan.customer, plan.stops)
 
 pub live leaves_at = seconds_at(plan.last_tick)
 pub live needle_stops_at = seconds_at(min(plan.steps.size, plan.last_tick))
@@ -60,9 +60,9 @@ pub fn press() {
 
 pub fn finish() {
   @clock = @leaves_at + leaving_time
-  @last_sewn = (plan.chapter, plan.stops)
+  @last_sewn = (plan.customer, plan.stops)
   if plan.is_borrowed { return }
-  notebook.note_marks(plan.chapter, plan.result.is_clean(), plan.is_order_filled)
+  notebook.note_marks(plan.customer, plan.result.is_clean(), plan.is_order_filled)
 }
 
 pub fn unpick() { @clock = none }
