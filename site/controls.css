@@ -133,6 +133,20 @@
 .marks { display: flex; gap: 0.1rem }
 .marks:empty { display: none }
 
+/* The queue of walk-ins. */
+
+.book .queue { display: flex; flex-flow: row wrap; gap: 0.3rem 0.5rem; align-items: center; max-width: none; margin-bottom: 0.6rem; padding-bottom: 0.4rem; border-bottom: 1px solid var(--rule); font-size: 0.95rem }
+.book .queue > * { margin: 0 }
+.queue label { color: inherit; font-size: inherit }
+.queue input { width: 4.2rem; border: 1.5px solid var(--ink); background: var(--paper); color: inherit; font-size: 1rem }
+.queue :is(input, button) { height: 2.1rem; min-height: 0 }
+.queue + h2 { margin-top: 0 }
+.refusal { width: 100%; color: var(--rust); font-style: italic }
+.standing { display: flex; flex-wrap: wrap; justify-content: space-between; gap: 0 0.5rem; width: 100% }
+.his-marks, .his-marks b { display: flex; gap: 0.4rem; align-items: center; color: var(--deep-teal); font-size: 0.85rem }
+.his-marks b { gap: 0.15rem }
+.his-marks svg { width: 0.8rem; height: 0.8rem; stroke-width: 3 }
+
 .notes { display: grid; gap: 0.3rem; font-size: 0.98rem }
 .book details { margin: 0; padding: 0; border: 0 }
 .book details.keys { margin-top: -0.9rem; font-size: 0.98rem }

@@ -9,6 +9,21 @@ pub fn open_with_route(exercise: Str, route: Str) -> BrowserTab {
   tab
 }
 
+// Opens the page, with the same JSON saved as the work on each of these customers.
+pub fn open_with_work(ids: [Text], work: Str) -> BrowserTab {
+  tab = open_blank_tab()
+  tab.store(:local, "trousers.work", "\{{ids.map(id => "\"{id}\":{work}").join(",")}}")
+  tab.visit("/")
+  tab
+}
+
+pub fn call_number(tab: BrowserTab, typed: Str) {
+  tab.type("Customer number", typed)
+  tab.press_in("Customer number", "enter")
+}
+
+pub fn served(tab: BrowserTab) -> Text { tab.texts(css(".served")).join("") }
+
 pub fn point_to(tab: BrowserTab, x: F64, y: F64) { tab.point_at(css("#plan"), x, y) }
 
 pub fn mark(tab: BrowserTab, x: F64, y: F64) {

@@ -8,6 +8,7 @@ import ../state/chalk
 import ../state/notebook { Work }
 import ../state/plan
 import ../state/treadle
+import ./queue_desk { QueueDesk }
 
 pub fn turn_to(customer: Customer) {
   if customer == plan.customer { return }
@@ -57,6 +58,7 @@ view TabMarks(work: Work) {
 
 pub view Brief() {
   <section class="brief">
+    if plan.customer is :walk_in(number) { <QueueDesk number={number}/> }
     <h2><span>"{plan.customer.heading()}. "</span>{plan.exercise.title}</h2>
     <p>{plan.exercise.brief}</p>
   </section>

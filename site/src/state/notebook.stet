@@ -3,7 +3,7 @@ import json { Json }
 import storage
 import ../book/contents { Chapter }
 import ../book/customers { Customer, customer_with_id }
-import ../queue/walk_ins { QueueNumber }
+import ../queue/walk_ins { QueueNumber, queue_length }
 import ../rules/notation { read_route, write_route }
 import ../rules/route { Route, Stop }
 import ./other_tabs
@@ -26,6 +26,11 @@ task read_on_return {
 }
 
 pub fn work_on(customer: Customer) -> Work { @pages.value.get(customer.id()) else Work {} }
+
+// The work on each walk-in, from number 1.
+pub fn queue_work() -> List<Work> {
+  List.filled_by(queue_length, index => work_on(:walk_in(index + 1)))
+}
 
 pub fn route_for(customer: Customer) -> Route { read_route(work_on(customer).route) else [] }
 
