@@ -3,6 +3,8 @@ import ../book/captions { faults_in, remarks_on }
 import ../rules/route { seconds_at }
 import ../state/plan
 import ../book/contents { Chapter }
+import ../book/customers { Customer }
+import ../queue/turns { next_waiting }
 import ../state/notebook
 import ./exercise_text { turn_to }
 import ./pedals { inspect }
@@ -55,12 +57,28 @@ pub view Report() {
       </p>
     }
     <div class="row">
-      if notebook.work_on(plan.customer).is_passed
-          and plan.customer is :booked(chapter)
-          and chapter.next() is some(next) {
-        <button class="next" on.click={turn_to(:booked(next))}>"Next customer"</button>
+      if notebook.work_on(plan.customer).is_passed {
+        if next_customer() is some(next) {
+          <button class="next" on.click={turn_to(next)}>"Next customer"</button>
+        } else {
+          <p class="congratulation">
+            "Congratulations. The queue is empty, and the tailor may go to lunch."
+          </p>
+        }
       }
       <ShareButton/>
     </div>
   </section>
+}
+
+fn next_customer() -> Customer? {
+  match plan.customer {
+    :booked(chapter) => if chapter.next() is some(next) {
+      Customer.booked(next)
+    } else {
+      Customer.walk_in(notebook.last_walk_in())
+    }
+    :walk_in(number) =>
+      Customer.walk_in(try next_waiting(number, notebook.queue_work().map(work => work.is_passed)))
+  }
 }

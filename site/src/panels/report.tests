@@ -1,6 +1,9 @@
 import test_tabs { BrowserTab, css, open_tab, wait }
 import ../book/contents { Chapter }
-import ../page_helpers { mark, mark_first_seam, open_with_route, pale_things, sew_at_once }
+import ../page_helpers {
+  call_number, drawn_route, heading, mark, mark_first_seam, open_with_route, open_with_work,
+  pale_things, served, sew_at_once, sew_the_answer,
+}
 import ../rules/notation { write_route }
 
 with test_tabs
@@ -101,4 +104,64 @@ test "the result comes on screen as he leaves, though the page was scrolled past
   expect tab.bounding_box(css(".plate")).y < 0.0
   wait(12s)
   expect_result_on_screen(tab)
+}
+
+test "on a phone, a walk-in's last figure, its caption and the verdict are on screen together" {
+  tab = open_tab("/?exercise=walk_in_41")
+  tab.resize(390, 800)
+  _ = sew_the_answer(tab)
+  expect tab.texts(css(".stamp")) == ["Clean work"] and not tab.overflows_horizontally(css("html"))
+  expect_result_on_screen(tab)
+}
+
+test "the next customer is the next who isn't passed, going round" {
+  set_time_limit(120s)
+  tab = open_tab("/?exercise=walk_in_1")
+  for number in ["2", "3", "1"] {
+    call_number(tab, number)
+    _ = sew_the_answer(tab)
+  }
+
+  tab.click("Next customer")
+  expect heading(tab) == "Walk-in 4." and tab.value("Customer number") == "4"
+  call_number(tab, "365")
+  expect sew_the_answer(tab).starts_with("Fig. 742. ")
+  tab.click("Next customer")
+  expect heading(tab) == "Walk-in 4."
+  tab.click("Exercise 2")
+  tab.reload()
+  tab.click("Walk-ins")
+  expect heading(tab) == "Walk-in 4." and served(tab) == "Served 4 of 365. Orders filled: 0."
+}
+
+test "passing the last walk-in earns congratulations, in place of a next customer" {
+  set_time_limit(120s)
+  tab = open_with_work(List.filled_by(364, index => "walk_in_{index + 2}"), `{"is_passed":true}`)
+  tab.click("Walk-ins")
+  mark(tab, 0, 200)
+  _ = sew_at_once(tab)
+  expect tab.count(css(".congratulation, .next")) == 0
+  _ = sew_the_answer(tab)
+  expect tab.count(css(".congratulation")) == 1 and tab.count(css(".next, .diploma")) == 0
+  expect served(tab) == "Served 365 of 365. Orders filled: 0."
+}
+
+test "work from before the queue still earns the diploma, which walk-ins don't show" {
+  set_time_limit(120s)
+  tab = open_with_work(
+    ["clerk", "goalkeeper", "egg_merchant", "traveller", "trombonist", "bridegroom"],
+    `{"route":"69.8.0_162.32.6","is_passed":true,"is_delivered":false}`,
+  )
+  for number in 1..=6 {
+    tab.click(css("[role=tab]:nth-child({number})"))
+    expect drawn_route(tab) == "69,8 162,32"
+    expect tab.has_text(css("[role=tab][aria-selected=true]"), "passed")
+  }
+
+  _ = sew_the_answer(tab)
+  expect tab.count(css(".diploma")) == 1
+  tab.click("Next customer")
+  expect heading(tab) == "Walk-in 1." and served(tab) == "Served 0 of 365. Orders filled: 0."
+  _ = sew_the_answer(tab)
+  expect tab.is_visible("Clean work") and tab.count(css(".diploma")) == 0
 }
