@@ -14,7 +14,7 @@ table Visitor | name: Str      | comes: Str                        | is_found: S
   afi         | "Afi"          | "Afi comes to admire"             | "Afi is admiring"          | "Afi has seen enough, and goes"
   bicycle     | "the bicycle"  | "Afi wheels her bicycle up to"    | "Afi has her bicycle at"   | "Afi wheels the bicycle"
   cake        | "the cake"     | "Afi wheels a cake up to"         | "Afi has parked a cake at" | "Afi takes the cake"
-  flag        | "the flag"     | "A gust bends the flag behind"    | "The flag leans behind"    | "The flag swings"
+  flag        | "the flag"     | "The flag keels over behind"      | "The flag leans behind"    | "The flag swings"
   drum        | "the drum"     | "The drum rolls up to"            | "A drum stands behind"     | "The drum rolls"
   goat        | "the goat"     | "The goat comes to lean on"       | "The goat leans on"        | "The goat, bored, goes"
   hen         | "the hen"      | "The hen takes up a post at"      | "The hen is posted at"     | "The hen is sent"
@@ -58,13 +58,7 @@ const on_the_right: List<Fidget> = [
     [stand(:cake, 305), afi_at_the_door],
     [stand(:cake, 186), stand(:pagne, 340)],
   ),
-  call(
-    :flag,
-    :door,
-    :right_thigh,
-    [reflected(stand(:flag, -305))],
-    [reflected(stand(:flag, -305, tilt: 0.9))],
-  ),
+  call(:flag, :door, :right_thigh, [stand(:flag, 305)], [stand(:flag, 305, tilt: -0.9)]),
   call(:drum, :door, :right_shin, [stand(:drum, 370)], [stand(:drum, 176)]),
 ]
 

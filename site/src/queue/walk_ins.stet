@@ -17,7 +17,7 @@ const fair_draws: [Int; queue_length] = [
   2, 1, 0, 4, 18, 0, 5, 4, 0, 10, 3, 11, 13, 5, 8, 18, 3, 12, 14, 13, 0, 33, 5, 3, 9, 2, 11, 6, 2,
   25, 1, 1, 31, 9, 16, 14, 2, 5, 3, 5, 3, 2, 9, 2, 9, 2, 1, 22, 0, 11, 1, 3, 3, 6, 14, 1, 10, 9, 0,
   14, 1, 3, 1, 2, 0, 2, 17, 7, 14, 27, 0, 0, 14, 0, 59, 16, 0, 1, 10, 6, 10, 19, 2, 21, 1, 16, 7, 0,
-  0, 1, 3, 4, 10, 17, 5, 0, 1, 7, 6, 22, 1, 1, 6, 12, 3, 23, 0, 2, 4, 31, 12, 78, 1, 47, 14, 20, 6,
+  0, 1, 3, 4, 10, 17, 5, 0, 1, 7, 6, 22, 1, 1, 6, 12, 3, 23, 0, 2, 4, 31, 12, 78, 12, 47, 14, 20, 6,
   2, 43, 12, 20, 3, 9, 11, 13, 13, 10, 18, 9, 2, 2, 0, 2, 18, 3, 13, 3, 5, 11, 5, 12, 4, 15, 16, 12,
   1, 6, 9, 28, 0, 6, 5, 8, 6, 20, 8, 19, 23, 9, 4, 9, 51, 9, 1, 11, 1, 19, 1, 2, 2, 2, 13, 14, 0,
   26, 13, 1, 1, 29, 7, 4, 2, 4, 12, 0, 17, 3, 2, 8, 0, 2, 3, 6, 2, 8, 6, 0, 13, 4, 25, 2, 4, 5, 19,
