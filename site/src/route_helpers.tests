@@ -1,7 +1,22 @@
-// Routes for the tests that have to hold whatever the player does.
+// Customers and routes for the tests that have to hold whatever the player does.
 import random
+import ./book/contents { Chapter }
+import ./book/staging { Exercise }
+import ./queue/walk_ins { queue_length, walk_in }
 import ./rules/fitting { Fitting }
 import ./rules/route { Route, stop }
+
+// Runs the test for each exercise and each walk-in.
+pub fn each_customer(last_walk_in: Int = queue_length) -> Exercise {
+  index = each(0..Chapter.all.size + last_walk_in)
+  Chapter.all.get(index)?.exercise else walk_in(index - Chapter.all.size + 1)
+}
+
+// This exercise, and a walk-in who is chosen by the seed.
+pub fn with_a_walk_in(chapter: Chapter, seed: u32) -> List<Exercise> {
+  var dice = random.stream(seed, Int(chapter))
+  [chapter.exercise, walk_in(1 + dice.below(queue_length))]
+}
 
 // Each route starts at any second of the visit, and keeps crossing the customer. So many of them
 // catch several things, which a generated list of stops seldom does.

@@ -1,5 +1,5 @@
 import ../art/geometry { Point }
-import ../route_helpers { scribbles }
+import ../route_helpers { each_customer, scribbles, with_a_walk_in }
 import ../rules/departure { departure_at, leaving_time, left_behind, would_be_hidden }
 import ../rules/fitting { Fitting }
 import ../rules/joins { Stitch }
@@ -31,7 +31,7 @@ test "an order isn't filled by more than was asked for, or less, or with the sea
 }
 
 test "no stitch closes a tight seam's pin while its knee is below the lap" {
-  fitting = each(Chapter.all).exercise.fitting
+  fitting = each_customer().fitting
   for seam in fitting.seams {
     :tight(limb) = seam else continue
     for tick in 0..fitting.timetable.leaves_at * ticks_per_second {
@@ -86,9 +86,11 @@ test "whatever the route, each thing leaves with him, on its stitch or its threa
   numbers: List<(i8, i8, u8)>,
   seed: u32,
 ) {
-  fitting = chapter.exercise.fitting
-  expect_all_to_leave(fitting, route_from(numbers))
-  for stops in scribbles(fitting, seed, 4) { expect_all_to_leave(fitting, stops) }
+  for customer in with_a_walk_in(chapter, seed) {
+    fitting = customer.fitting
+    expect_all_to_leave(fitting, route_from(numbers))
+    for stops in scribbles(fitting, seed, 4) { expect_all_to_leave(fitting, stops) }
+  }
 }
 
 // What leaves the shop, worked out from the stitches alone.
@@ -110,35 +112,39 @@ test "whatever the route, just what's sewn to him walks off, with whoever is wea
   chapter: Chapter,
   seed: u32,
 ) {
-  fitting = chapter.exercise.fitting
-  for stops in scribbles(fitting, seed, 4) {
-    result = outcome_of(fitting, stops)
-    tied = tied_to_him(result.sewing.stitches)
-    just_risen = departure_at(1.2, fitting, result)
-    scene = departure_at(leaving_time, fitting, result)
+  for customer in with_a_walk_in(chapter, seed) {
+    fitting = customer.fitting
+    for stops in scribbles(fitting, seed, 4) {
+      result = outcome_of(fitting, stops)
+      tied = tied_to_him(result.sewing.stitches)
+      just_risen = departure_at(1.2, fitting, result)
+      scene = departure_at(leaving_time, fitting, result)
 
-    // Stitches find their layers by position, so those can't change as he stands.
-    expect scene.map(it => it.drawing) == fitting.scene_at(0.0, []).map(it => it.drawing)
-    for index, layer in scene {
-      if layer.thing.is_worn() or layer.thing == :customer { continue }
-      travel = layer.frame.origin.x - just_risen[index].frame.origin.x
-      expect if tied.has(layer.thing) { travel.is_near(290, 1) } else { travel == 0.0 }
+      // Stitches find their layers by position, so those can't change as he stands.
+      expect scene.map(it => it.drawing) == fitting.scene_at(0.0, []).map(it => it.drawing)
+      for index, layer in scene {
+        if layer.thing.is_worn() or layer.thing == :customer { continue }
+        travel = layer.frame.origin.x - just_risen[index].frame.origin.x
+        expect if tied.has(layer.thing) { travel.is_near(290, 1) } else { travel == 0.0 }
+      }
     }
   }
 }
 
 test "whatever the route, just what isn't sewn to him fades" (chapter: Chapter, seed: u32) {
-  fitting = chapter.exercise.fitting
-  for stops in scribbles(fitting, seed, 4) {
-    result = outcome_of(fitting, stops)
-    tied = tied_to_him(result.sewing.stitches)
-    expect left_behind(result) == Thing.all.filter(thing => not tied.has(thing))
+  for customer in with_a_walk_in(chapter, seed) {
+    fitting = customer.fitting
+    for stops in scribbles(fitting, seed, 4) {
+      result = outcome_of(fitting, stops)
+      tied = tied_to_him(result.sewing.stitches)
+      expect left_behind(result) == Thing.all.filter(thing => not tied.has(thing))
+    }
   }
 }
 
 // A prop that the first line leaves out would never appear, whatever the later lines say of it.
 test "he can keep each timetable: its lines are in order, and move only props that are there" {
-  timetable = each(Chapter.all).exercise.fitting.timetable
+  timetable = each_customer().fitting.timetable
   first = timetable.entries[0]
   expect first.second == 0
   for index, entry in timetable.entries {
@@ -154,14 +160,17 @@ test "a chair that's sewn to a crossed ankle is dragged along the floor" {
 test "whatever the route, each stitch goes through what the figure shows there, and nobody" (
   chapter: Chapter,
   numbers: List<(i8, i8, u8)>,
+  seed: u32,
 ) {
-  fitting = chapter.exercise.fitting
-  sewing = outcome_of(fitting, route_from(numbers)).sewing
-  for stitch in sewing.stitches {
-    shown = fitting.scene_at(F64(stitch.tick) / 5.0, sewing.closed_by(stitch.tick - 1))
-    under = shown.filter(layer => layer.covers(stitch.at.point())).map(layer => layer.thing)
-    expect stitch.through == under.reversed()
-    expect not under.any(thing => thing is :customer | :friend | :hen | :goat)
+  for customer in with_a_walk_in(chapter, seed) {
+    fitting = customer.fitting
+    sewing = outcome_of(fitting, route_from(numbers)).sewing
+    for stitch in sewing.stitches {
+      shown = fitting.scene_at(F64(stitch.tick) / 5.0, sewing.closed_by(stitch.tick - 1))
+      under = shown.filter(layer => layer.covers(stitch.at.point())).map(layer => layer.thing)
+      expect stitch.through == under.reversed()
+      expect not under.any(thing => thing is :customer | :friend | :hen | :goat)
+    }
   }
 }
 

@@ -1,6 +1,6 @@
 import ../book/captions { named_by_caption }
 import ../book/contents { Chapter }
-import ../route_helpers { scribbles }
+import ../route_helpers { each_customer, scribbles, with_a_walk_in }
 import ../rules/departure { departure_at, leaving_time }
 import ../rules/fitting { things_under }
 import ../rules/outcome { outcome_of }
@@ -30,17 +30,19 @@ test "whatever the route, each thing that the caption names shows where its lett
   chapter: Chapter,
   seed: u32,
 ) {
-  fitting = chapter.exercise.fitting
-  for stops in scribbles(fitting, seed, 4) {
-    result = outcome_of(fitting, stops)
-    scene = departure_at(leaving_time, fitting, result)
-    named = named_by_caption(result)
-    expect_to_point_at(named, scene, last_callouts(named, scene))
+  for customer in with_a_walk_in(chapter, seed) {
+    fitting = customer.fitting
+    for stops in scribbles(fitting, seed, 4) {
+      result = outcome_of(fitting, stops)
+      scene = departure_at(leaving_time, fitting, result)
+      named = named_by_caption(result)
+      expect_to_point_at(named, scene, last_callouts(named, scene))
+    }
   }
 }
 
 test "at each moment of a plan, each prop shows where its letter points, even on a phone" {
-  fitting = each(Chapter.all).exercise.fitting
+  fitting = each_customer().fitting
   props = fitting.timetable.entries[0].moves.map(move => move.prop.thing)
   for tick in 0..=fitting.timetable.leaves_at * 5 {
     scene = fitting.scene_at(F64(tick) / 5.0, [])
@@ -53,7 +55,7 @@ test "at each moment of a plan, each prop shows where its letter points, even on
 }
 
 test "at each moment of a plan, no letter has its middle on a person or another thing" {
-  fitting = each(Chapter.all).exercise.fitting
+  fitting = each_customer().fitting
   props = fitting.timetable.entries[0].moves.map(move => move.prop.thing)
   for tick in 0..=fitting.timetable.leaves_at * 5 {
     scene = fitting.scene_at(F64(tick) / 5.0, [])

@@ -1,7 +1,7 @@
 import ../book/clerk { exercise }
 import ../book/contents { Chapter }
 import ../book/goalkeeper
-import ../route_helpers { scribbles }
+import ../route_helpers { each_customer, scribbles, with_a_walk_in }
 import ./fitting { things_under }
 import ./things { Thing }
 import ./outcome { outcome_of }
@@ -34,11 +34,13 @@ test "whatever the route, he rises from just the scene that the sewing left" (
   chapter: Chapter,
   seed: u32,
 ) {
-  fitting = chapter.exercise.fitting
-  for stops in scribbles(fitting, seed, 2) + [chapter.exercise.solution] {
-    result = outcome_of(fitting, stops)
-    seated = result.sewing.scene_met_at(fitting.timetable.leaves_at * 5, fitting)
-    for index, layer in departure_at(0.0, fitting, result) { expect layer == seated[index] }
+  for customer in with_a_walk_in(chapter, seed) {
+    fitting = customer.fitting
+    for stops in scribbles(fitting, seed, 2) + [customer.solution] {
+      result = outcome_of(fitting, stops)
+      seated = result.sewing.scene_met_at(fitting.timetable.leaves_at * 5, fitting)
+      for index, layer in departure_at(0.0, fitting, result) { expect layer == seated[index] }
+    }
   }
 }
 
@@ -71,7 +73,7 @@ fn gaps_in(limb: Limb, scene: [Layer]) -> List<Point> {
 
 test "whichever seams are open, nothing shows through his legs as he leaves" {
   set_time_limit(120s)
-  book = each(Chapter.all).exercise
+  book = each_customer(last_walk_in: 60)
   for cut in 0..book.solution.size {
     for stops in [book.solution[..cut], book.solution[cut..]] {
       result = outcome_of(book.fitting, stops)

@@ -2,7 +2,7 @@ import random
 import ../book/captions { faults_in }
 import ../book/clerk
 import ../book/contents { Chapter }
-import ../route_helpers { scribbles }
+import ../route_helpers { scribbles, with_a_walk_in }
 import ./departure { departure_at, leaving_time }
 import ./outcome { outcome_of }
 import ./route { Route, steps_of, stop }
@@ -59,13 +59,15 @@ test "whatever the route, each stitch's holes stay together as he leaves, or on 
   chapter: Chapter,
   seed: u32,
 ) {
-  fitting = chapter.exercise.fitting
-  for stops in jabs(fitting, seed) + scribbles(fitting, seed, 1) {
-    result = outcome_of(fitting, stops)
-    traces = traces_of(result.sewing, fitting, steps_of(stops))
-    for seconds in [0.6, leaving_time] {
-      scene = departure_at(seconds, fitting, result)
-      for stitch in traces { expect_to_hang_together(stitch, scene) }
+  for customer in with_a_walk_in(chapter, seed) {
+    fitting = customer.fitting
+    for stops in jabs(fitting, seed) + scribbles(fitting, seed, 1) {
+      result = outcome_of(fitting, stops)
+      traces = traces_of(result.sewing, fitting, steps_of(stops))
+      for seconds in [0.6, leaving_time] {
+        scene = departure_at(seconds, fitting, result)
+        for stitch in traces { expect_to_hang_together(stitch, scene) }
+      }
     }
   }
 }
@@ -74,17 +76,19 @@ test "whatever the route, a stitch in one leg is at fault just if he can't stand
   chapter: Chapter,
   seed: u32,
 ) {
-  fitting = chapter.exercise.fitting
-  upright = departure_at(leaving_time, fitting, outcome_of(fitting, chapter.exercise.solution))
-  for stops in jabs(fitting, seed) {
-    result = outcome_of(fitting, stops)
-    if not result.mishaps().is_empty() { continue }
-    strained = traces_of(result.sewing, fitting, steps_of(stops)).filter(stitch => {
-      ends = ends_of(stitch, upright)
-      ends.any(from => ends.any(to => (to.0 - from.0).length() > bend))
-    })
+  for customer in with_a_walk_in(chapter, seed) {
+    fitting = customer.fitting
+    upright = departure_at(leaving_time, fitting, outcome_of(fitting, customer.solution))
+    for stops in jabs(fitting, seed) {
+      result = outcome_of(fitting, stops)
+      if not result.mishaps().is_empty() { continue }
+      strained = traces_of(result.sewing, fitting, steps_of(stops)).filter(stitch => {
+        ends = ends_of(stitch, upright)
+        ends.any(from => ends.any(to => (to.0 - from.0).length() > bend))
+      })
 
-    faults = faults_in(result).filter(fault => fault.words.starts_with("A stitch"))
-    expect faults.first()?.tick == strained.first()?.tick
+      faults = faults_in(result).filter(fault => fault.words.starts_with("A stitch"))
+      expect faults.first()?.tick == strained.first()?.tick
+    }
   }
 }
