@@ -55,3 +55,11 @@ test "the page survives random use" {
   mark_first_seam(tab)
   tab.run_random_steps(80)
 }
+
+test "a walk-in's page survives random use" {
+  set_time_limit(120s)
+  tab = open_tab("/?exercise=walk_in_41")
+  tab.set_frame_rate(4)
+  mark_first_seam(tab)
+  tab.run_random_steps(60)
+}

@@ -1,6 +1,8 @@
+import codec
+import sha256 { Sha256 }
+import ../rules/notation { write_route }
 import ../rules/outcome { outcome_of }
 import ../rules/route { Route, Stop, stop, ticks_per_second, visits_of }
-import ../rules/seams { Seam }
 import ../rules/things { Thing }
 import ../rules/timetable { Prop }
 import ./truth_helpers { expect_true_timetable }
@@ -144,6 +146,25 @@ test "the first 40 have every kind of seam, and everything and everyone in the b
   expect seams.has(:patch) and seams.has(:turn_up)
   seen = fittings.flat_map(it => it.scene_at(0.0, []).map(layer => layer.thing))
   expect Thing.all.filter(thing => not seen.has(thing)) == []
+}
+
+// Links and saved routes rely on this. Even one more fidget would reshuffle the whole queue.
+test "each number is still the customer that it was when the queue opened" {
+  var hash = Sha256()
+  for customer in everyone() {
+    fitting = customer.fitting
+    hash.add("{customer.brief} {customer.hint} {customer.praise} {write_route(customer.solution)}")
+    hash.add("{customer.trousers.name} {customer.shirt.name} {fitting.timetable.leaves_at}")
+    for thing in customer.special_order { hash.add(thing.name) }
+    for line in fitting.timetable.entries {
+      hash.add("{line.second} {line.words}")
+      for layer in fitting.scene_at(F64(line.second + 1), []) {
+        hash.add("{layer.drawing.name} {layer.frame.svg()}")
+      }
+    }
+  }
+
+  expect codec.hex(hash.digest()[..8]) == "ef2f7adf39d3366a"
 }
 
 // Prints the table for walk_ins.stet:
