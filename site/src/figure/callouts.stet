@@ -39,17 +39,16 @@ const gap = 2.0
 pub data Callout { key index: Int, at: Point, tip: Point }
 
 // A letter seems to label whatever it lies on. So on the plan it takes the nearest place that has
-// nobody, and no other thing or letter.
+// nobody and nothing in it.
 pub fn plan_callouts(named: [Thing], scene: [Layer]) -> List<Callout> {
   var callouts = List<Callout>()
   for index, thing in named {
     layer = scene.first_where(it => it.thing == thing) else continue
     (from, way) = leader(thing)
     tip = tip_on(layer, from, scene)
-    others = scene.filter(it => it.thing != thing)
     at = places_around(tip, way)
         .map(it => inside(clear_of_the_tailor, it, radius))
-        .first_where(it => is_free(it, radius, others, callouts))
+        .first_where(it => is_free(it, radius, scene, callouts))
       else panic("the figure has no room for a letter")
     callouts.push(Callout { index, at, tip })
   }

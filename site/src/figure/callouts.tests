@@ -54,13 +54,13 @@ test "at each moment of a plan, each prop shows where its letter points, even on
   }
 }
 
-test "at each moment of a plan, no letter has its middle on a person or another thing" {
+test "at each moment of a plan, no letter has its middle on a person or a thing" {
   fitting = each_customer().fitting
   props = fitting.timetable.entries[0].moves.map(move => move.prop.thing)
   for tick in 0..=fitting.timetable.leaves_at * 5 {
     scene = fitting.scene_at(F64(tick) / 5.0, [])
     for callout in plan_callouts(props, scene) {
-      expect things_under(callout.at, scene).filter(thing => thing != props[callout.index]) == []
+      expect things_under(callout.at, scene) == []
 
       // The tailor and his machine aren't in the scene, and end here.
       expect callout.at.x > -225.0
