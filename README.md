@@ -1,8 +1,8 @@
 # Trousers While You Wait
 
-A puzzle in six exercises, drawn as an old tailoring textbook. A customer in Lomé is already wearing
-his pinned trousers, and fidgets to a published timetable. You plan the needle's route, and the
-tailor sews through whatever is on it at that moment.
+A puzzle in six exercises and 365 walk-ins, drawn as an old tailoring textbook. A customer in Lomé
+is already wearing his pinned trousers, and fidgets to a published timetable. You plan the needle's
+route, and the tailor sews through whatever is on it at that moment.
 
 1. Click the figure to mark the route's stops. It has to pass over every pin. Drag a stop to move it.
    To put one in, use a stop's button in the route's table, or the key I.
@@ -119,6 +119,17 @@ and the route alone. That the page shows the same at different frame rates is te
 answers, and likewise for the special orders. It's proved that an order is filled just when no pin is
 open and he acquires exactly what it lists. That the answers allow for an unsteady hand is tested.
 
+**So does every walk-in.** It's proved in the same way that all 365 answers are clean, and that each
+order has at least one thing and can be filled. The other rules for his puzzle are tested on all
+365. So is that he needs every pause where it is, that his hint names something that moves during
+each pause, and that each line of his timetable names just what moves, and where to. The rest of a
+hint's words are tested on one example. A fingerprint of the queue fails a test if anyone changes.
+Tests with random routes use a sample of walk-ins, and the one of open seams uses the first 60.
+
+**"Next customer" passes nobody over.** It's proved that it picks the nearest unserved number, going
+round, and none just when all are served. Reading the marks that it's given, and the tally, are only
+tested. Opening a walk-in was timed once by hand, on all 365 in Chromium, and took at most 90 ms.
+
 **Any route can take another stop.** It's proved that a stop that's added after another is halfway to
 the next, with a half unit rounded toward the first, that it has no pause, and that the other stops
 are as they were. That the button and the key add it, as one step of Undo, is tested.
@@ -130,15 +141,20 @@ saved. So a tab takes up another's changes, and then forgets its Undo steps and 
 
 The proofs are about calls that return. It's checked at run time that a stop is within the machine's
 reach, that a customer's face is a living drawing and his hat isn't, that each seam is on a piece
-that he's wearing, and that the last figure has room for each letter. What the page draws, editing,
+that he's wearing, and that each figure has room for each letter. What the page draws, editing,
 saving, links and captions are only tested. So is that no note is played with the sound off. That
 test hears the notes that the page asks for, and not what the browser makes of them.
 
 ## The code
 
-In site/src, rules/ has the sewing, art/ the drawings, and book/ the exercises and captions. None of
-those has a var or a view. state/ has what the page remembers, figure/ draws the SVG, and panels/
-has the controls around it.
+In site/src, rules/ has the sewing, art/ the drawings, book/ the exercises and captions, and queue/
+the walk-ins. None of those has a var or a view. state/ has what the page remembers, figure/ draws
+the SVG, and panels/ has the controls around it.
+
+A walk-in is drawn from seeded dice: first his seams and answer, and then a fidget for each pause to
+wait for. Most draws break some rule, so queue/walk_ins.stet lists one for each number that doesn't.
+A change to the fidgets or the dice needs a new list, which walk_ins.tests can print. That would give
+players different customers, and spoil their saved routes and links.
 
 It uses Stet's look, tabs, shortcuts, tooltips, icons, data_table and undo. It leaves out these
 parts:
