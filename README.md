@@ -18,6 +18,21 @@ work is kept in the browser, and a result can be shared as a link. The page list
 
 It's written in Stet, whose pages are experimental. It has been tried only in Chromium.
 
+## Same on the other leg
+
+This button, in "Your route", adds the route's mirror image to its end, last stop first. Each new
+stop is at the height of the one that it copies, as far to the other side of the middle of his lap,
+and has no pause. A last stop that's on the middle isn't repeated.
+
+- The stops that were there keep their places, order and pauses, and the first new one is selected.
+- It's one step of Undo, and is saved. On a route from a link, it counts as changing that route.
+- It's disabled when the route is empty, or is its own mirror image read backward, pauses aside,
+  and while the machine runs.
+- **A question for the owner:** the machine reaches 475 units to the right but only 250 to the left,
+  where the tailor sits. So a stop that's over 250 to the right has no mirror image. For now the
+  button is disabled then too, and a line under it names the first such stop. Should it put the copy
+  at the edge of the machine's reach instead? That wouldn't be a true mirror image.
+
 ## The walk-ins
 
 A seventh tab has a queue of customers, numbered 1 to 365 and all open from the start. Each is
