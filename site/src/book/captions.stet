@@ -9,7 +9,7 @@ table acquisition(thing: Thing) -> (Str, Str) {
   :newspaper => ("a newspaper", "It was the shop’s copy, and others were waiting for it.")
   :bicycle   => ("a bicycle", "Afi will need it back by Thursday.")
   :pagne     => ("a friend", "Afi is unhurt, and was going that way in any case.")
-  :football  => ("a football", "His record as a goalkeeper is expected to improve.")
+  :football  => ("a football", "He is expected to score on the way home.")
   :flag      => ("a corner flag", "All corners must now be taken from wherever he is.")
   :basket    => ("a basket of eggs", "He is advised to sit down with care.")
   :fan       => ("a fan", "It works only while he is walking.")
@@ -17,7 +17,7 @@ table acquisition(thing: Thing) -> (Str, Str) {
   :goat_coat => ("a goat", "The goat is attached only by its coat, and has no complaint.")
   :trombone  => ("a trombone", "It sounds a low B flat on stairs.")
   :drum      => ("a bass drum", "He can now be heard from the Ghana border.")
-  :bouquet   => ("a bouquet", "Whoever catches it will get the groom as well.")
+  :bouquet   => ("a bouquet", "Whoever catches it will get him as well.")
   :cake      => ("a wedding cake", "It serves eighty.")
   else       => ("something", "")
 }

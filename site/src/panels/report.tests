@@ -165,3 +165,21 @@ test "work from before the queue still earns the diploma, which walk-ins don't s
   _ = sew_the_answer(tab)
   expect tab.is_visible("Clean work") and tab.count(css(".diploma")) == 0
 }
+
+test "the remarks on a football and a bouquet suit any customer" {
+  (link, caption, remark) = each(
+    (
+      "walk_in_11&route=163.166.0_120.159.0_-103.163.0_-142.163.0_-162.32.0",
+      "Fig. 34. The customer has acquired a football.",
+      "He is expected to score on the way home.",
+    ),
+    (
+      "walk_in_1&route=-149.8.0_-93.-6.0_-86.23.0_-142.37.0_-162.32.0_-142.163.0",
+      "Fig. 14. The customer has acquired a bouquet.",
+      "Whoever catches it will get him as well.",
+    ),
+  )
+  tab = open_tab("/?exercise={link}")
+  tab.click("Skip to the end")
+  expect tab.texts(css(".caption")) == [caption] and tab.texts(css(".report .remark")) == [remark]
+}
