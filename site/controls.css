@@ -44,6 +44,7 @@
 
 .stops header { display: flex; gap: 0.9rem; align-items: baseline }
 .stops h3 { margin-right: auto }
+.stops .other-leg { display: block; margin: 0.4rem 0 0.4rem auto }
 .method { margin: 0.3rem 0 0; padding: 0.6rem 0.8rem 0.6rem 2rem; background: var(--pale-teal); list-style: decimal }
 .margin .stops tr > :first-child { width: 5.6rem; text-align: start }
 .stops tr > :last-child { width: 10.2rem }

@@ -2,6 +2,7 @@
 import fields
 import icons { Icon }
 import extra/data_table
+import ../rules/mirroring { first_without_image }
 import ../rules/route { longest_pause, seconds_at }
 import ../state/plan
 
@@ -36,6 +37,7 @@ pub view RouteTable() {
         "Clear"
       </button>
     </header>
+    <OtherLegButton/>
     if plan.is_borrowed {
       <p class="remark">
         "This route came from a link, and Undo brings back yours. If you change or clear this one, it takes the place of yours."
@@ -66,6 +68,19 @@ pub view RouteTable() {
       </data_table.Table>
     }
   </section>
+}
+
+view OtherLegButton() {
+  <button
+    class="link other-leg"
+    disabled={not plan.can_add_other_leg()}
+    on.click={plan.add_other_leg()}
+  >
+    "Same on the other leg"
+  </button>
+  if first_without_image(plan.stops) is some(index) {
+    <p class="remark">"The mirror image of stop {index + 1} is out of the machine’s reach."</p>
+  }
 }
 
 view StopButton(number: Int) {

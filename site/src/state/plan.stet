@@ -2,6 +2,7 @@
 import extra/undo
 import ../book/customers { Customer }
 import ../rules/drafting { with_stop_after }
+import ../rules/mirroring { with_other_leg }
 import ../rules/route { Route, Stop, longest_pause, steps_of, stop, ticks_per_second, visits_of }
 import ../rules/outcome { outcome_of }
 import ../rules/slate { Slate }
@@ -82,6 +83,12 @@ pub fn can_add_after(index: Int) -> Bool { index < @stops.size - 1 }
 
 pub fn add_stop_after(index: Int) {
   if can_add_after(index) { set_route(with_stop_after(@stops, index), index + 1) }
+}
+
+pub fn can_add_other_leg() -> Bool { with_other_leg(@stops) is not none }
+
+pub fn add_other_leg() {
+  if with_other_leg(@stops) is some(both) { set_route(both, @stops.size) }
 }
 
 pub fn remove_stop(index: Int) {
