@@ -6,6 +6,7 @@ route, and the tailor sews through whatever is on it at that moment.
 
 1. Click the figure to mark the route's stops. It has to pass over every pin. Drag a stop to move it.
    To put one in, use a stop's button in the route's table, or the key I.
+   "Same on the other leg" adds the route's mirror image.
 2. Drag the tape measure to see any second, and add pauses to let things go by.
 3. Press the treadle. The customer then stands up, with all that he's now joined to.
 
@@ -148,6 +149,12 @@ tested. Opening a walk-in was timed once by hand, on all 365 in Chromium, and to
 **Any route can take another stop.** It's proved that a stop that's added after another is halfway to
 the next, with a half unit rounded toward the first, that it has no pause, and that the other stops
 are as they were. That the button and the key add it, as one step of Undo, is tested.
+
+**The other leg mirrors the first.** It's proved that the stops that were there are unchanged, and
+that the new ones are their exact mirror image, backward and without pauses, with a last stop on the
+middle left out. It's proved too that there's nothing to add just when the route is empty, mirrors
+itself, or has a stop whose image is out of reach. The button is only tested: when it's disabled,
+which stop it selects or names as out of reach, Undo, saving, and its fit at 390 wide.
 
 **A player's route isn't lost to a link or another tab.** It's proved that laying a friend's route
 over one's own, or redrawing it unchanged, leaves one's own alone. That the page saves only one's
