@@ -68,49 +68,55 @@ played, saved and shared as an exercise is, and every rule below holds for him t
 
 ## The rules, and how they're checked
 
+What's proved holds in every case. What's tested has been tried on examples or random routes. All of
+the proofs share these gaps:
+
+- They take the scene as given. Where the timetable puts things is only tested. So is which points a
+  drawing covers, which is compared with a model of a browser's painting, to within a unit.
+- They're about what the program works out, and not what the page does with it. The figures,
+  captions, controls, saving and links are only tested.
+- They don't rule out a hang, or a run-time check that fails. Those checks are listed at the end.
+
 **The needle follows the route.** It's proved that it goes straight from stop to stop, to within a
-unit, in the fewest even stitches that cover the distance, and waits out each pause before that
-stop's stitch. It does so at the times that are worked out for the route's table and the tape. It's
-also proved that some stop counts as missed just when he leaves before the route is finished.
+unit, in even stitches, and waits out each pause before that stop's stitch. It keeps to the times
+that are worked out for the route's table and the tape. It's also proved that at least one stop
+counts as missed if he leaves before the route is finished, and that none does otherwise.
 
 **The tailor sews through whatever lies on the route.** It's proved that each stitch is where the
-needle is at that moment, and goes through just the things that cover its point in that moment's
-scene, and that none is left out unless he records holding it. Sewing ends when the customer leaves,
-and the shop and its view can't be sewn. Where the timetable puts things is only tested. So is what
-a drawing covers, which is compared with a model of a browser's painting, to within a unit.
+needle is at that moment, and goes through just the things that are there. So is that he makes every
+stitch until the customer leaves, except those that he holds back so as not to hurt anyone. The shop
+and its view can't be sewn.
 
-**The needle never hurts anyone.** It's proved that a drawing of a person or an animal can be in a
-scene only as a living thing, that no stitch goes through one, and that the tailor holds a stitch
-just when one is under the needle. That means their bare parts, since he can sew a garment with
-someone in it. A table says which drawings those are. It's proved that no other has any skin in it,
-but a new animal would have to be marked by hand. It's tested that the tailor himself is out of
-reach, and that the needle in the picture goes in just where nobody is under it.
+**The needle never hurts anyone.** It's proved that no stitch goes through the bare part of a person
+or an animal, even out of sight, and that the tailor holds a stitch back for no other reason. He can
+sew a garment with someone in it. Which drawings are alive is marked by hand. It's proved that any
+in the color of skin is marked, but nothing would catch a new animal that wasn't. It's tested that
+the tailor himself is out of reach, and that the drawn needle goes in just where nobody is under it.
 
 **Things are joined exactly when a stitch passed through both.** That's proved of every outcome, and
 so is that a join has the time and place of such a stitch.
 
-**Work is clean just when every pin is sewn and nothing is joined that should be apart.** That's
-proved, against a list by name of the pieces that may be joined, and so is that a customer with
-clean work carries nothing off. It's proved that a pin counts as sewn just when a stitch closed it,
-and that such a stitch holds its piece to something else. Where the pins are, how near the stitch
-has to be, and that a tight seam needs a raised knee, are only tested.
+**Work is clean just when every pin is sewn, nothing is wrongly joined, and there's no pleat.** Any
+join is wrong unless it's within one trouser leg, or from a leg to the top. That rule is proved, and
+so is that a customer with clean work carries nothing off. It's proved too that a pin counts as sewn
+just when a stitch closed it, and that the stitch holds the pin's piece to something else. Where the
+pins are, how near the stitch has to be, and that a tight seam needs a raised knee, are only tested.
 
-A leg mustn't be sewn across a fold either, as when a crossed shin lies on his lap. That's a pleat:
-a stitch whose holes would be over 120 units apart once he stands, which is more than a raised knee
-accounts for. It's proved that no stitch of clean work is found to be one. Finding them is only
-tested, by measuring random stitches on the standing man.
+A pleat is a stitch through a folded leg, as when a crossed shin lies on his lap. It counts only if
+its holes would be over 120 units apart once he stands, since a raised knee can part them by nearly
+that much. Finding pleats is only tested, by measuring random stitches on the standing man.
 
-**The report names each wrong join.** It's proved that any two things that are wrongly joined are
-named together in the words of one line. The rest is tested. A stitch has one line at most. If it
-wrongly joins two things that no earlier line names together, its line names each thing that it went
-through, once. The first pleat's line tells of the fold, and of nothing else unless it makes such a
-join. At 390 by 800, the page scrolls by itself to show the last figure, its caption and the verdict.
+**The report names each wrong join.** It's proved that every wrong join is matched to a line of the
+report. That the line really names both things is only tested, and so is the rest. A stitch has one
+line at most. If it makes a wrong join that no earlier line names, its line names each thing that it
+went through, once. The first pleat's line tells of the fold, and of nothing else unless it makes
+such a join. At 390 by 800, the page scrolls by itself to show the last figure, its caption and the
+verdict.
 
-**Things stay joined as he leaves.** It's proved of every outcome, and of the list of acquisitions
-that the caption is given, that joined things both go or both stay, and that nothing goes without a
-chain of stitches to his clothes. Until he leaves he keeps to his timetable, and the thread pays out
-to let him. It's tested that the holes of each stitch are drawn together or with thread between them,
-allowing those 120 units at a hip or a knee.
+**Things stay joined as he leaves.** It's proved that joined things both go or both stay, and that
+he acquires nothing without a chain of stitches to his clothes. Until he leaves he keeps to his
+timetable, and the thread pays out to let him. It's tested that the holes of each stitch are drawn
+together or with thread between them, allowing those 120 units at a hip or a knee.
 
 **The last figure shows all that he leaves with.** A thing that would hang through the floor or out
 of the frame stops there, on its thread. This rule is only tested. Random routes check that just
@@ -123,10 +129,10 @@ its order, even if that stays behind, and that no scenery shows through an open 
 **Letters can be read.** On the plan, no letter has its middle on a person or another thing. At 390
 wide, the last figure's letters are in type of at least 12 pixels. Both are only tested.
 
-**What stays behind fades as he walks off.** It's proved that the list of things to fade has all but
-the customer, his clothes, his acquisitions, and Afi or the goat if he has acquired what they wear.
-That the figure draws just those in pale ink, and not before he walks, is only tested. The tests read
-the markup, and not the pixels.
+**What stays behind fades as he walks off.** It's proved that everything counts as staying behind
+except him, his clothes, his acquisitions, and Afi or the goat if he has acquired what they wear.
+Tests check that just what stays is in pale ink, and not before he walks. They read the markup, and
+not the pixels.
 
 **The same route always has the same result.** It's proved that the outcome depends on the exercise
 and the route alone. That the page shows the same at different frame rates is tested.
@@ -137,9 +143,9 @@ open and he acquires exactly what it lists. That the answers allow for an unstea
 
 **So does every walk-in.** It's proved in the same way that all 365 answers are clean, and that each
 order has at least one thing and can be filled. The other rules for his puzzle are tested on all
-365. So is that he needs every pause where it is, that his hint names something that moves during
-each pause, and that each line of his timetable names just what moves, and where to. The rest of a
-hint's words are tested on one example. A fingerprint of the queue fails a test if anyone changes.
+365. So is that his answer needs every pause where it is, that his hint names something that moves
+during each pause, and that each line of his timetable names just what moves, and where to. The rest
+of a hint's words are tested on one example. A test fails if any number's customer changes.
 Tests with random routes use a sample of walk-ins, and the one of open seams uses the first 60.
 
 **"Next customer" passes nobody over.** It's proved that it picks the nearest unserved number, going
@@ -153,19 +159,22 @@ are as they were. That the button and the key add it, as one step of Undo, is te
 **The other leg mirrors the first.** It's proved that the stops that were there are unchanged, and
 that the new ones are their exact mirror image, backward and without pauses, with a last stop on the
 middle left out. It's proved too that there's nothing to add just when the route is empty, mirrors
-itself, or has a stop whose image is out of reach. The button is only tested: when it's disabled,
-which stop it selects or names as out of reach, Undo, saving, and its fit at 390 wide.
+itself, or has a stop whose image is out of reach. The button is tested, as is its fit at 390 wide.
 
-**A player's route isn't lost to a link or another tab.** It's proved that laying a friend's route
-over one's own, or redrawing it unchanged, leaves one's own alone. That the page saves only one's
-own is tested. Every page test also checks, after each event, that one's own route is the one that's
-saved. So a tab takes up another's changes, and then forgets its Undo steps and stops its machine.
+**A player's route isn't lost by looking at a link.** It's proved that showing a friend's route
+leaves one's own alone until the friend's is changed. The changed copy then replaces it, and Undo
+can go back 1,000 steps at most. That the page saves only one's own route is tested.
 
-The proofs are about calls that return. It's checked at run time that a stop is within the machine's
-reach, that a customer's face is a living drawing and his hat isn't, that each seam is on a piece
-that he's wearing, and that each figure has room for each letter. What the page draws, editing,
-saving, links and captions are only tested. So is that no note is played with the sound off. That
-test hears the notes that the page asks for, and not what the browser makes of them.
+**A tab that's left open doesn't erase another's work.** When another tab changes the same
+customer's route, this one takes up that route, forgets its Undo steps and stops its machine. That's
+only tested. Every page test checks, after each event, that one's own route is the one that's saved.
+
+**No note is played with the sound off.** That's only tested. The test hears the notes that the page
+asks for, and not what the browser makes of them.
+
+It's checked at run time that a stop is within the machine's reach, that a customer's face is marked
+as alive and his hat isn't, that each seam is on a piece that he's wearing, and that each figure has
+room for each letter.
 
 ## The code
 
