@@ -41,3 +41,52 @@ None panicked, put an acquisition outside the last figure, or hid a thing where 
 6. **Choosing a line of the timetable can highlight the next one.** For walk-in 240, click "Uncrosses
    his legs." The figure rightly shows 5.0 s, but the highlight is on "The goat comes to lean on the
    left shin." That's because the lines are a second apart, as two are for 135 walk-ins.
+
+## 2027-01-08, a second review, at 5c09797
+
+One small bug was found, and three more things are listed for the owner to decide. This review
+looked where the first didn't.
+
+### What was tried
+
+On the built site in Chromium, with mouse, keys and touch:
+
+- Pressing one spot several times, on one's own route and on a friend's. Right, middle and double
+  clicks on the figure, scrolling during a drag, pinching, and marking a stop while zoomed in.
+- Widths from 320 to 2,560, dark mode, Caps Lock and a French keyboard. Six results with five
+  acquisitions each, whose figure, caption and verdict were all on screen at 390 by 800.
+- Serving the site from a folder and copying a link there, blocked storage, restarting the browser,
+  hiding the tab during the sewing or with work unsaved, and a processor six times slower.
+
+Outside the browser, each of the 371 customers was searched for the routes that catch the most
+things. None panicked, put an acquisition outside the last figure, or hid a thing where its letter
+points. A stitch right on a pin would close it at every moment of every timetable, unless its seam
+is hanging open or someone is in the way.
+
+### Bug
+
+1. **On a friend's route, pressing a stop's + several times changes another stop.** Open
+   `?exercise=clerk&route=69.8.0_162.32.0_142.163.0`, skip to the end and unpick. Press stop 1's +
+   six times, without moving the pointer or the finger.
+   - It should give `69.8.6_162.32.0_142.163.0`, as it does on one's own route. A pause is set a
+     second at a time, so that's the usual way to set one.
+   - It gave and saved `69.8.1_162.32.0_142.163.5`, at both 1366 by 768 and 390 by 800. The table
+     jumped up two rows after the first press, and the other five went to stop 3.
+   - At stop 2, where six seconds make clean work, the other five presses did nothing, and he still
+     acquired the bicycle.
+
+### For the owner to decide
+
+1. **One's own route can be replaced before the warning has been on screen.** In a window of 1366
+   by 650, with `0.100.3` saved for walk-in 240, open
+   `?exercise=walk_in_240&route=69.8.5_139.26.0_162.32.0_142.163.0`, skip to the end and unpick. The
+   whole figure shows, but the warning is below the window. A click on the left ankle saves the
+   changed copy and takes the warning away, and after a reload `0.100.3` is gone. README.md's settled
+   rule says "after the page's warning". Should that have to be in view?
+2. **On a phone, a tap right on a pin can select the stop beside it, and add none.** In exercise 1 at
+   390 by 800, tap the thigh's first and last pins, and then the shin's. Pause 6 s at stop 2. With a
+   mouse that's four stops and "Clean work". By touch the third tap selects stop 2, which is 11
+   pixels away. The route is `69.8.0_139.26.6_142.163.0`, and he's ventilated, at 7 of 10 pins.
+3. **On a phone, "Next customer" leaves the new customer's name and brief above the screen.** At 390
+   by 800, sew walk-in 240's answer and tap it. Walk-in 241's figure is at the top of the screen, and
+   the player has to scroll up to read what to close, and whether a thigh is tight.
