@@ -28,11 +28,7 @@ and has no pause. A last stop that's on the middle isn't repeated.
 - The stops that were there keep their places, order and pauses, and the first new one is selected.
 - It's one step of Undo, and is saved. On a route from a link, it counts as changing that route.
 - It's disabled when the route is empty, or is its own mirror image read backward, pauses aside,
-  and while the machine runs.
-- **A question for the owner:** the machine reaches 475 units to the right but only 250 to the left,
-  where the tailor sits. So a stop that's over 250 to the right has no mirror image. For now the
-  button is disabled then too, and a line under it names the first such stop. Should it put the copy
-  at the edge of the machine's reach instead? That wouldn't be a true mirror image.
+  while the machine runs, and when a stop's mirror image would be out of the machine's reach.
 
 ## The walk-ins
 
@@ -65,6 +61,13 @@ played, saved and shared as an exercise is, and every rule below holds for him t
   that's partly sewn, which falls open when the knee comes down.
 - A changed copy of a friend's route replaces one's own, after the page's warning. Undo reverses that
   until the page is turned or reloaded.
+- Undo goes back 1,000 steps at most, even to one's own route.
+- A stop that's over 250 to the right disables "Same on the other leg", since the machine reaches
+  only 250 to the left, where the tailor sits. A line under the button names the first such stop.
+- A fold within 120 units is no pleat.
+- A damaged link is ignored.
+- The timetable highlights the latest line that has begun at the moment shown, even if the player
+  chose the one before.
 
 ## The rules, and how they're checked
 
