@@ -1,5 +1,7 @@
 // Steps and questions that the page's tests share. Points are in the figure's own units.
+import json
 import test_tabs { BrowserTab, css, open_blank_tab }
+import ./state/notebook { Work }
 
 // Opens an exercise, with this route saved as the player's own.
 pub fn open_with_route(exercise: Str, route: Str) -> BrowserTab {
@@ -68,4 +70,26 @@ pub fn pale_things(tab: BrowserTab) -> List<Text> {
         else "a part of the shop",
     )
     .sorted()
+}
+
+pub fn tap(tab: BrowserTab, x: F64, y: F64) {
+  tab.finger_down(css("#plan"), x, y)
+  tab.finger_up()
+}
+
+// The player's own route for a customer, as it would be written in a link.
+pub fn saved_route(tab: BrowserTab, exercise: Str) -> Text {
+  work = json.decode<Map<Text, Work>>(tab.stored(:local, "trousers.work") else "\{}")
+  work.get(exercise)?.route else ""
+}
+
+// Whether all of each match shows in a window of this height.
+pub fn is_on_screen(tab: BrowserTab, selector: Str, height: Int) -> Bool {
+  tab.bounding_boxes(css(selector)).all(box => 0.0 <= box.y and box.y + box.height <= F64(height))
+}
+
+// Turns the wheel until the top of the element is `y` pixels down the window, or as near as it goes.
+pub fn scroll_until(tab: BrowserTab, selector: Str, y: F64) {
+  tab.hover(css(selector))  // This may scroll too, so it comes before the measuring.
+  tab.scroll_by(css(selector), 0.0, tab.bounding_box(css(selector)).y - y)
 }

@@ -1,6 +1,8 @@
 import test_tabs { BrowserTab, becomes_true, css, open_tab, wait }
 import ../art/marks { Ink }
-import ../page_helpers { mark, pale_things, sew_at_once }
+import ../page_helpers {
+  is_on_screen, mark, pale_things, saved_route, scroll_until, sew_at_once, tap,
+}
 
 with test_tabs
 
@@ -104,4 +106,21 @@ test "things fade by degrees as he walks off, and so does the thread between the
   expect paleness(tab) == 0.64
   expect tab.attribute(css(".stretched-thread"), "d") == ""
     and tab.attribute(css(".pale-thread"), "d") != ""
+}
+
+test "on a phone that's held sideways, a swipe beside the figure scrolls, and a tap on it marks" {
+  (width, height) = each((844, 390), (667, 375))
+  tab = open_tab("/")
+  tab.resize(width, height)
+  scroll_until(tab, ".plate", 4.0)
+  expect is_on_screen(tab, ".plate", height)
+
+  (page, treadle) = (tab.bounding_box(css("html")), tab.bounding_box(css(".treadle")))
+  tab.finger_down(css("html"), F64(width) - 50.0, 250.0 - page.y)
+  tab.finger_move(css("html"), F64(width) - 50.0, 100.0 - page.y)
+  tab.finger_up()
+  expect tab.bounding_box(css(".treadle")).y < treadle.y - 100.0
+  expect is_on_screen(tab, ".treadle", height) and saved_route(tab, "clerk") == ""
+  tap(tab, 69, 8)
+  expect saved_route(tab, "clerk") == "69.8.0"
 }
