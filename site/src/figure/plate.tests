@@ -1,8 +1,10 @@
 import test_tabs { BrowserTab, becomes_true, css, open_tab, wait }
 import ../art/marks { Ink }
+import ../book/bridegroom
 import ../page_helpers {
   is_on_screen, mark, pale_things, saved_route, scroll_until, sew_at_once, tap,
 }
+import ../rules/notation { write_route }
 
 with test_tabs
 
@@ -123,4 +125,21 @@ test "on a phone that's held sideways, a swipe beside the figure scrolls, and a 
   expect is_on_screen(tab, ".treadle", height) and saved_route(tab, "clerk") == ""
   tap(tab, 69, 8)
   expect saved_route(tab, "clerk") == "69.8.0"
+}
+
+// The figure takes every swipe for a drag, so there always has to be somewhere else to scroll by.
+test "on any phone that's held sideways, the figure fits the height and has a strip beside it" {
+  set_time_limit(120s)
+  tab = open_tab("/?exercise=bridegroom&route={write_route(bridegroom.exercise.special_solution)}")
+  tab.click("Skip to the end")
+  if each(false, true) { tab.click("Unpick") }
+  for width in [667, 700, 740, 780, 812, 844] {
+    for height in [375, 382, 390] {
+      tab.resize(width, height)
+      plate = tab.bounding_box(css(".plate"))
+      expect tab.bounding_box(css("#figure")).height <= F64(height)
+      expect plate.x + plate.width + 60.0 <= F64(width) and plate.height >= 0.75 * F64(height)
+      expect not tab.overflows_horizontally(css("html"))
+    }
+  }
 }
