@@ -19,6 +19,11 @@ work is kept in the browser, and a result can be shared as a link. The page list
 
 It's written in Stet, whose pages are experimental. It has been tried only in Chromium.
 
+## On the screen
+
+- On a phone that's held sideways, the whole figure fits the screen's height. A swipe on it is a
+  drag, so its caption stands beside it, in a strip to scroll by.
+
 ## Same on the other leg
 
 This button, in "Your route", adds the route's mirror image to its end, last stop first. Each new

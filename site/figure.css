@@ -1,5 +1,7 @@
 /* What's inside a figure. */
 
+figure { --figure-shape: 5 / 3 }
+
 .picture {
   display: block;
   width: 100%;
@@ -49,11 +51,14 @@
 
 /* A phone crops the tailor out while the route is planned, to leave more room for fingers. */
 @media (max-width: 36rem) {
-  .plate { display: grid; grid-template-columns: 100%; align-content: end; aspect-ratio: 5 / 4 }
+  figure { --figure-shape: 5 / 4 }
+  .plate { display: grid; grid-template-columns: 100%; align-content: end; aspect-ratio: var(--figure-shape) }
   .picture { overflow: visible }
   .planning { width: 133%; margin-left: -32% }
+}
 
-  /* The last figure isn't cropped, and has shrunk as well, so its letters are doubled. */
+/* The last figure isn't cropped, and has shrunk as well, so a phone doubles its letters. */
+@media (max-width: 36rem), (max-width: 56rem) and (max-height: 26rem) {
   .picture:not(.planning) .callout circle { scale: 2 }
   .picture:not(.planning) .callout text { font-size: 46px }
   .picture:not(.planning) .callout path { stroke-width: 2 }

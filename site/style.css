@@ -109,3 +109,17 @@ figcaption { margin-top: 0.4rem; color: inherit; text-align: center }
   .margin fieldset { order: -1 }
   .book .caption { font-size: 1.1rem }
 }
+
+/* A swipe on the figure is a drag. So on a phone that's held sideways the figure fits the height,
+   and its caption stands beside it, in a strip to scroll by. */
+
+@media (max-width: 56rem) and (max-height: 36rem) and (orientation: landscape) {
+  figure {
+    display: grid;
+    grid-template-columns: min((100svh - 1rem) * var(--figure-shape), 100% - 9rem) minmax(0, 1fr);
+    gap: 0.75rem;
+    align-items: start;
+  }
+
+  .book .caption { margin-bottom: 0.4rem; font-size: 1rem }
+}
