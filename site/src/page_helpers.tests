@@ -93,3 +93,10 @@ pub fn scroll_until(tab: BrowserTab, selector: Str, y: F64) {
   tab.hover(css(selector))  // This may scroll too, so it comes before the measuring.
   tab.scroll_by(css(selector), 0.0, tab.bounding_box(css(selector)).y - y)
 }
+
+// Follows a friend's link, skips to the end and unpicks.
+pub fn unpick_link(tab: BrowserTab, exercise: Str, route: Str) {
+  tab.visit("/?exercise={exercise}&route={route}")
+  tab.click("Skip to the end")
+  tab.press_in("Unpick", "enter")
+}

@@ -1,5 +1,7 @@
-import test_tabs { BrowserTab, css, open_tab, role, wait }
-import ../page_helpers { drawn_route, open_with_route, served, sew_at_once }
+import test_tabs { BrowserTab, css, open_blank_tab, open_tab, role, wait }
+import ../page_helpers {
+  drawn_route, open_with_route, saved_route, served, sew_at_once, unpick_link,
+}
 
 with test_tabs
 
@@ -169,4 +171,37 @@ test "on a phone the route's heading and its four buttons are all in view, and a
     tab.tap(button)
     expect shown_route(tab) == route and not tab.overflows_horizontally(css("html"))
   }
+}
+
+// Presses the middle of the button, and then the same spot of the window, whatever has come there.
+fn press_one_spot(tab: BrowserTab, button: Str, times: Int, is_finger: Bool) {
+  tab.hover(button)
+  box = tab.bounding_box(button)
+  for _ in 0..times {
+    if is_finger {
+      page = tab.bounding_box(css("html"))
+      tab.finger_down(css("html"), box.x + box.width / 2.0, box.y + box.height / 2.0 - page.y)
+      tab.finger_up()
+    } else {
+      tab.pointer_down()
+      tab.pointer_up()
+    }
+  }
+}
+
+test "presses at one spot all go to one stop of a friend's route" {
+  set_time_limit(120s)
+  (route, button, times, saved) = each(
+    ("69.8.0_162.32.0_142.163.0", "Pause longer at stop 1", 6, "69.8.6_162.32.0_142.163.0"),
+    ("69.8.0_162.32.0_142.163.0", "Pause longer at stop 2", 6, "69.8.0_162.32.6_142.163.0"),
+    ("69.8.3_162.32.6_142.163.3", "Pause less at stop 1", 3, "69.8.0_162.32.6_142.163.3"),
+  )
+  (width, height, is_finger) = each((1366, 768, false), (390, 800, true))
+  tab = open_blank_tab()
+  tab.resize(width, height)
+  unpick_link(tab, "clerk", route)
+  press_one_spot(tab, button, times, is_finger)
+  expect saved_route(tab, "clerk") == saved
+  _ = sew_at_once(tab)
+  expect tab.is_visible("Clean work") == (saved == "69.8.0_162.32.6_142.163.0")
 }
