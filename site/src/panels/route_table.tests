@@ -1,7 +1,11 @@
-import test_tabs { BrowserTab, css, open_blank_tab, open_tab, role, wait }
+import test_tabs { BoundingBox, BrowserTab, css, open_blank_tab, open_tab, role, wait }
+import ../book/clerk
 import ../page_helpers {
   drawn_route, open_with_route, saved_route, served, sew_at_once, unpick_link,
 }
+import ../route_helpers { scribbles }
+import ../rules/notation { write_route }
+import ../rules/route { Stop }
 
 with test_tabs
 
@@ -204,4 +208,31 @@ test "presses at one spot all go to one stop of a friend's route" {
   expect saved_route(tab, "clerk") == saved
   _ = sew_at_once(tab)
   expect tab.is_visible("Clean work") == (saved == "69.8.0_162.32.6_142.163.0")
+}
+
+// The page's height counts too, since a page that's scrolled to its end moves if it gets shorter.
+fn pause_layout(tab: BrowserTab) -> List<BoundingBox> {
+  tab.bounding_boxes(css("html, .pause button"))
+}
+
+// Fifteen seconds more at any stop make him leave before the route is done.
+test "on any route, a change of pause moves no stop's buttons" {
+  set_time_limit(120s)
+  (width, height, seed) = each((1366, 768, 1), (390, 800, 2), (844, 390, 3), (320, 640, 4))
+  stops = scribbles(clerk.exercise.fitting, u32(seed), 3).flat_map(route => route)
+  route = write_route(stops.map(it => Stop { ..it, pause: it.pause % 2 }))
+  is_own = each(true, false)
+  tab = open_with_route("clerk", if is_own { route } else { "" })
+  tab.resize(width, height)
+  if not is_own { unpick_link(tab, "clerk", route) }
+
+  for change in ["longer", "less"] {
+    button = "Pause {change} at stop {seed}"
+    tab.hover(button)
+    before = pause_layout(tab)
+    for _ in 0..15 {
+      tab.click(button)
+      expect pause_layout(tab) == before
+    }
+  }
 }
