@@ -1,6 +1,9 @@
 import random
-import test_tabs { css, open_tab, wait }
-import ../page_helpers { drawn_route, heading, mark, mark_first_seam, sew_at_once }
+import test_tabs { BrowserTab, css, open_tab, wait }
+import ../page_helpers {
+  drawn_route, heading, is_on_screen, mark, mark_first_seam, open_with_route, saved_route,
+  sew_at_once, unpick_link,
+}
 import ../queue/walk_ins { walk_in }
 
 with test_tabs
@@ -115,4 +118,41 @@ test "a link to a number outside the queue leaves the page where it was" {
   tab = open_tab("/?exercise=walk_in_17")
   tab.visit("/?exercise=walk_in_{each(0, 366)}&route=69.8.0")
   expect heading(tab) == "Walk-in 17." and tab.is_disabled("Press the treadle")
+}
+
+const warning = css("p", showing: "came from a link")
+const own_route = "0.100.3"
+const friends_route = "69.8.5_139.26.0_162.32.0_142.163.0"
+
+// Returns the tab, with `own_route` saved for walk-in 240, and its height.
+fn open_at_each_size() -> (BrowserTab, Int) {
+  (width, height) = each((1366, 650), (390, 800), (844, 390), (667, 375))
+  tab = open_with_route("walk_in_240", own_route)
+  tab.resize(width, height)
+  (tab, height)
+}
+
+fn expect_warning_on_screen(tab: BrowserTab, height: Int) {
+  box = tab.bounding_box(warning)
+  expect 0.0 <= box.y and box.y + box.height <= F64(height)
+}
+
+fn expect_warning_with_figure(tab: BrowserTab, height: Int) {
+  expect_warning_on_screen(tab, height)
+  expect is_on_screen(tab, "#figure", height)
+  expect not tab.bounding_box(warning).overlaps(tab.bounding_box(css("#figure")))
+}
+
+test "the warning is on screen with the figure, which stays put when a click takes the route over" {
+  set_time_limit(120s)
+  (tab, height) = open_at_each_size()
+  unpick_link(tab, "walk_in_240", friends_route)
+  expect_warning_with_figure(tab, height)
+
+  figure = tab.bounding_box(css(".plate"))
+  mark(tab, -142, 163)
+  expect saved_route(tab, "walk_in_240") == "{friends_route}_-142.163.0"
+  expect tab.count(warning) == 0 and tab.bounding_box(css(".plate")) == figure
+  for _ in 0..2 { tab.click("Undo") }
+  expect saved_route(tab, "walk_in_240") == own_route and drawn_route(tab) == "0,100"
 }
