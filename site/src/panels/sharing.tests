@@ -129,6 +129,7 @@ fn open_at_each_size() -> (BrowserTab, Int) {
   (width, height) = each((1366, 650), (390, 800), (844, 390), (667, 375))
   tab = open_with_route("walk_in_240", own_route)
   tab.resize(width, height)
+  tab.set_frame_rate(4)
   (tab, height)
 }
 
@@ -155,4 +156,56 @@ test "the warning is on screen with the figure, which stays put when a click tak
   expect tab.count(warning) == 0 and tab.bounding_box(css(".plate")) == figure
   for _ in 0..2 { tab.click("Undo") }
   expect saved_route(tab, "walk_in_240") == own_route and drawn_route(tab) == "0,100"
+}
+
+type Unpicking = by_treadle | by_key | by_earlier_key | by_tape | by_timetable | by_report
+
+test "however a friend's route is unpicked, the figure and the warning come on screen" {
+  set_time_limit(120s)
+  (tab, height) = open_at_each_size()
+  tab.visit("/?exercise=walk_in_240&route={friends_route}_0.-216.0")
+  for way in Unpicking.all {
+    tab.click("Skip to the end")
+    tab.hover("A hint")
+    match way {
+      :by_treadle => tab.press_in("Unpick", "enter")
+      :by_key => tab.press("t")
+      :by_earlier_key => tab.press(",")
+      :by_tape => tab.type("Moment shown", "10")
+      :by_timetable => tab.click("Stands up and leaves, sewn or not.")
+      :by_report => tab.click(css(".faults li:first-child button"))
+    }
+
+    expect_warning_with_figure(tab, height)
+    tab.press("t")
+  }
+
+  expect saved_route(tab, "walk_in_240") == own_route
+}
+
+test "wherever a friend's route can be made to replace one's own, the warning is on screen" {
+  set_time_limit(120s)
+  (tab, height) = open_at_each_size()
+  tab.visit("/?exercise=walk_in_240&route={friends_route}")
+  tab.click("A hint")
+
+  // He's sewing, then he has left, and then the route is unpicked.
+  for _ in 0..3 {
+    tab.hover("Copy the answer from the back of the book")
+    expect_warning_on_screen(tab, height)
+    tab.press("t")
+  }
+
+  tab.press(",")
+  for control in [css("#plan"), "Clear", "Same on the other leg", "Remove stop 4"] {
+    tab.click(control)
+    expect tab.count(warning) == 0
+
+    // Undo brings the friend's route back, and a second press has to find it at the same spot.
+    tab.hover("Undo")
+    undo = tab.bounding_box("Undo")
+    tab.click("Undo")
+    expect_warning_on_screen(tab, height)
+    expect tab.bounding_box("Undo") == undo
+  }
 }
