@@ -21,6 +21,9 @@ It's written in Stet, whose pages are experimental. It has been tried only in Ch
 
 ## On the screen
 
+- For as long as a friend's route is shown, its warning lies along the foot of the window, and
+  nothing moves when it goes. Unpicking that route in any way brings the whole figure on screen,
+  clear of the warning. Undo brings the warning back without scrolling.
 - On a phone that's held sideways, the whole figure fits the screen's height. A swipe on it is a
   drag, so its caption stands beside it, in a strip to scroll by.
 
@@ -200,4 +203,4 @@ parts:
 
 - zoomable, since a drag on the figure already moves a stop. A phone gets a closer crop.
 - sortable, since the order of the stops is the shape of the route, which is edited on the figure.
-- toasts, since each message has a place of its own on the page.
+- toasts, since each message has a place of its own, and a link's warning mustn't be dismissed.

@@ -19,6 +19,7 @@
   --font-heading: var(--font-sans);
   --font-size: 1rem;
   --radius: 2px;
+  --warning-room: 2rem;
 }
 
 html, body, .book { background: var(--page); color: var(--ink) }
@@ -28,7 +29,7 @@ html, body, .book { background: var(--page); color: var(--ink) }
 .book {
   max-width: clamp(64rem, (100vh - 17rem) * 5 / 3 + 29rem, 96rem);
   margin: 0 auto;
-  padding: 0.9rem 1.5rem 2rem;
+  padding: 0.9rem 1.5rem var(--warning-room);
   font-size: 1.03rem;
   line-height: 1.35;
 }
@@ -88,6 +89,26 @@ figcaption { margin-top: 0.4rem; color: inherit; text-align: center }
 .book .legend { min-height: 1.35em; margin: 0; font-size: 0.92rem }
 .caption b { font-style: normal }
 
+/* The warning about a friend's route lies over the foot of the window. So it's always on screen,
+   and nothing moves when it goes. */
+
+.book .link-warning {
+  position: fixed;
+  inset: auto 0 0;
+  z-index: 10;
+  max-width: none;
+  margin: 0;
+  padding: 0.25rem 0.75rem;
+  border-top: 1.5px solid var(--ink);
+  background: var(--pale-orange);
+  font-size: 0.9rem;
+  font-style: italic;
+  line-height: 1.25;
+  text-align: center;
+}
+
+html:has(.link-warning) { scroll-padding-bottom: var(--warning-room) }
+
 /* Tables are ruled as they would be in print. */
 
 .margin .data-table { margin: 0.25rem 0 0; padding: 0; border: solid var(--ink); border-width: 1.5px 0; border-radius: 0; background: none; box-shadow: none }
@@ -102,6 +123,7 @@ figcaption { margin-top: 0.4rem; color: inherit; text-align: center }
 /* On a narrow screen there's one column, with the route directly under the figure. */
 
 @media (max-width: 56rem) {
+  :root { --warning-room: 3rem }
   .book { padding-inline: 0.75rem }
   h1 { font-size: 1.7rem }
   .spread { grid-template: "brief" "bench" "margin" / minmax(0, 1fr) }
@@ -110,13 +132,17 @@ figcaption { margin-top: 0.4rem; color: inherit; text-align: center }
   .book .caption { font-size: 1.1rem }
 }
 
+@media (max-width: 30rem) {
+  :root { --warning-room: 4.2rem }
+}
+
 /* A swipe on the figure is a drag. So on a phone that's held sideways the figure fits the height,
    and its caption stands beside it, in a strip to scroll by. */
 
 @media (max-width: 56rem) and (max-height: 36rem) and (orientation: landscape) {
   figure {
     display: grid;
-    grid-template-columns: min((100svh - 1rem) * var(--figure-shape), 100% - 9rem) minmax(0, 1fr);
+    grid-template-columns: min((100svh - 1rem - var(--warning-room)) * var(--figure-shape), 100% - 9rem) minmax(0, 1fr);
     gap: 0.75rem;
     align-items: start;
   }

@@ -9,6 +9,7 @@ import ./panels/pedals { Pedals }
 import ./panels/published_timetable { PublishedTimetable }
 import ./panels/report { Report }
 import ./panels/route_table { RouteTable }
+import ./panels/sharing { LinkWarning }
 import ./panels/sound { SoundSwitch, Speaker, WebAudio }
 import ./state/plan
 import ./state/treadle
@@ -27,6 +28,7 @@ view Page() {
       <SoundSwitch/>
       <ChapterTabs/>
     </header>
+    <LinkWarning/>
     <tabs.Panel id="exercises" class="spread">
       <Brief/>
       <div class="bench">

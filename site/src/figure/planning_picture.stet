@@ -10,6 +10,11 @@ import ./weaves { Weaves }
 import ./workshop { Backdrop, NeedleArm, Tailor, needle_rest, point_of, view_box }
 
 pub view PlanningPicture() {
+  // However a friend's route was unpicked, the whole figure is to be seen along with its warning.
+  task bring_into_view {
+    if plan.is_borrowed { Window.scroll_into_view("figure") }
+  }
+
   <svg
     id="plan"
     class="picture planning"

@@ -38,11 +38,6 @@ pub view RouteTable() {
       </button>
     </header>
     <OtherLegButton/>
-    if plan.is_borrowed {
-      <p class="remark">
-        "This route came from a link, and Undo brings back yours. If you change or clear this one, it takes the place of yours."
-      </p>
-    }
     if plan.stops.is_empty() {
       <ol class="method">
         <li>

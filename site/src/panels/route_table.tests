@@ -118,10 +118,10 @@ test "adding the other leg to a friend's route makes it one's own" {
   expect tab.is_disabled(other_leg)
   tab.click("Skip to the end")
   tab.press("t")
-  expect tab.has_text(css(".stops"), "came from a link")
+  expect tab.has_text(css("main"), "came from a link")
   tab.click(other_leg)
   both = "69.8.0_162.32.6_142.163.0_-142.163.0_-162.32.0_-69.8.0"
-  expect shown_route(tab) == both and not tab.has_text(css(".stops"), "came from a link")
+  expect shown_route(tab) == both and not tab.has_text(css("main"), "came from a link")
   expect shown_route(open_tab("/")) == both
   for _ in 0..2 { tab.click("Undo") }
   expect shown_route(tab) == "69.8.0"
@@ -203,11 +203,12 @@ test "presses at one spot all go to one stop of a friend's route" {
   (width, height, is_finger) = each((1366, 768, false), (390, 800, true))
   tab = open_blank_tab()
   tab.resize(width, height)
+  tab.set_frame_rate(4)
   unpick_link(tab, "clerk", route)
   press_one_spot(tab, button, times, is_finger)
   expect saved_route(tab, "clerk") == saved
   _ = sew_at_once(tab)
-  expect tab.is_visible("Clean work") == (saved == "69.8.0_162.32.6_142.163.0")
+  expect tab.is_visible("Clean work") == saved.contains("_162.32.6_")
 }
 
 // The page's height counts too, since a page that's scrolled to its end moves if it gets shorter.

@@ -19,6 +19,14 @@ task play_shared_route {
   router.replace("?")
 }
 
+pub view LinkWarning() {
+  if plan.is_borrowed {
+    <p class="link-warning" role="alert">
+      "This route came from a link, and Undo brings back yours. If you change or clear this one, it takes the place of yours."
+    </p>
+  }
+}
+
 fn link() -> Text {
   "{window.location.origin}{window.location.pathname}?exercise={plan.customer.id()}&route={write_route(plan.stops)}"
 }

@@ -8,6 +8,8 @@ import ../queue/walk_ins { walk_in }
 
 with test_tabs
 
+const warning = css("p", showing: "came from a link")
+
 test "a link has the same result in another browser, at any frame rate" {
   set_time_limit(120s)
   tab = open_tab("/")
@@ -76,9 +78,9 @@ test "nothing that's saved changes, however a friend's route is looked over" {
 test "a friend's route comes with a warning, and is one's own once it's changed" {
   tab = open_tab("/?exercise=clerk&route=69.8.0_162.32.0")
   for _ in 0..2 { tab.press("t") }
-  expect tab.has_text(css(".stops"), "came from a link")
+  expect tab.is_visible(warning)
   tab.click("Remove stop 1")
-  expect not tab.has_text(css(".stops"), "came from a link")
+  expect not tab.is_visible(warning)
   tab.reload()
   expect drawn_route(tab) == "162,32"
 }
@@ -120,7 +122,6 @@ test "a link to a number outside the queue leaves the page where it was" {
   expect heading(tab) == "Walk-in 17." and tab.is_disabled("Press the treadle")
 }
 
-const warning = css("p", showing: "came from a link")
 const own_route = "0.100.3"
 const friends_route = "69.8.5_139.26.0_162.32.0_142.163.0"
 
