@@ -50,10 +50,15 @@
 .stops tr > :last-child { width: 10.2rem }
 .stop-buttons { display: flex; gap: 0.3rem; align-items: center }
 .stop-number { width: 1.5rem; height: 1.5rem; border: 1.5px solid var(--ink); border-radius: 50%; font-size: 0.85rem; font-weight: bold; text-align: center }
-.arrival em { color: var(--rust) }
 .pause { display: flex; gap: 0.2rem; align-items: center; justify-content: end }
-.pause span { width: 2.2rem; text-align: center }
+.pause span { width: 2.2rem; text-align: center; white-space: nowrap }
 .pause button, .stop-buttons .icon { width: 1.6rem; min-width: 0; height: 1.6rem; min-height: 0; margin: 0 }
+
+/* A pause changes these words, so their height is fixed. Otherwise a row would grow, and move the
+   button that's being pressed. */
+
+.arrival { display: block; height: 1.6rem; align-content: unsafe center; line-height: 0.9 }
+.arrival em { color: var(--rust); font-size: 0.85rem; white-space: nowrap }
 
 /* The treadle sinks when it's pressed. */
 

@@ -104,8 +104,9 @@ view Arrival(tick: Int, is_missed: Bool) {
   <span class="arrival">
     "{seconds_at(tick).to_fixed(1)} s"
     if is_missed {
+      ", "
       <em>
-        if tick < plan.last_tick { ", waits too long" } else { ", too late" }
+        if tick < plan.last_tick { "waits too long" } else { "too late" }
       </em>
     }
   </span>
