@@ -1,5 +1,7 @@
 import test_tabs { css, open_tab }
-import ../page_helpers { drawn_route, mark, mark_first_seam, point_to }
+import ../page_helpers {
+  drawn_route, mark, mark_first_seam, open_with_route, point_to, saved_route, sew_at_once, tap,
+}
 
 with test_tabs
 
@@ -66,4 +68,35 @@ test "the slider shows where the needle will be" {
   mark_first_seam(tab)
   tab.type("Moment shown", "5")
   expect tab.attribute(css(".sight"), "transform") == "translate(115.0,20.0)"
+}
+
+test "on a phone, a tap right on a pin marks it, though there's a stop on the next one" {
+  set_time_limit(120s)
+  tab = open_tab("/")
+  tab.resize(390, 800)
+  for (x, y) in [(69.0, 8.0), (139.0, 26.0), (162.0, 32.0), (142.0, 163.0)] { tap(tab, x, y) }
+  for _ in 0..6 { tab.tap("Pause longer at stop 2") }
+  expect saved_route(tab, "clerk") == "69.8.0_139.26.6_162.32.0_142.163.0"
+  _ = sew_at_once(tab)
+  expect tab.is_visible("Clean work")
+
+  tab.tap("Unpick")
+  tab.tap("Clear")
+  for (x, y) in [(69.0, 8.0), (92.0, 14.0), (115.0, 20.0), (139.0, 26.0)] { tap(tab, x, y) }
+  expect saved_route(tab, "clerk") == "69.8.0_92.14.0_115.20.0_139.26.0"
+}
+
+test "a finger still takes a stop if no free pin is nearer, and can drag it to one" {
+  tab = open_with_route("clerk", "69.8.0_139.26.0")
+  tab.resize(390, 800)
+  for (x, y) in [(142.0, 10.0), (139.0, 26.0)] {
+    tab.tap("Show stop 1")
+    tap(tab, x, y)
+    expect tab.texts(css(".stop.selected")) == ["2"] and drawn_route(tab) == "69,8 139,26"
+  }
+
+  tab.finger_down(css("#plan"), 139, 26)
+  tab.finger_move(css("#plan"), 162, 32)
+  tab.finger_up()
+  expect saved_route(tab, "clerk") == "69.8.0_162.32.0"
 }
