@@ -22,6 +22,9 @@ It's written in Stet, whose pages are experimental. It has been tried only in Ch
 ## On the screen
 
 - A change of pause moves nothing in the route's table, so presses at one spot all go to one stop.
+- A press on or near a stop takes that stop. But if it's outside every stop's circle, and nearer to
+  a free pin than to any stop, it acts as if no stop were near. A pin is free if no stop's circle
+  covers its middle.
 - For as long as a friend's route is shown, its warning lies along the foot of the window, and
   nothing moves when it goes. Unpicking that route in any way brings the whole figure on screen,
   clear of the warning. Undo brings the warning back without scrolling.

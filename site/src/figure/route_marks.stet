@@ -1,6 +1,6 @@
 // The route, as it's chalked on the figure.
 import ../art/geometry { Point }
-import ../rules/drafting { splits_of }
+import ../rules/drafting { splits_of, stop_radius }
 import ../rules/route { Stop }
 
 pub view RouteLine(stops: [Stop]) {
@@ -27,7 +27,7 @@ pub view Handles(stops: [Stop], selected: Int?) {
         <rect x="4" y="-30" width="42" height="21"/>
         <text x="25" y="-14">"{marked.pause} s"</text>
       }
-      <circle r="11"/>
+      <circle r={stop_radius}/>
       <text y="5">"{index + 1}"</text>
     </g>
   }

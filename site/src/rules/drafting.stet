@@ -2,6 +2,9 @@
 import ../art/geometry { Point }
 import ./route { Pause, Route, Stop, stop }
 
+// A stop is drawn as a circle of this radius.
+pub const stop_radius = 11.0
+
 // A leg of the route has a handle in its middle if it's at least this long.
 const shortest_split = 64.0
 
@@ -38,9 +41,22 @@ pub fn splits_of(stops: [Stop]) -> List<Split> {
   splits
 }
 
+// A press that only comes near a stop's circle is meant for a free pin, if one of those is nearer.
+fn stop_pressed(places: [Point], point: Point, pins: [Point], snap: F64) -> Int? {
+  index = try nearest(places, point, snap)
+  distance = (places[index] - point).length()
+  is_for_a_pin = distance > stop_radius
+    and pins.any(pin => (pin - point).length() < distance and is_free(pin, places))
+  if is_for_a_pin { none } else { index }
+}
+
+fn is_free(pin: Point, stop_places: [Point]) -> Bool {
+  stop_places.all(place => (place - pin).length() > stop_radius)
+}
+
 // A press takes the stop that's there, or else splits the route there, or else extends it.
 pub fn take_hold(stops: [Stop], point: Point, pins: [Point], snap: F64) -> Draft {
-  if nearest(stops.map(it => it.at.point()), point, snap) is some(held) {
+  if stop_pressed(stops.map(it => it.at.point()), point, pins, snap) is some(held) {
     return Draft { stops, held }
   }
 
