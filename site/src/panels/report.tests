@@ -1,8 +1,8 @@
 import test_tabs { BrowserTab, css, open_tab, wait }
 import ../book/contents { Chapter }
 import ../page_helpers {
-  call_number, drawn_route, heading, mark, mark_first_seam, open_with_route, open_with_work,
-  pale_things, served, sew_at_once, sew_the_answer,
+  call_number, drawn_route, heading, is_on_screen, mark, mark_first_seam, open_with_route,
+  open_with_work, pale_things, served, sew_at_once, sew_the_answer,
 }
 import ../rules/notation { write_route }
 
@@ -182,4 +182,21 @@ test "the remarks on a football and a bouquet suit any customer" {
   tab = open_tab("/?exercise={link}")
   tab.click("Skip to the end")
   expect tab.texts(css(".caption")) == [caption] and tab.texts(css(".report .remark")) == [remark]
+}
+
+const heading_and_brief = ".brief :is(h2, p)"
+
+test "the next customer's heading, brief and figure come on screen" {
+  set_time_limit(120s)
+  (id, width, height, title, brief_ends) = each(
+    ("walk_in_240", 390, 800, "Walk-in 241. Mr Tettey", "The left thigh is tight."),
+    ("trombonist", 390, 800, "Exercise 6. ", "The thigh on the right is tight."),
+    ("walk_in_240", 1366, 650, "Walk-in 241. Mr Tettey", "The left thigh is tight."),
+  )
+  tab = open_tab("/?exercise={id}")
+  tab.resize(width, height)
+  _ = sew_the_answer(tab)
+  tab.tap("Next customer")
+  expect tab.has_text(css("h2"), title) and tab.has_text(css(".brief p"), brief_ends)
+  expect is_on_screen(tab, "{heading_and_brief}, #figure", height)
 }
