@@ -200,3 +200,22 @@ test "the next customer's heading, brief and figure come on screen" {
   expect tab.has_text(css("h2"), title) and tab.has_text(css(".brief p"), brief_ends)
   expect is_on_screen(tab, "{heading_and_brief}, #figure", height)
 }
+
+test "at any size, and however far the page was scrolled, the next customer can be read" {
+  set_time_limit(120s)
+  (width, height) = each((390, 800), (320, 220), (667, 375), (844, 390), (1000, 300), (1366, 650))
+  tab = open_tab("/")
+  tab.resize(width, height)
+  tab.set_frame_rate(4)
+
+  // This goes from an exercise to the next, from the last to the queue, and along the queue.
+  tab.click("Exercise 5")
+  for next in ["Exercise 6.", "Walk-in 1.", "Walk-in 2."] {
+    _ = sew_the_answer(tab)
+    tab.focus("Next customer")
+    tab.hover("A hint")
+    tab.press("enter")
+    expect heading(tab) == next and is_on_screen(tab, heading_and_brief, height)
+    if height >= 650 { expect is_on_screen(tab, "#figure", height) }
+  }
+}
