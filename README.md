@@ -28,6 +28,7 @@ It's written in Stet, whose pages are experimental. It has been tried only in Ch
 - For as long as a friend's route is shown, its warning lies along the foot of the window, and
   nothing moves when it goes. Unpicking that route in any way brings the whole figure on screen,
   clear of the warning. Undo brings the warning back without scrolling.
+- "Next customer" brings his heading and brief on screen, and his figure too if there's room.
 - On a phone that's held sideways, the whole figure fits the screen's height. A swipe on it is a
   drag, so its caption stands beside it, in a strip to scroll by.
 

@@ -59,8 +59,10 @@ view TabMarks(work: Work) {
 pub view Brief() {
   <section class="brief">
     if plan.customer is :walk_in(number) { <QueueDesk number={number}/> }
-    <h2><span>"{plan.customer.heading()}. "</span>{plan.exercise.title}</h2>
-    <p>{plan.exercise.brief}</p>
+    <div id="introduction">
+      <h2><span>"{plan.customer.heading()}. "</span>{plan.exercise.title}</h2>
+      <p>{plan.exercise.brief}</p>
+    </div>
   </section>
 }
 

@@ -59,7 +59,7 @@ pub view Report() {
     <div class="row">
       if notebook.work_on(plan.customer).is_passed {
         if next_customer() is some(next) {
-          <button class="next" on.click={turn_to(next)}>"Next customer"</button>
+          <button class="next" on.click={call_in(next)}>"Next customer"</button>
         } else {
           <p class="congratulation">
             "Congratulations. The queue is empty, and the tailor may go to lunch."
@@ -69,6 +69,13 @@ pub view Report() {
       <ShareButton/>
     </div>
   </section>
+}
+
+// The words come last, since they matter more if there's no room for the figure too.
+fn call_in(next: Customer) {
+  turn_to(next)
+  Window.scroll_into_view("figure")
+  Window.scroll_into_view("introduction")
 }
 
 fn next_customer() -> Customer? {
