@@ -2,6 +2,7 @@
 import ../art/geometry { Point }
 import ../rules/drafting { splits_of, stop_radius }
 import ../rules/route { Stop }
+import ./tags { tag_offsets, tag_size }
 
 pub view RouteLine(stops: [Stop]) {
   live points = stops.map(it => it.at.point().svg()).join(" ")
@@ -11,6 +12,8 @@ pub view RouteLine(stops: [Stop]) {
 }
 
 pub view Handles(stops: [Stop], selected: Int?) {
+  live offsets = tag_offsets(stops)
+
   for split in splits_of(stops) key split.index {
     <g class="midpoint" transform="translate({split.at.svg()})">
       <rect x="-5.5" y="-5.5" width="11" height="11"/>
@@ -23,9 +26,10 @@ pub view Handles(stops: [Stop], selected: Int?) {
       class.selected={selected == index}
       transform="translate({marked.at.point().svg()})"
     >
-      if marked.pause > 0 {
-        <rect x="4" y="-30" width="42" height="21"/>
-        <text x="25" y="-14">"{marked.pause} s"</text>
+      if @offsets[index] is some(middle) {
+        corner = middle - tag_size / 2.0
+        <rect x={corner.x} y={corner.y} width={tag_size.x} height={tag_size.y}/>
+        <text x={middle.x} y={middle.y + 5.5}>"{marked.pause} s"</text>
       }
       <circle r={stop_radius}/>
       <text y="5">"{index + 1}"</text>
