@@ -29,6 +29,10 @@ It's written in Stet, whose pages are experimental. It has been tried only in Ch
   nothing moves when it goes. Unpicking that route in any way brings the whole figure on screen,
   clear of the warning. Undo brings the warning back without scrolling.
 - "Next customer" brings his heading and brief on screen, and his figure too if there's room.
+- A pause's tag is beside its stop, and wholly inside the figure, on a phone too. In the route's
+  order, each takes the first of eight places around its stop that overlaps no circle and no earlier
+  tag, and isn't nearer to another stop. On a route so crowded that there's no such place, it takes
+  the first that's inside the figure, and may then cover something or be covered.
 - On a phone that's held sideways, the whole figure fits the screen's height. A swipe on it is a
   drag, so its caption stands beside it, in a strip to scroll by.
 

@@ -36,6 +36,9 @@ pub const last_figure = part_shown(full_shrink)
 // The part of the plan that's beyond the tailor, his sign and his folded needle.
 pub const clear_of_the_tailor = Extent { ..first_figure, left: needle_rest.x + 10.0 }
 
+// The part of the plan that figure.css leaves in the frame on a phone.
+pub const phone_crop = Extent { ..first_figure, left: -269.0, right: 482.0 }
+
 fn part_shown(shrink: F64) -> Extent {
   from = (corner - still_point * shrink) / (1.0 - shrink)
   to = from + size / (1.0 - shrink)
