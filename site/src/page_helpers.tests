@@ -100,3 +100,19 @@ pub fn unpick_link(tab: BrowserTab, exercise: Str, route: Str) {
   tab.click("Skip to the end")
   tab.press_in("Unpick", "enter")
 }
+
+// Presses the middle of the button, and then the same spot of the window, whatever has come there.
+pub fn press_one_spot(tab: BrowserTab, button: Str, times: Int, is_finger: Bool) {
+  tab.hover(button)
+  box = tab.bounding_box(button)
+  for _ in 0..times {
+    if is_finger {
+      page = tab.bounding_box(css("html"))
+      tab.finger_down(css("html"), box.x + box.width / 2.0, box.y + box.height / 2.0 - page.y)
+      tab.finger_up()
+    } else {
+      tab.pointer_down()
+      tab.pointer_up()
+    }
+  }
+}

@@ -1,7 +1,7 @@
 import test_tabs { BoundingBox, BrowserTab, css, open_blank_tab, open_tab, role, wait }
 import ../book/clerk
 import ../page_helpers {
-  drawn_route, open_with_route, saved_route, served, sew_at_once, unpick_link,
+  drawn_route, open_with_route, press_one_spot, saved_route, served, sew_at_once, unpick_link,
 }
 import ../route_helpers { scribbles }
 import ../rules/notation { write_route }
@@ -174,22 +174,6 @@ test "on a phone the route's heading and its four buttons are all in view, and a
   ] {
     tab.tap(button)
     expect shown_route(tab) == route and not tab.overflows_horizontally(css("html"))
-  }
-}
-
-// Presses the middle of the button, and then the same spot of the window, whatever has come there.
-fn press_one_spot(tab: BrowserTab, button: Str, times: Int, is_finger: Bool) {
-  tab.hover(button)
-  box = tab.bounding_box(button)
-  for _ in 0..times {
-    if is_finger {
-      page = tab.bounding_box(css("html"))
-      tab.finger_down(css("html"), box.x + box.width / 2.0, box.y + box.height / 2.0 - page.y)
-      tab.finger_up()
-    } else {
-      tab.pointer_down()
-      tab.pointer_up()
-    }
   }
 }
 

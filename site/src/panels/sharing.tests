@@ -1,8 +1,8 @@
 import random
 import test_tabs { BrowserTab, css, open_tab, wait }
 import ../page_helpers {
-  drawn_route, heading, is_on_screen, mark, mark_first_seam, open_with_route, saved_route,
-  sew_at_once, unpick_link,
+  drawn_route, heading, is_on_screen, mark, mark_first_seam, open_with_route, press_one_spot,
+  scroll_until, saved_route, sew_at_once, unpick_link,
 }
 import ../queue/walk_ins { walk_in }
 
@@ -209,4 +209,24 @@ test "wherever a friend's route can be made to replace one's own, the warning is
     expect_warning_on_screen(tab, height)
     expect tab.bounding_box("Undo") == undo
   }
+}
+
+test "a double press that unpicks marks nothing, though it scrolls the figure under the pointer" {
+  set_time_limit(120s)
+  tab = open_with_route("walk_in_240", own_route)
+  tab.resize(390, 800)
+  tab.visit("/?exercise=walk_in_240&route={friends_route}")
+  tab.click("Skip to the end")
+  scroll_until(tab, ".treadle", 100.0)
+  pressed = tab.bounding_box("Unpick")
+  press_one_spot(tab, "Unpick", 2, each(false, true))
+  expect tab.bounding_box(css(".plate")).overlaps(pressed)
+  expect saved_route(tab, "walk_in_240") == own_route
+
+  // A later press there is meant.
+  wait(1s)
+  page = tab.bounding_box(css("html"))
+  tab.finger_down(css("html"), 195.0, pressed.y + pressed.height / 2.0 - page.y)
+  tab.finger_up()
+  expect saved_route(tab, "walk_in_240").starts_with("{friends_route}_")
 }
