@@ -29,6 +29,7 @@ It's written in Stet, whose pages are experimental. It has been tried only in Ch
   nothing moves when it goes. Unpicking that route in any way brings the whole figure on screen,
   clear of the warning. Undo brings the warning back without scrolling.
 - "Next customer" brings his heading and brief on screen, and his figure too if there's room.
+- If a button scrolls the figure under the pointer, the second half of a double press marks nothing.
 - A pause's tag is beside its stop, and wholly inside the figure, on a phone too. In the route's
   order, each takes the first of eight places around its stop that overlaps no circle and no earlier
   tag, and isn't nearer to another stop. On a route so crowded that there's no such place, it takes
@@ -184,6 +185,12 @@ itself, or has a stop whose image is out of reach. The button is tested, as is i
 **A player's route isn't lost by looking at a link.** It's proved that showing a friend's route
 leaves one's own alone until the friend's is changed. The changed copy then replaces it, and Undo
 can go back 1,000 steps at most. That the page saves only one's own route is tested.
+
+**Presses go where they're aimed, and words are in sight.** The rules under "On the screen" are only
+tested. What a press takes hold of is compared with the rule in whole numbers, on random stops and
+pins. Random routes check that tags are beside their stops and inside the figure, and in all 371
+answers no tag overlaps a circle or another tag. The rest is measured in Chromium, in windows that
+include 1366 by 650, 390 by 800, 844 by 390 and 667 by 375.
 
 **A tab that's left open doesn't erase another's work.** When another tab changes the same
 customer's route, this one takes up that route, forgets its Undo steps and stops its machine. That's

@@ -11,6 +11,7 @@ import ./panels/report { Report }
 import ./panels/route_table { RouteTable }
 import ./panels/sharing { LinkWarning }
 import ./panels/sound { SoundSwitch, Speaker, WebAudio }
+import ./state/chalk
 import ./state/plan
 import ./state/treadle
 
@@ -19,7 +20,7 @@ const config = site.Config { base: "./" }
 with Speaker = WebAudio {}
 
 view Page() {
-  <main class="book light" on.keydown={keyboard.hear(event)}>
+  <main class="book light" on.keydown={keyboard.hear(event)} on.pointerdown={chalk.note_press(event)}>
     <header class="masthead">
       <hgroup>
         <p>"A practical course, as taught in Lomé"</p>
