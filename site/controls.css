@@ -146,6 +146,7 @@
 .queue label { color: inherit; font-size: inherit }
 .queue input { width: 4.2rem; border: 1.5px solid var(--ink); background: var(--paper); color: inherit; font-size: 1rem }
 .queue :is(input, button) { height: 2.1rem; min-height: 0 }
+.queue + h2 { margin-top: 0 }
 .refusal { width: 100%; color: var(--rust); font-style: italic }
 .standing { display: flex; flex-wrap: wrap; justify-content: space-between; gap: 0 0.5rem; width: 100% }
 .his-marks, .his-marks b { display: flex; gap: 0.4rem; align-items: center; color: var(--deep-teal); font-size: 0.85rem }

@@ -66,7 +66,7 @@ h3, .masthead p {
 }
 
 .brief { grid-area: brief }
-#introduction { scroll-margin: 0.25rem }
+#heading, #brief { scroll-margin: 0.25rem }
 .bench { grid-area: bench; position: sticky; top: 0.5rem; display: grid; gap: 0.6rem }
 .margin { grid-area: margin; display: grid; gap: 1rem }
 .bench > *, .margin > * { min-width: 0 }

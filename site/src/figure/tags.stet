@@ -50,8 +50,7 @@ fn is_clear(at: Point, side: Point, circles: [Point], tags: [Point]) -> Bool {
   })
 }
 
-// Whether there's a gap between two boxes, which would touch if their middles were `touching`
-// apart.
+// Whether there's a gap between two boxes, whose middles are `touching` apart when they touch.
 fn are_apart(a: Point, b: Point, touching: Point) -> Bool {
   (a.x - b.x).abs() >= touching.x + gap or (a.y - b.y).abs() >= touching.y + gap
 }

@@ -59,10 +59,8 @@ view TabMarks(work: Work) {
 pub view Brief() {
   <section class="brief">
     if plan.customer is :walk_in(number) { <QueueDesk number={number}/> }
-    <div id="introduction">
-      <h2><span>"{plan.customer.heading()}. "</span>{plan.exercise.title}</h2>
-      <p>{plan.exercise.brief}</p>
-    </div>
+    <h2 id="heading"><span>"{plan.customer.heading()}. "</span>{plan.exercise.title}</h2>
+    <p id="brief">{plan.exercise.brief}</p>
   </section>
 }
 

@@ -75,7 +75,8 @@ pub view Report() {
 fn call_in(next: Customer) {
   turn_to(next)
   Window.scroll_into_view("figure")
-  Window.scroll_into_view("introduction")
+  Window.scroll_into_view("brief")
+  Window.scroll_into_view("heading")
 }
 
 fn next_customer() -> Customer? {
