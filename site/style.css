@@ -19,7 +19,7 @@
   --font-heading: var(--font-sans);
   --font-size: 1rem;
   --radius: 2px;
-  --warning-room: 2rem;
+  --warning-room: 2rem; /* What .link-warning may cover. It wraps on a narrower screen. */
 }
 
 html, body, .book { background: var(--page); color: var(--ink) }

@@ -20,7 +20,11 @@ const config = site.Config { base: "./" }
 with Speaker = WebAudio {}
 
 view Page() {
-  <main class="book light" on.keydown={keyboard.hear(event)} on.pointerdown={chalk.note_press(event)}>
+  <main
+    class="book light"
+    on.keydown={keyboard.hear(event)}
+    on.pointerdown={chalk.note_press(event)}
+  >
     <header class="masthead">
       <hgroup>
         <p>"A practical course, as taught in Lomé"</p>

@@ -88,7 +88,8 @@ pub fn is_on_screen(tab: BrowserTab, selector: Str, height: Int) -> Bool {
   tab.bounding_boxes(css(selector)).all(box => 0.0 <= box.y and box.y + box.height <= F64(height))
 }
 
-// Turns the wheel until the top of the element is `y` pixels down the window, or as near as it goes.
+// Turns the wheel until the top of the element is `y` pixels down the window, or as near as it
+// goes.
 pub fn scroll_until(tab: BrowserTab, selector: Str, y: F64) {
   tab.hover(css(selector))  // This may scroll too, so it comes before the measuring.
   tab.scroll_by(css(selector), 0.0, tab.bounding_box(css(selector)).y - y)

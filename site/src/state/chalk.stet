@@ -35,7 +35,9 @@ fn snap_for(event: PointerEvent) -> F64 {
 
 // The whole page calls this, once the figure has had its turn.
 pub fn note_press(event: PointerEvent) {
-  if @drag is none { @other_press = (event.time_stamp, Point(event.client_x, event.client_y)) }
+  if @drag is none {
+    @other_press = (event.time_stamp, Point(event.client_x, event.client_y))
+  }
 }
 
 // A button may scroll the figure under the pointer, and a double press on it mustn't mark a stop.
