@@ -1,6 +1,6 @@
 // Steps and questions that the page's tests share. Points are in the figure's own units.
 import json
-import test_tabs { BrowserTab, css, open_blank_tab }
+import test_tabs { BoundingBox, BrowserTab, css, open_blank_tab }
 import ./state/notebook { Work }
 
 // Opens an exercise, with this route saved as the player's own.
@@ -83,9 +83,19 @@ pub fn saved_route(tab: BrowserTab, exercise: Str) -> Text {
   work.get(exercise)?.route else ""
 }
 
-// Whether all of each match shows in a window of this height.
-pub fn is_on_screen(tab: BrowserTab, selector: Str, height: Int) -> Bool {
-  tab.bounding_boxes(css(selector)).all(box => 0.0 <= box.y and box.y + box.height <= F64(height))
+// Whether all of each target shows in a window of this height. Each has to match just one element.
+pub fn are_on_screen(tab: BrowserTab, targets: [Text], height: Int) -> Bool {
+  targets
+    .map(it => tab.bounding_box(it))
+    .all(box => 0.0 <= box.y and box.y + box.height <= F64(height))
+}
+
+// Whether the box is in the frame, with at least `margin` pixels to spare on each side.
+pub fn is_inside(box: BoundingBox, frame: BoundingBox, margin: F64 = 0.0) -> Bool {
+  frame.x + margin <= box.x
+    and box.x + box.width <= frame.x + frame.width - margin
+    and frame.y + margin <= box.y
+    and box.y + box.height <= frame.y + frame.height - margin
 }
 
 // Turns the wheel until the top of the element is `y` pixels down the window, or as near as it

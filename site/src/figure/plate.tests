@@ -2,7 +2,7 @@ import test_tabs { BrowserTab, becomes_true, css, open_tab, wait }
 import ../art/marks { Ink }
 import ../book/bridegroom
 import ../page_helpers {
-  is_on_screen, mark, pale_things, saved_route, scroll_until, sew_at_once, tap,
+  are_on_screen, mark, pale_things, saved_route, scroll_until, sew_at_once, tap,
 }
 import ../rules/notation { write_route }
 
@@ -115,14 +115,14 @@ test "on a phone that's held sideways, a swipe beside the figure scrolls, and a 
   tab = open_tab("/")
   tab.resize(width, height)
   scroll_until(tab, ".plate", 4.0)
-  expect is_on_screen(tab, ".plate", height)
+  expect are_on_screen(tab, [css(".plate")], height)
 
   (page, treadle) = (tab.bounding_box(css("html")), tab.bounding_box(css(".treadle")))
   tab.finger_down(css("html"), F64(width) - 50.0, 250.0 - page.y)
   tab.finger_move(css("html"), F64(width) - 50.0, 100.0 - page.y)
   tab.finger_up()
   expect tab.bounding_box(css(".treadle")).y < treadle.y - 100.0
-  expect is_on_screen(tab, ".treadle", height) and saved_route(tab, "clerk") == ""
+  expect are_on_screen(tab, [css(".treadle")], height) and saved_route(tab, "clerk") == ""
   tap(tab, 69, 8)
   expect saved_route(tab, "clerk") == "69.8.0"
 }

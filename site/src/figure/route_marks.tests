@@ -1,5 +1,5 @@
 import test_tabs { css, open_tab }
-import ../page_helpers { open_with_route }
+import ../page_helpers { is_inside, open_with_route }
 
 with test_tabs
 
@@ -25,8 +25,7 @@ test "tags are wholly inside the figure, even in its corners" {
     // The plate's border is 2 pixels wide.
     frame = tab.bounding_box(css(".plate"))
     for tag in tab.bounding_boxes(css(".stop rect, .stop rect + text")) {
-      expect frame.x + 2.0 <= tag.x and tag.x + tag.width <= frame.x + frame.width - 2.0
-      expect frame.y + 2.0 <= tag.y and tag.y + tag.height <= frame.y + frame.height - 2.0
+      expect is_inside(tag, frame, margin: 2.0)
     }
   }
 }

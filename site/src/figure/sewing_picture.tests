@@ -1,5 +1,6 @@
-import test_tabs { BoundingBox, css, open_tab }
+import test_tabs { css, open_tab }
 import ../book/contents { Chapter }
+import ../page_helpers { is_inside }
 import ../route_helpers { each_customer, scribbles, with_a_walk_in }
 import ../rules/fitting { Fitting, things_under }
 import ../rules/notation { read_route }
@@ -102,13 +103,6 @@ test "the letter for a bicycle that's left with Afi isn't on her foot" {
   fitting = Chapter.clerk.exercise.fitting
   scene = departure_at(leaving_time, fitting, outcome_of(fitting, [stop(465, 141, pause: 2)]))
   expect not things_under_disc(last_callouts([:bicycle], scene)[0].at, scene).has(:friend)
-}
-
-fn is_inside(box: BoundingBox, frame: BoundingBox) -> Bool {
-  frame.x <= box.x
-    and box.x + box.width <= frame.x + frame.width
-    and frame.y <= box.y
-    and box.y + box.height <= frame.y + frame.height
 }
 
 test "the browser draws an awkward catch and its letter inside the frame" with test_tabs {

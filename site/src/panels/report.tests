@@ -1,7 +1,7 @@
 import test_tabs { BrowserTab, css, open_tab, wait }
 import ../book/contents { Chapter }
 import ../page_helpers {
-  call_number, drawn_route, heading, is_on_screen, mark, mark_first_seam, open_with_route,
+  are_on_screen, call_number, drawn_route, heading, mark, mark_first_seam, open_with_route,
   open_with_work, pale_things, served, sew_at_once, sew_the_answer,
 }
 import ../rules/notation { write_route }
@@ -75,12 +75,7 @@ test "a stitch through four things and a fold has one line" {
   ]
 }
 
-fn expect_result_on_screen(tab: BrowserTab) {
-  for part in [".plate", ".caption", ".legend", ".stamp"] {
-    box = tab.bounding_box(css(part))
-    expect 0.0 <= box.y and box.y + box.height <= 800.0
-  }
-}
+const last_figure_and_verdict = [".plate", ".caption", ".legend", ".stamp"].map(it => css(it))
 
 // The special orders have the longest captions.
 test "on a phone, the last figure, its caption and the verdict are on screen together" {
@@ -90,7 +85,7 @@ test "on a phone, the last figure, its caption and the verdict are on screen tog
   tab.resize(390, 800)
   _ = sew_at_once(tab)
   expect tab.texts(css(".stamp")) == ["As ordered"]
-  expect_result_on_screen(tab)
+  expect are_on_screen(tab, last_figure_and_verdict, 800)
   if chapter == :traveller { expect pale_things(tab) == ["chair"] }
 }
 
@@ -103,7 +98,7 @@ test "the result comes on screen as he leaves, though the page was scrolled past
   tab.click("A hint")
   expect tab.bounding_box(css(".plate")).y < 0.0
   wait(12s)
-  expect_result_on_screen(tab)
+  expect are_on_screen(tab, last_figure_and_verdict, 800)
 }
 
 test "on a phone, a walk-in's last figure, its caption and the verdict are on screen together" {
@@ -111,7 +106,7 @@ test "on a phone, a walk-in's last figure, its caption and the verdict are on sc
   tab.resize(390, 800)
   _ = sew_the_answer(tab)
   expect tab.texts(css(".stamp")) == ["Clean work"] and not tab.overflows_horizontally(css("html"))
-  expect_result_on_screen(tab)
+  expect are_on_screen(tab, last_figure_and_verdict, 800)
 }
 
 test "the next customer is the next who isn't passed, going round" {
@@ -184,7 +179,7 @@ test "the remarks on a football and a bouquet suit any customer" {
   expect tab.texts(css(".caption")) == [caption] and tab.texts(css(".report .remark")) == [remark]
 }
 
-const heading_and_brief = ".brief :is(h2, p)"
+const heading_and_brief = [css(".brief h2"), css(".brief p")]
 
 test "the next customer's heading, brief and figure come on screen" {
   set_time_limit(120s)
@@ -198,7 +193,7 @@ test "the next customer's heading, brief and figure come on screen" {
   _ = sew_the_answer(tab)
   tab.tap("Next customer")
   expect tab.has_text(css("h2"), title) and tab.has_text(css(".brief p"), brief_ends)
-  expect is_on_screen(tab, "{heading_and_brief}, #figure", height)
+  expect are_on_screen(tab, heading_and_brief[..] + [css("#figure")], height)
 }
 
 test "at any size, and however far the page was scrolled, the next customer can be read" {
@@ -215,7 +210,7 @@ test "at any size, and however far the page was scrolled, the next customer can 
     tab.focus("Next customer")
     tab.hover("A hint")
     tab.press("enter")
-    expect heading(tab) == next and is_on_screen(tab, heading_and_brief, height)
-    if height >= 650 { expect is_on_screen(tab, "#figure", height) }
+    expect heading(tab) == next and are_on_screen(tab, heading_and_brief, height)
+    if height >= 650 { expect are_on_screen(tab, [css("#figure")], height) }
   }
 }

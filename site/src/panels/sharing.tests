@@ -1,7 +1,7 @@
 import random
 import test_tabs { BrowserTab, css, open_tab, wait }
 import ../page_helpers {
-  drawn_route, heading, is_on_screen, mark, mark_first_seam, open_with_route, press_one_spot,
+  are_on_screen, drawn_route, heading, mark, mark_first_seam, open_with_route, press_one_spot,
   scroll_until, saved_route, sew_at_once, unpick_link,
 }
 import ../queue/walk_ins { walk_in }
@@ -134,14 +134,8 @@ fn open_at_each_size() -> (BrowserTab, Int) {
   (tab, height)
 }
 
-fn expect_warning_on_screen(tab: BrowserTab, height: Int) {
-  box = tab.bounding_box(warning)
-  expect 0.0 <= box.y and box.y + box.height <= F64(height)
-}
-
 fn expect_warning_with_figure(tab: BrowserTab, height: Int) {
-  expect_warning_on_screen(tab, height)
-  expect is_on_screen(tab, "#figure", height)
+  expect are_on_screen(tab, [warning, css("#figure")], height)
   expect not tab.bounding_box(warning).overlaps(tab.bounding_box(css("#figure")))
 }
 
@@ -193,7 +187,7 @@ test "wherever a friend's route can be made to replace one's own, the warning is
   // He's sewing, then he has left, and then the route is unpicked.
   for _ in 0..3 {
     tab.hover("Copy the answer from the back of the book")
-    expect_warning_on_screen(tab, height)
+    expect are_on_screen(tab, [warning], height)
     tab.press("t")
   }
 
@@ -206,7 +200,7 @@ test "wherever a friend's route can be made to replace one's own, the warning is
     tab.hover("Undo")
     undo = tab.bounding_box("Undo")
     tab.click("Undo")
-    expect_warning_on_screen(tab, height)
+    expect are_on_screen(tab, [warning], height)
     expect tab.bounding_box("Undo") == undo
   }
 }
