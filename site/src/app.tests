@@ -1,5 +1,5 @@
 import test_tabs { css, open_tab }
-import ./page_helpers { drawn_route, mark_first_seam, sew_at_once }
+import ./page_helpers { mark_first_seam, sew_at_once, shown_route }
 
 with test_tabs
 
@@ -19,7 +19,7 @@ test "on a phone nothing sticks out, and a finger can mark a pin" {
   tab.resize(390, 800)
   tab.finger_down(css("#plan"), 156, 175)
   tab.finger_up()
-  expect drawn_route(tab) == "142,163"
+  expect shown_route(tab) == "142.163.0"
   expect not tab.overflows_horizontally(css("html"))
   _ = sew_at_once(tab)
   expect not tab.overflows_horizontally(css("html"))

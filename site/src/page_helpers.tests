@@ -41,8 +41,14 @@ pub fn mark_first_seam(tab: BrowserTab) {
   mark(tab, 140, 166)
 }
 
-pub fn drawn_route(tab: BrowserTab) -> Text {
-  (tab.attribute(css(".route"), "points") else "").replace(".0", "")
+// The route as it would be written in a link, from the figure's line and the table's pauses.
+pub fn shown_route(tab: BrowserTab) -> Text {
+  points = (tab.attribute(css(".route"), "points") else "").replace(".0", "").replace(",", ".")
+  (places, pauses) = (points.words().list(), tab.texts(css(".pause span")))
+  expect places.size == pauses.size
+  List
+    .filled_by(places.size, index => "{places[index]}.{pauses[index].replace(" s", "")}")
+    .join("_")
 }
 
 // Sews the route without watching, and returns the caption.

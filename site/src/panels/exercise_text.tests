@@ -1,5 +1,5 @@
 import test_tabs { BrowserTab, css, open_tab, wait }
-import ../page_helpers { drawn_route, heading, mark, mark_first_seam, sew_at_once, sew_the_answer }
+import ../page_helpers { heading, mark, mark_first_seam, sew_at_once, sew_the_answer, shown_route }
 
 with test_tabs
 
@@ -39,12 +39,12 @@ test "each exercise keeps its own route, and turning the page stops the machine"
   tab.click("Press the treadle")
   wait(1s)
   tab.click("Exercise 3")
-  expect drawn_route(tab) == "" and tab.is_disabled("Undo")
+  expect shown_route(tab) == "" and tab.is_disabled("Undo")
   mark(tab, 0, 100)
   tab.reload()
-  expect drawn_route(tab) == "0,100"
+  expect shown_route(tab) == "0.100.0"
   tab.click("Exercise 1")
-  expect drawn_route(tab) == "69,8 162,32 142,163"
+  expect shown_route(tab) == "69.8.0_162.32.0_142.163.0"
 }
 
 test "two tabs on different exercises don't lose each other's work" {
@@ -54,9 +54,9 @@ test "two tabs on different exercises don't lose each other's work" {
   mark(second, 20, 150)
   mark(first, 40, 100)
   first.reload()
-  expect drawn_route(first) == "20,150"
+  expect shown_route(first) == "20.150.0"
   first.click("Exercise 1")
-  expect drawn_route(first) == "0,100 40,100"
+  expect shown_route(first) == "0.100.0_40.100.0"
 }
 
 test "a tab that was left open doesn't erase the route that another has made since" {
@@ -64,7 +64,7 @@ test "a tab that was left open doesn't erase the route that another has made sin
   mark_first_seam(first)
   mark(second, 0, 100)
   first.reload()
-  expect drawn_route(first) == "69,8 162,32 142,163 0,100"
+  expect shown_route(first) == "69.8.0_162.32.0_142.163.0_0.100.0"
 }
 
 test "the seventh tab opens at number 1, and later at the walk-in who was last open" {

@@ -1,5 +1,5 @@
 import test_tabs { css, open_tab }
-import ../page_helpers { drawn_route, mark_first_seam, open_with_route, point_to, sew_at_once }
+import ../page_helpers { mark_first_seam, open_with_route, point_to, sew_at_once, shown_route }
 
 with test_tabs
 
@@ -32,10 +32,10 @@ test "Escape calls off a drag" {
   mark_first_seam(tab)
   tab.pointer_down()
   point_to(tab, 300, 0)
-  expect drawn_route(tab) == "69,8 162,32 300,0"
+  expect shown_route(tab) == "69.8.0_162.32.0_300.0.0"
   tab.press("escape")
   tab.pointer_up()
-  expect drawn_route(tab) == "69,8 162,32 142,163"
+  expect shown_route(tab) == "69.8.0_162.32.0_142.163.0"
 }
 
 test "I adds a stop after the selected one, which is selected and saved" {
@@ -44,8 +44,7 @@ test "I adds a stop after the selected one, which is selected and saved" {
   tab.press("i")
   expect tab.texts(css(".stop.selected")) == ["3"]
   tab.reload()
-  expect drawn_route(tab) == "69,8 162,32 152,97 142,163"
-  expect tab.texts(css(".pause span")) == ["0 s", "6 s", "0 s", "0 s"]
+  expect shown_route(tab) == "69.8.0_162.32.6_152.97.0_142.163.0"
   _ = sew_at_once(tab)
   expect tab.is_visible("Clean work")
   tab.click("Dragging, and the keys")
@@ -59,5 +58,5 @@ test "I does nothing with no stop selected, or during the sewing, or after it" {
   expect tab.count(css(".aim")) == 1
   tab.click("Show stop 1")
   for key in ["t", "i", "t", "i", "t"] { tab.press(key) }
-  expect drawn_route(tab) == "69,8 162,32 142,163" and tab.is_disabled("Undo")
+  expect shown_route(tab) == "69.8.0_162.32.6_142.163.0" and tab.is_disabled("Undo")
 }

@@ -1,8 +1,8 @@
 import test_tabs { BrowserTab, css, open_tab, role, wait }
 import ../book/contents { Chapter }
 import ../page_helpers {
-  call_number, drawn_route, heading, mark, open_with_route, open_with_work, served, sew_at_once,
-  sew_the_answer,
+  call_number, heading, mark, open_with_route, open_with_work, served, sew_at_once, sew_the_answer,
+  shown_route,
 }
 import ../queue/walk_ins { walk_in }
 import ../rules/notation { write_route }
@@ -50,16 +50,16 @@ test "the field refuses all but the queue's numbers, and sets off none of the pa
     tab.press("enter")
     expect tab.value("Customer number") == wrong
     expect tab.texts(role(:alert)) == ["The queue runs from 1 to 365."]
-    expect heading(tab) == "Walk-in 7." and drawn_route(tab) == "0,100 40,100"
+    expect heading(tab) == "Walk-in 7." and shown_route(tab) == "0.100.0_40.100.0"
     expect tab.is_visible("Press the treadle") and tab.value("Moment shown") == "0"
   }
 
   call_number(tab, "8")
-  expect tab.count(role(:alert)) == 0 and drawn_route(tab) == "" and tab.is_disabled("Undo")
+  expect tab.count(role(:alert)) == 0 and shown_route(tab) == "" and tab.is_disabled("Undo")
   call_number(tab, "7")
-  expect drawn_route(tab) == "0,100 40,100"
+  expect shown_route(tab) == "0.100.0_40.100.0"
   tab.reload()
-  expect drawn_route(tab) == "0,100 40,100"
+  expect shown_route(tab) == "0.100.0_40.100.0"
 }
 
 test "calling another customer stops the machine, and calling the same one doesn't" {
@@ -77,8 +77,8 @@ fn all_about_him(tab: BrowserTab) -> List<Text> {
   tab.click("Copy the answer from the back of the book")
   layers =
     List.filled_by(tab.count(css(".scene > g")), index => ".scene > g:nth-child({index + 1})")
-  [".brief > p", ".timetable td", ".notes p", ".pause span"].flat_map(it => tab.texts(css(it)))
-    + [drawn_route(tab)]
+  [".brief > p", ".timetable td", ".notes p"].flat_map(it => tab.texts(css(it)))
+    + [shown_route(tab)]
     + layers.filter_map(it => tab.attribute(css(it), "transform"))
     + layers.filter_map(it => tab.attribute(css("{it} > :last-child"), "d"))
     + ["#cloth path", "#shirting path"].filter_map(it => tab.attribute(css(it), "d"))
@@ -111,8 +111,7 @@ test "two tabs serve a customer each, and both count the two" {
   for index, tab in tabs {
     tab.reload()
     call_number(tab, "{12 + index}")
-    expect drawn_route(tab)
-      == walk_in(12 + index).solution.map(it => "{it.at.x},{it.at.y}").join(" ")
+    expect shown_route(tab) == write_route(walk_in(12 + index).solution)
   }
 }
 

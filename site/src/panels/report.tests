@@ -1,8 +1,8 @@
 import test_tabs { BrowserTab, css, open_tab, wait }
 import ../book/contents { Chapter }
 import ../page_helpers {
-  are_on_screen, call_number, drawn_route, heading, mark, mark_first_seam, open_with_route,
-  open_with_work, pale_things, served, sew_at_once, sew_the_answer,
+  are_on_screen, call_number, heading, mark, mark_first_seam, open_with_route, open_with_work,
+  pale_things, served, sew_at_once, sew_the_answer, shown_route,
 }
 import ../rules/notation { write_route }
 
@@ -149,7 +149,7 @@ test "work from before the queue still earns the diploma, which walk-ins don't s
   )
   for number in 1..=6 {
     tab.click(css("[role=tab]:nth-child({number})"))
-    expect drawn_route(tab) == "69,8 162,32"
+    expect shown_route(tab) == "69.8.0_162.32.6"
     expect tab.has_text(css("[role=tab][aria-selected=true]"), "passed")
   }
 

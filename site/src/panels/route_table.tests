@@ -1,7 +1,7 @@
 import test_tabs { BoundingBox, BrowserTab, css, open_blank_tab, open_tab, role, wait }
 import ../book/clerk
 import ../page_helpers {
-  drawn_route, open_with_route, press_one_spot, saved_route, served, sew_at_once, unpick_link,
+  open_with_route, press_one_spot, saved_route, served, sew_at_once, shown_route, unpick_link,
 }
 import ../route_helpers { scribbles }
 import ../rules/notation { write_route }
@@ -15,14 +15,14 @@ test "each stop but the last can have one added after it, as one step to undo" {
   wait(1s)
   expect tab.texts(role(:tooltip)) == ["Add a stop after this one"]
   tab.click("Add a stop after stop 1")
-  expect drawn_route(tab) == "69,8 115,20 162,32 142,163"
-  expect tab.texts(css(".pause span")) == ["0 s", "0 s", "6 s", "0 s"]
+  expect shown_route(tab) == "69.8.0_115.20.0_162.32.6_142.163.0"
   expect tab.is_visible("Add a stop after stop 3")
   tab.click("Undo")
-  expect drawn_route(tab) == "69,8 162,32 142,163" and not tab.is_visible("Add a stop after stop 3")
+  expect shown_route(tab) == "69.8.0_162.32.6_142.163.0"
+    and not tab.is_visible("Add a stop after stop 3")
   tab.click("Show stop 3")
   tab.press("i")
-  expect drawn_route(tab) == "69,8 162,32 142,163"
+  expect shown_route(tab) == "69.8.0_162.32.6_142.163.0"
     and tab.is_disabled("Undo")
     and tab.is_enabled("Redo")
 }
@@ -31,8 +31,7 @@ test "a stop can be added between two close ones, and the table fits a phone" {
   tab = open_with_route("clerk", "-10.5.2_-13.6.0")
   tab.resize(390, 800)
   tab.click("Add a stop after stop 1")
-  expect drawn_route(tab) == "-10,5 -11,5 -13,6"
-  expect tab.texts(css(".pause span")) == ["2 s", "0 s", "0 s"]
+  expect shown_route(tab) == "-10.5.2_-11.5.0_-13.6.0"
   expect tab.bounding_box(css(".stops table")).width <= tab.bounding_box(css(".plate")).width
 
   // A cell cuts off whatever is too wide for it.
@@ -45,15 +44,6 @@ test "a stop can be added between two close ones, and the table fits a phone" {
 }
 
 const other_leg = "Same on the other leg"
-
-// The route that's on the screen, written as it would be in a link.
-fn shown_route(tab: BrowserTab) -> Text {
-  places = drawn_route(tab).replace(",", ".").split(' ').list().map(place => "{place}")
-  pauses = tab.texts(css(".pause span"))
-  List
-    .filled_by(pauses.size, index => "{places[index]}.{pauses[index].replace(" s", "")}")
-    .join("_")
-}
 
 test "the other leg is added from the last stop back, and can serve a customer" {
   tab = open_with_route("walk_in_32", "69.8.3_139.26.0_145.90.0")

@@ -1,8 +1,8 @@
 import random
 import test_tabs { BrowserTab, css, open_tab, wait }
 import ../page_helpers {
-  are_on_screen, drawn_route, heading, mark, mark_first_seam, open_with_route, press_one_spot,
-  scroll_until, saved_route, sew_at_once, unpick_link,
+  are_on_screen, heading, mark, mark_first_seam, open_with_route, press_one_spot, saved_route,
+  scroll_until, sew_at_once, shown_route, unpick_link,
 }
 import ../queue/walk_ins { walk_in }
 
@@ -33,7 +33,7 @@ test "a friend's solution neither replaces one's own route nor earns a pass" {
   tab.click("Skip to the end")
   expect tab.is_visible("Clean work")
   tab.reload()
-  expect drawn_route(tab) == "0,100" and tab.count(css("[role=tab] svg")) == 0
+  expect shown_route(tab) == "0.100.0" and tab.count(css("[role=tab] svg")) == 0
 }
 
 test "a click on a stop of a friend's route doesn't replace one's own" {
@@ -43,7 +43,7 @@ test "a click on a stop of a friend's route doesn't replace one's own" {
   for _ in 0..2 { tab.press("t") }
   mark(tab, 162, 32)
   tab.reload()
-  expect drawn_route(tab) == "0,100"
+  expect shown_route(tab) == "0.100.0"
 }
 
 // All that can be done to the route below without making a different one.
@@ -82,7 +82,7 @@ test "a friend's route comes with a warning, and is one's own once it's changed"
   tab.click("Remove stop 1")
   expect not tab.is_visible(warning)
   tab.reload()
-  expect drawn_route(tab) == "162,32"
+  expect shown_route(tab) == "162.32.0"
 }
 
 test "the book's answer earns a pass, even just after a link to the same route" {
@@ -95,7 +95,7 @@ test "the book's answer earns a pass, even just after a link to the same route" 
 
 test "a damaged link just opens the book" {
   tab = open_tab(each("/?exercise=clerk&route=69.8", "/?exercise=nobody&route=69.8.0"))
-  expect drawn_route(tab) == "" and tab.is_disabled("Press the treadle")
+  expect shown_route(tab) == "" and tab.is_disabled("Press the treadle")
 }
 
 test "a link to a walk-in plays, and neither replaces one's own route nor passes him" {
@@ -109,7 +109,7 @@ test "a link to a walk-in plays, and neither replaces one's own route nor passes
   tab.click("Copy a link to this")
   expect (tab.copied() else "").ends_with("/?exercise=walk_in_17&route=-250.-335.0")
   tab.reload()
-  expect drawn_route(tab) == "0,0"
+  expect shown_route(tab) == "0.0.0"
 
   tab.visit("/?exercise=walk_in_17&route={write_route(walk_in(17).solution)}")
   tab.click("Skip to the end")
@@ -150,7 +150,7 @@ test "the warning is on screen with the figure, which stays put when a click tak
   expect saved_route(tab, "walk_in_240") == "{friends_route}_-142.163.0"
   expect tab.count(warning) == 0 and tab.bounding_box(css(".plate")) == figure
   for _ in 0..2 { tab.click("Undo") }
-  expect saved_route(tab, "walk_in_240") == own_route and drawn_route(tab) == "0,100"
+  expect saved_route(tab, "walk_in_240") == own_route and shown_route(tab) == own_route
 }
 
 type Unpicking = by_treadle | by_key | by_earlier_key | by_tape | by_timetable | by_report

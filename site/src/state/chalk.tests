@@ -1,6 +1,6 @@
 import test_tabs { css, open_tab }
 import ../page_helpers {
-  drawn_route, mark, mark_first_seam, open_with_route, point_to, saved_route, sew_at_once, tap,
+  mark, mark_first_seam, open_with_route, point_to, saved_route, sew_at_once, shown_route, tap,
 }
 
 with test_tabs
@@ -8,7 +8,7 @@ with test_tabs
 test "clicks snap to the pins, and a pause delays all that follows it" {
   tab = open_tab("/")
   mark_first_seam(tab)
-  expect drawn_route(tab) == "69,8 162,32 142,163"
+  expect shown_route(tab) == "69.8.0_162.32.0_142.163.0"
 
   // The two legs of the route are 96 and 133 long, which is 10 stitches and 14.
   expect tab.texts(css(".arrival")) == ["0.0 s", "2.0 s", "4.8 s"]
@@ -26,23 +26,23 @@ test "a drag is one step to undo, and a click on a stop is none" {
   point_to(tab, 154, 84)
   tab.pointer_up()
   mark(tab, 69, 8)
-  expect drawn_route(tab) == "69,8 162,32 154,84"
+  expect shown_route(tab) == "69.8.0_162.32.0_154.84.0"
   tab.click("Undo")
-  expect drawn_route(tab) == "69,8 162,32 142,163"
+  expect shown_route(tab) == "69.8.0_162.32.0_142.163.0"
   tab.click("Redo")
-  expect drawn_route(tab) == "69,8 162,32 154,84"
+  expect shown_route(tab) == "69.8.0_162.32.0_154.84.0"
 }
 
 test "a stop can be put in the middle, and taken out, and the route cleared and brought back" {
   tab = open_tab("/")
   mark_first_seam(tab)
   mark(tab, 115, 20)
-  expect drawn_route(tab) == "69,8 115,20 162,32 142,163"
+  expect shown_route(tab) == "69.8.0_115.20.0_162.32.0_142.163.0"
   tab.click("Remove stop 1")
   tab.click("Clear")
-  expect drawn_route(tab) == ""
+  expect shown_route(tab) == ""
   tab.click("Undo")
-  expect drawn_route(tab) == "115,20 162,32 142,163"
+  expect shown_route(tab) == "115.20.0_162.32.0_142.163.0"
 }
 
 test "a touch that's interrupted marks nothing, and nor does a second finger" {
@@ -60,7 +60,7 @@ test "a route can be marked with the keys alone" {
   for _ in 0..5 { tab.press("up") }
   tab.press("enter")
   tab.press("shift+left")
-  expect drawn_route(tab) == "69,8 61,-32"
+  expect shown_route(tab) == "69.8.0_61.-32.0"
 }
 
 test "the slider shows where the needle will be" {
@@ -92,7 +92,7 @@ test "a finger still takes a stop if no free pin is nearer, and can drag it to o
   for (x, y) in [(142.0, 10.0), (139.0, 26.0)] {
     tab.tap("Show stop 1")
     tap(tab, x, y)
-    expect tab.texts(css(".stop.selected")) == ["2"] and drawn_route(tab) == "69,8 139,26"
+    expect tab.texts(css(".stop.selected")) == ["2"] and shown_route(tab) == "69.8.0_139.26.0"
   }
 
   tab.finger_down(css("#plan"), 139, 26)

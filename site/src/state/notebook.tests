@@ -1,6 +1,6 @@
 import random
 import test_tabs { css, open_tab }
-import ../page_helpers { drawn_route, mark, point_to }
+import ../page_helpers { mark, point_to, shown_route }
 
 with test_tabs
 
@@ -23,7 +23,8 @@ test "two tabs on one exercise keep to one route, whichever of them does what" {
     match deed {
       :add => {
         mark(tab, F64(turn * 30), F64(turn * turn - 300))
-        next = "{route} {turn * 30},{turn * turn - 300}".trim()
+        added = "{turn * 30}.{turn * turn - 300}.0"
+        next = if route == "" { added } else { "{route}_{added}" }
       }
       :clear => if route != "" {
         tab.click("Clear")
@@ -48,7 +49,7 @@ test "two tabs on one exercise keep to one route, whichever of them does what" {
     // A result stays up only until its route changes.
     latest = versions[versions.size - 1]
     for seen in tabs {
-      if latest != route or seen.count(css(".report")) == 0 { expect drawn_route(seen) == latest }
+      if latest != route or seen.count(css(".report")) == 0 { expect shown_route(seen) == latest }
     }
   }
 }
@@ -59,7 +60,7 @@ test "a change in another tab calls off a drag, which began from the old route" 
   first.pointer_down()
   second.press_in(css("#plan"), "enter")
   first.pointer_up()
-  expect drawn_route(first) == "69,8" and drawn_route(second) == "69,8"
+  expect shown_route(first) == "69.8.0" and shown_route(second) == "69.8.0"
 }
 
 test "the machine stops if another tab clears its route, but not for work on another exercise" {
@@ -79,9 +80,9 @@ test "a friend's route stays up while one's own changes in another tab" {
   mark(own, 0, 100)
   linked.click("Skip to the end")
   linked.press("t")
-  expect drawn_route(linked) == "69,8"
+  expect shown_route(linked) == "69.8.0"
   linked.click("Undo")
-  expect drawn_route(linked) == "0,100" and drawn_route(own) == "0,100"
+  expect shown_route(linked) == "0.100.0" and shown_route(own) == "0.100.0"
 }
 
 test "a tab that was frozen catches up when it's shown" {
@@ -89,7 +90,7 @@ test "a tab that was frozen catches up when it's shown" {
   tab.hide()
   tab.store(:local, "trousers.work", `{"clerk":{"route":"0.100.0"}}`, is_heard: false)
   tab.show()
-  expect drawn_route(tab) == "0,100"
+  expect shown_route(tab) == "0.100.0"
 }
 
 test "a route that can't be saved lasts for the visit" {
@@ -99,5 +100,5 @@ test "a route that can't be saved lasts for the visit" {
   tab.hide()
   tab.show()
   for label in ["Exercise 2", "Exercise 1"] { tab.click(label) }
-  expect drawn_route(tab) == "0,100"
+  expect shown_route(tab) == "0.100.0"
 }

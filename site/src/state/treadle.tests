@@ -1,5 +1,5 @@
 import test_tabs { css, open_tab, wait }
-import ../page_helpers { drawn_route, mark_first_seam }
+import ../page_helpers { mark_first_seam, shown_route }
 
 with test_tabs
 
@@ -29,5 +29,5 @@ test "moving the slider calls off the sewing, and keeps the route" {
   tab.type("Moment shown", "40")
   wait(1s)
   expect tab.value("Moment shown") == "40" and tab.count(css(".stitch")) == 0
-  expect drawn_route(tab) == "69,8 162,32 142,163"
+  expect shown_route(tab) == "69.8.0_162.32.0_142.163.0"
 }
