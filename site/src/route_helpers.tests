@@ -4,7 +4,10 @@ import ./book/contents { Chapter }
 import ./book/staging { Exercise }
 import ./queue/walk_ins { queue_length, walk_in }
 import ./rules/fitting { Fitting }
+import ./rules/puppet { Outfit }
 import ./rules/route { Route, stop }
+import ./rules/seams { Seam }
+import ./rules/timetable { Timetable }
 
 // Runs the test for each exercise and each walk-in.
 pub fn each_customer(last_walk_in: Int = queue_length) -> Exercise {
@@ -16,6 +19,23 @@ pub fn each_customer(last_walk_in: Int = queue_length) -> Exercise {
 pub fn with_a_walk_in(chapter: Chapter, seed: u32) -> List<Exercise> {
   var dice = random.stream(seed, Int(chapter))
   [chapter.exercise, walk_in(1 + dice.below(queue_length))]
+}
+
+// The visit of a man with a plain face and no hat, who wears whatever these seams are on.
+pub fn plain_fitting(seams: [Seam], timetable: Timetable) -> Fitting {
+  outfit = Outfit {
+    face: :plain_face,
+    hat: none,
+    has_patch: seams.has(:patch),
+    has_turn_up: seams.has(:turn_up),
+  }
+
+  Fitting { outfit, seams, timetable }
+}
+
+// A route from generated numbers, whose stops are spread out by `scale` around (`middle`, 0).
+pub fn route_from(numbers: [(i8, i8, u8)], scale: Int, middle: Int = 0) -> Route {
+  numbers.map(((x, y, pause)) => stop(Int(x) * scale + middle, Int(y) * scale, pause: Int(pause) % 3))
 }
 
 // Each route starts at any second of the visit, and keeps crossing the customer. So many of them

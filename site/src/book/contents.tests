@@ -1,5 +1,5 @@
 import ../art/geometry { Point }
-import ../route_helpers { each_customer, scribbles, with_a_walk_in }
+import ../route_helpers { each_customer, route_from, scribbles, with_a_walk_in }
 import ../rules/departure { departure_at, leaving_time, left_behind, would_be_hidden }
 import ../rules/fitting { Fitting }
 import ../rules/joins { Stitch }
@@ -47,10 +47,6 @@ test "no stitch closes a tight seam's pin while its knee is below the lap" {
   }
 }
 
-fn route_from(numbers: [(i8, i8, u8)]) -> Route {
-  numbers.map(((x, y, pause)) => stop(Int(x) * 2 + 60, Int(y) * 2, pause: Int(pause) % 3))
-}
-
 fn expect_all_to_leave(fitting: Fitting, stops: Route) {
   result = outcome_of(fitting, stops)
   scene = departure_at(leaving_time, fitting, result)
@@ -88,7 +84,7 @@ test "whatever the route, each thing leaves with him, on its stitch or its threa
 ) {
   for customer in with_a_walk_in(chapter, seed) {
     fitting = customer.fitting
-    expect_all_to_leave(fitting, route_from(numbers))
+    expect_all_to_leave(fitting, route_from(numbers, 2, middle: 60))
     for stops in scribbles(fitting, seed, 4) { expect_all_to_leave(fitting, stops) }
   }
 }
@@ -164,7 +160,7 @@ test "whatever the route, each stitch goes through what the figure shows there, 
 ) {
   for customer in with_a_walk_in(chapter, seed) {
     fitting = customer.fitting
-    sewing = outcome_of(fitting, route_from(numbers)).sewing
+    sewing = outcome_of(fitting, route_from(numbers, 2, middle: 60)).sewing
     for stitch in sewing.stitches {
       shown = fitting.scene_at(F64(stitch.tick) / 5.0, sewing.closed_by(stitch.tick - 1))
       under = shown.filter(layer => layer.covers(stitch.at.point())).map(layer => layer.thing)

@@ -1,22 +1,11 @@
-import ../rules/fitting { Fitting }
+import ../route_helpers { plain_fitting }
 import ../rules/outcome { outcome_of }
-import ../rules/puppet { Outfit }
 import ./spells { timetable_of }
 
 test "a course is clean work on a man who sits still, if no seam is tight" {
   seams = each(every_set_of_seams().filter(set => not set.any(seam => seam is :tight(_))))
   var dice = random.new(each(0..4))
-  fitting = Fitting {
-    outfit: Outfit {
-      face: :plain_face,
-      hat: none,
-      has_patch: seams.has(:patch),
-      has_turn_up: seams.has(:turn_up),
-    },
-    seams,
-    timetable: timetable_of([], 30),
-  }
-
+  fitting = plain_fitting(seams, timetable_of([], 30))
   expect outcome_of(fitting, course_along(seams, edit dice).stops).is_clean()
 }
 

@@ -1,23 +1,12 @@
-import ../rules/fitting { Fitting }
-import ../rules/outcome { outcome_of }
-import ../rules/puppet { Outfit }
+import ../route_helpers { plain_fitting }
+import ../rules/outcome { Outcome, outcome_of }
 
-fn fitting_of(puzzle: Puzzle) -> Fitting {
-  Fitting {
-    outfit: Outfit {
-      face: :plain_face,
-      hat: none,
-      has_patch: puzzle.seams.has(:patch),
-      has_turn_up: puzzle.seams.has(:turn_up),
-    },
-    seams: puzzle.seams,
-    timetable: puzzle.timetable,
-  }
+fn sewn(puzzle: Puzzle, stops: [Stop]) -> Outcome {
+  outcome_of(plain_fitting(puzzle.seams, puzzle.timetable), stops)
 }
 
 test "most puzzles have a clean answer as they're drawn, and an order that's filled" {
   puzzles = List.filled_by(60, index => draw_puzzle(index + 1, 0))
-  expect puzzles.count(it => outcome_of(fitting_of(it), it.answer).is_clean()) > 30
-  expect puzzles.count(it => outcome_of(fitting_of(it), it.order.route).delivers(it.order.things))
-    > 30
+  expect puzzles.count(it => sewn(it, it.answer).is_clean()) > 30
+  expect puzzles.count(it => sewn(it, it.order.route).delivers(it.order.things)) > 30
 }

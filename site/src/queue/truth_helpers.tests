@@ -1,9 +1,10 @@
 // Reads a timetable's words as a player would, and compares them with its scenes.
 import ../art/geometry { Point }
 import ../book/staging { entry, stand }
-import ../rules/fitting { Fitting, things_under }
+import ../route_helpers { plain_fitting }
+import ../rules/fitting { things_under }
 import ../rules/pose { Bend, Pose, floor }
-import ../rules/puppet { Layer, Limb, Outfit, extent_of }
+import ../rules/puppet { Layer, Limb, extent_of }
 import ../rules/seams { Seam }
 import ../rules/things { Thing }
 import ../rules/timetable { Prop, Timetable, goes_with }
@@ -71,7 +72,7 @@ fn expect_true_sentence(sentence: Str, pose: Pose, scene: [Layer]) {
 
 // Each line names just what moves then, and says where it goes. Nothing is left in the air.
 pub fn expect_true_timetable(timetable: Timetable) {
-  fitting = Fitting { outfit: Outfit { face: :plain_face, hat: none }, seams: [], timetable }
+  fitting = plain_fitting([], timetable)
   for index, line in timetable.entries {
     (start, end) = (F64(line.second), F64(line.second + min(index, 1)))
     (before, after) = (fitting.scene_at(start, []), fitting.scene_at(end, []))
@@ -122,7 +123,7 @@ pub fn expect_to_hinder_as_it_says(fidget: Fidget) {
     expect_true_timetable(timetable)
 
     // It either moves a limb, or puts something across its seam.
-    fitting = Fitting { outfit: Outfit { face: :plain_face, hat: none }, seams: [], timetable }
+    fitting = plain_fitting([], timetable)
     thing = first.moves.first()?.prop.thing else :customer
     has_moved_a_leg = Side.all.any(side => leg_on(side, first.pose) != leg_on(side, Pose {}))
     for limb in fidget.limbs {

@@ -1,3 +1,5 @@
+import ../route_helpers { route_from }
+
 expect steps_of([]).is_empty()
 expect stop(-9000, 9000).at == Spot { x: reach_left, y: reach_bottom }
 
@@ -9,12 +11,8 @@ test "stitches are evenly spaced, and the needle is up during a pause" {
   expect steps[9].at.y == -10
 }
 
-fn route_from(numbers: [(i8, i8, u8)]) -> Route {
-  numbers.map(((x, y, pause)) => stop(Int(x) * 3, Int(y) * 3, pause: Int(pause) % 3))
-}
-
 test "the route is continuous: the needle never jumps" (numbers: List<(i8, i8, u8)>) {
-  steps = steps_of(route_from(numbers))
+  steps = steps_of(route_from(numbers, 3))
   for tick in 1..max(steps.size, 1) {
     (from, to) = (steps[tick - 1].at, steps[tick].at)
     expect (to.x - from.x).abs() <= 10 and (to.y - from.y).abs() <= 10
@@ -22,7 +20,7 @@ test "the route is continuous: the needle never jumps" (numbers: List<(i8, i8, u
 }
 
 test "the needle is at each stop at the times that are shown for it" (numbers: List<(i8, i8, u8)>) {
-  route = route_from(numbers)
+  route = route_from(numbers, 3)
   steps = steps_of(route)
   expect steps.count(step => not step.is_down) == route.sum(it => it.pause * 5)
   for index, visit in visits_of(route) {

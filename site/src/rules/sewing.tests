@@ -1,6 +1,6 @@
 import ../art/geometry { Frame, Point }
+import ../route_helpers { plain_fitting }
 import ./pose { Pose, floor, hand_on_thigh, knee_raised }
-import ./puppet { Outfit }
 import ./route { stop }
 import ./seams { Seam }
 import ./timetable { Entry, Move, Timetable }
@@ -18,11 +18,7 @@ fn fitting_with(seam: Seam, pose: Pose) -> Fitting {
     Entry { second: 3, words: "", pose },
     Entry { second: 8, words: "", pose: Pose {} },
   ]
-  Fitting {
-    outfit: Outfit { face: :plain_face, hat: none },
-    seams: [seam],
-    timetable: Timetable { entries, leaves_at: 12 },
-  }
+  plain_fitting([seam], Timetable { entries, leaves_at: 12 })
 }
 
 const resting_hand = fitting_with(:plain(:right_thigh), Pose { right_arm: hand_on_thigh })
