@@ -4,6 +4,7 @@ import ./book/contents { Chapter }
 import ./book/staging { Exercise }
 import ./queue/walk_ins { queue_length, walk_in }
 import ./rules/fitting { Fitting }
+import ./rules/outcome { Outcome, outcome_of }
 import ./rules/puppet { Outfit }
 import ./rules/route { Route, stop }
 import ./rules/seams { Seam }
@@ -13,12 +14,6 @@ import ./rules/timetable { Timetable }
 pub fn each_customer(last_walk_in: Int = queue_length) -> Exercise {
   index = each(0..Chapter.all.size + last_walk_in)
   Chapter.all.get(index)?.exercise else walk_in(index - Chapter.all.size + 1)
-}
-
-// This exercise, and a walk-in who is chosen by the seed.
-pub fn with_a_walk_in(chapter: Chapter, seed: u32) -> List<Exercise> {
-  var dice = random.stream(seed, Int(chapter))
-  [chapter.exercise, walk_in(1 + dice.below(queue_length))]
 }
 
 // The visit of a man with a plain face and no hat, who wears whatever these seams are on.
@@ -54,4 +49,29 @@ pub fn scribbles(fitting: Fitting, seed: u32, count: Size) -> List<Route> {
   }
 
   routes
+}
+
+// This exercise, and a walk-in who is chosen by the seed.
+pub fn with_a_walk_in(chapter: Chapter, seed: u32) -> List<Exercise> {
+  var dice = random.stream(seed, Int(chapter))
+  [chapter.exercise, walk_in(1 + dice.below(queue_length))]
+}
+
+// A route, and what came of sewing it.
+pub data Trial { fitting: Fitting, stops: Route, result: Outcome }
+
+pub fn Trial.new(fitting: Fitting, stops: Route) -> Trial {
+  Trial { fitting, stops, result: outcome_of(fitting, stops) }
+}
+
+// Sews the `routes` for this exercise, and those for a walk-in.
+pub fn trials(chapter: Chapter, seed: u32, routes: fn(Exercise) -> List<Route>) -> List<Trial> {
+  with_a_walk_in(chapter, seed).flat_map(
+    customer => routes(customer).map(stops => Trial(customer.fitting, stops))
+  )
+}
+
+// The usual trials, which are `count` scribbles on each of the two customers.
+pub fn scribbled_trials(chapter: Chapter, seed: u32, count: Size) -> List<Trial> {
+  trials(chapter, seed, customer => scribbles(customer.fitting, seed, count))
 }

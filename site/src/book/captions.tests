@@ -1,4 +1,4 @@
-import ../route_helpers { scribbles, with_a_walk_in }
+import ../route_helpers { scribbled_trials }
 import ../rules/outcome { outcome_of }
 import ../rules/route { Stop, stop }
 import ./clerk { exercise }
@@ -46,11 +46,8 @@ test "whatever the route, the letters are for just what the caption names, in it
   chapter: Chapter,
   seed: u32,
 ) {
-  for customer in with_a_walk_in(chapter, seed) {
-    for stops in scribbles(customer.fitting, seed, 8) {
-      outcome = outcome_of(customer.fitting, stops)
-      expect named_by_caption(outcome) == things_in(caption_of(outcome, "Well done."))
-    }
+  for trial in scribbled_trials(chapter, seed, 8) {
+    expect named_by_caption(trial.result) == things_in(caption_of(trial.result, "Well done."))
   }
 }
 
@@ -77,27 +74,25 @@ test "whatever the route, a stitch has one line at most, which names each of its
   chapter: Chapter,
   seed: u32,
 ) {
-  for customer in with_a_walk_in(chapter, seed) {
-    for stops in scribbles(customer.fitting, seed, 8) {
-      outcome = outcome_of(customer.fitting, stops)
-      faults = faults_in(outcome)
-      expect faults.map(fault => fault.tick) == ticks_with_a_line(outcome)
-      for join in outcome.mishaps() {
-        expect faults.any(
-          it => it.words.contains(join.first.title) and it.words.contains(join.second.title)
-        )
-      }
+  for trial in scribbled_trials(chapter, seed, 8) {
+    outcome = trial.result
+    faults = faults_in(outcome)
+    expect faults.map(fault => fault.tick) == ticks_with_a_line(outcome)
+    for join in outcome.mishaps() {
+      expect faults.any(
+        it => it.words.contains(join.first.title) and it.words.contains(join.second.title)
+      )
+    }
 
-      for stitch in outcome.sewing.stitches {
-        words = faults.first_where(fault => fault.tick == stitch.tick)?.words else continue
-        expect words.contains("folded double") == (outcome.pleat == stitch)
-        if words == "A stitch caught a leg where it was folded double." { continue }
+    for stitch in outcome.sewing.stitches {
+      words = faults.first_where(fault => fault.tick == stitch.tick)?.words else continue
+      expect words.contains("folded double") == (outcome.pleat == stitch)
+      if words == "A stitch caught a leg where it was folded double." { continue }
 
-        // Afi's title and the goat's are parts of those of what they wear.
-        for thing in Thing.all.filter(it => it is not :friend | :goat) {
-          times = if stitch.through.any(it => it.title == thing.title) { 1 } else { 0 }
-          expect words.split_text(thing.title).list().size - 1 == times
-        }
+      // Afi's title and the goat's are parts of those of what they wear.
+      for thing in Thing.all.filter(it => it is not :friend | :goat) {
+        times = if stitch.through.any(it => it.title == thing.title) { 1 } else { 0 }
+        expect words.split_text(thing.title).list().size - 1 == times
       }
     }
   }

@@ -1,7 +1,6 @@
 import ../art/geometry { Point }
-import ../route_helpers { each_customer, route_from, scribbles, with_a_walk_in }
+import ../route_helpers { Trial, each_customer, route_from, scribbled_trials, scribbles, trials }
 import ../rules/departure { departure_at, leaving_time, left_behind, would_be_hidden }
-import ../rules/fitting { Fitting }
 import ../rules/joins { Stitch }
 import ../rules/pose { floor }
 import ../rules/puppet { extent_of }
@@ -47,8 +46,8 @@ test "no stitch closes a tight seam's pin while its knee is below the lap" {
   }
 }
 
-fn expect_all_to_leave(fitting: Fitting, stops: Route) {
-  result = outcome_of(fitting, stops)
+fn expect_all_to_leave(trial: Trial) {
+  Trial { fitting, stops, result } = trial
   scene = departure_at(leaving_time, fitting, result)
   just_risen = departure_at(1.2, fitting, result)
   thread = stretched_thread(traces_of(result.sewing, fitting, steps_of(stops)), scene)
@@ -82,10 +81,9 @@ test "whatever the route, each thing leaves with him, on its stitch or its threa
   numbers: List<(i8, i8, u8)>,
   seed: u32,
 ) {
-  for customer in with_a_walk_in(chapter, seed) {
-    fitting = customer.fitting
-    expect_all_to_leave(fitting, route_from(numbers, 2, middle: 60))
-    for stops in scribbles(fitting, seed, 4) { expect_all_to_leave(fitting, stops) }
+  drawn = route_from(numbers, 2, middle: 60)
+  for trial in trials(chapter, seed, it => [drawn] + scribbles(it.fitting, seed, 4)) {
+    expect_all_to_leave(trial)
   }
 }
 
@@ -108,33 +106,25 @@ test "whatever the route, just what's sewn to him walks off, with whoever is wea
   chapter: Chapter,
   seed: u32,
 ) {
-  for customer in with_a_walk_in(chapter, seed) {
-    fitting = customer.fitting
-    for stops in scribbles(fitting, seed, 4) {
-      result = outcome_of(fitting, stops)
-      tied = tied_to_him(result.sewing.stitches)
-      just_risen = departure_at(1.2, fitting, result)
-      scene = departure_at(leaving_time, fitting, result)
+  for Trial { fitting, result, .. } in scribbled_trials(chapter, seed, 4) {
+    tied = tied_to_him(result.sewing.stitches)
+    just_risen = departure_at(1.2, fitting, result)
+    scene = departure_at(leaving_time, fitting, result)
 
-      // Stitches find their layers by position, so those can't change as he stands.
-      expect scene.map(it => it.drawing) == fitting.scene_at(0.0, []).map(it => it.drawing)
-      for index, layer in scene {
-        if layer.thing.is_worn() or layer.thing == :customer { continue }
-        travel = layer.frame.origin.x - just_risen[index].frame.origin.x
-        expect if tied.has(layer.thing) { travel.is_near(290, 1) } else { travel == 0.0 }
-      }
+    // Stitches find their layers by position, so those can't change as he stands.
+    expect scene.map(it => it.drawing) == fitting.scene_at(0.0, []).map(it => it.drawing)
+    for index, layer in scene {
+      if layer.thing.is_worn() or layer.thing == :customer { continue }
+      travel = layer.frame.origin.x - just_risen[index].frame.origin.x
+      expect if tied.has(layer.thing) { travel.is_near(290, 1) } else { travel == 0.0 }
     }
   }
 }
 
 test "whatever the route, just what isn't sewn to him fades" (chapter: Chapter, seed: u32) {
-  for customer in with_a_walk_in(chapter, seed) {
-    fitting = customer.fitting
-    for stops in scribbles(fitting, seed, 4) {
-      result = outcome_of(fitting, stops)
-      tied = tied_to_him(result.sewing.stitches)
-      expect left_behind(result) == Thing.all.filter(thing => not tied.has(thing))
-    }
+  for trial in scribbled_trials(chapter, seed, 4) {
+    tied = tied_to_him(trial.result.sewing.stitches)
+    expect left_behind(trial.result) == Thing.all.filter(thing => not tied.has(thing))
   }
 }
 
@@ -150,7 +140,8 @@ test "he can keep each timetable: its lines are in order, and move only props th
 }
 
 test "a chair that's sewn to a crossed ankle is dragged along the floor" {
-  expect_all_to_leave(traveller.exercise.fitting, [stop(-36, -7), stop(-6, 95), stop(-81, -88)])
+  stops: Route = [stop(-36, -7), stop(-6, 95), stop(-81, -88)]
+  expect_all_to_leave(Trial(traveller.exercise.fitting, stops))
 }
 
 test "whatever the route, each stitch goes through what the figure shows there, and nobody" (
@@ -158,11 +149,10 @@ test "whatever the route, each stitch goes through what the figure shows there, 
   numbers: List<(i8, i8, u8)>,
   seed: u32,
 ) {
-  for customer in with_a_walk_in(chapter, seed) {
-    fitting = customer.fitting
-    sewing = outcome_of(fitting, route_from(numbers, 2, middle: 60)).sewing
+  for trial in trials(chapter, seed, _ => [route_from(numbers, 2, middle: 60)]) {
+    sewing = trial.result.sewing
     for stitch in sewing.stitches {
-      shown = fitting.scene_at(F64(stitch.tick) / 5.0, sewing.closed_by(stitch.tick - 1))
+      shown = trial.fitting.scene_at(F64(stitch.tick) / 5.0, sewing.closed_by(stitch.tick - 1))
       under = shown.filter(layer => layer.covers(stitch.at.point())).map(layer => layer.thing)
       expect stitch.through == under.reversed()
       expect not under.any(thing => thing is :customer | :friend | :hen | :goat)

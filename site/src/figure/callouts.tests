@@ -1,6 +1,6 @@
 import ../book/captions { named_by_caption }
 import ../book/contents { Chapter }
-import ../route_helpers { each_customer, scribbles, with_a_walk_in }
+import ../route_helpers { each_customer, scribbled_trials }
 import ../rules/departure { departure_at, leaving_time }
 import ../rules/fitting { things_under }
 import ../rules/outcome { outcome_of }
@@ -30,14 +30,10 @@ test "whatever the route, each thing that the caption names shows where its lett
   chapter: Chapter,
   seed: u32,
 ) {
-  for customer in with_a_walk_in(chapter, seed) {
-    fitting = customer.fitting
-    for stops in scribbles(fitting, seed, 4) {
-      result = outcome_of(fitting, stops)
-      scene = departure_at(leaving_time, fitting, result)
-      named = named_by_caption(result)
-      expect_to_point_at(named, scene, last_callouts(named, scene))
-    }
+  for trial in scribbled_trials(chapter, seed, 4) {
+    scene = departure_at(leaving_time, trial.fitting, trial.result)
+    named = named_by_caption(trial.result)
+    expect_to_point_at(named, scene, last_callouts(named, scene))
   }
 }
 

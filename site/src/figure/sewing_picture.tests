@@ -1,14 +1,14 @@
 import test_tabs { css, open_tab }
 import ../book/contents { Chapter }
 import ../page_helpers { is_inside }
-import ../route_helpers { each_customer, scribbles, with_a_walk_in }
-import ../rules/fitting { Fitting, things_under }
+import ../route_helpers { Trial, each_customer, scribbled_trials }
+import ../rules/fitting { things_under }
 import ../rules/notation { read_route }
 import ../rules/outcome { outcome_of }
 import ../rules/departure { leaving_time }
 import ../rules/pose { floor }
 import ../rules/puppet { Layer, extent_of }
-import ../rules/route { Stop, steps_of, stop }
+import ../rules/route { steps_of, stop }
 import ../rules/things { Thing }
 import ../rules/timetable { goes_with }
 import ./callouts { last_callouts }
@@ -25,8 +25,8 @@ table Awkward        | chapter: Chapter | thing: Thing | route: Str {
   behind_the_chair   | :traveller       | :suitcase    | "134.59.1_-173.182.0"
 }
 
-fn expect_in_last_figure(fitting: Fitting, stops: [Stop]) {
-  result = outcome_of(fitting, stops)
+fn expect_in_last_figure(trial: Trial) {
+  Trial { fitting, result, .. } = trial
   scene = departure_at(leaving_time, fitting, result)
   for layer in scene {
     is_caught = result.acquired().any(thing => goes_with(layer.thing, thing))
@@ -65,25 +65,19 @@ fn things_under_disc(middle: Point, scene: [Layer]) -> List<Thing> {
 
 test "whatever the route, he and all that he leaves with are in the last figure" (seed: u32) {
   for chapter in Chapter.all {
-    for customer in with_a_walk_in(chapter, seed) {
-      for stops in scribbles(customer.fitting, seed, 2) {
-        expect_in_last_figure(customer.fitting, stops)
-      }
-    }
+    for trial in scribbled_trials(chapter, seed, 2) { expect_in_last_figure(trial) }
   }
 }
 
 test "each special order is in the last figure" {
   customer = each_customer()
-  expect_in_last_figure(customer.fitting, customer.special_solution)
+  expect_in_last_figure(Trial(customer.fitting, customer.special_solution))
 }
 
 test "the awkward routes leave everything in the last figure" {
   awkward = each(Awkward.all)
-  expect_in_last_figure(
-    awkward.chapter.exercise.fitting,
-    read_route(awkward.route) else panic("it's mistyped"),
-  )
+  stops = read_route(awkward.route) else panic("it's mistyped")
+  expect_in_last_figure(Trial(awkward.chapter.exercise.fitting, stops))
 }
 
 test "any two things that he leaves behind can be lettered, at points that show in the frame" {
@@ -137,22 +131,19 @@ test "whatever the route, the needle is seen to go in just where nobody is under
   chapter: Chapter,
   seed: u32,
 ) {
-  for customer in with_a_walk_in(chapter, seed) {
-    fitting = customer.fitting
-    last_tick = fitting.timetable.leaves_at * 5
-    for stops in scribbles(fitting, seed, 2) {
-      (steps, sewing) = (steps_of(stops), outcome_of(fitting, stops).sewing)
-      for tick in -5..last_tick + 5 {
-        scene = sewing.scene_met_at(tick, fitting)
-        goes_in = tick < last_tick
-          and steps.get(tick) is some(step)
-          and step.is_down
-          and not scene.any(layer => layer.drawing.is_alive and layer.covers(step.at.point()))
-        for offset in [-0.4, 0.0, 0.4] {
-          lift = needle_lift((F64(tick) + offset) / 5.0, sewing.stitches)
-          if not goes_in { expect lift.is_near(1.0, 0.001) }
-          if goes_in and offset == 0.0 { expect lift.is_near(0.0, 0.001) }
-        }
+  for trial in scribbled_trials(chapter, seed, 2) {
+    last_tick = trial.fitting.timetable.leaves_at * 5
+    (steps, sewing) = (steps_of(trial.stops), trial.result.sewing)
+    for tick in -5..last_tick + 5 {
+      scene = sewing.scene_met_at(tick, trial.fitting)
+      goes_in = tick < last_tick
+        and steps.get(tick) is some(step)
+        and step.is_down
+        and not scene.any(layer => layer.drawing.is_alive and layer.covers(step.at.point()))
+      for offset in [-0.4, 0.0, 0.4] {
+        lift = needle_lift((F64(tick) + offset) / 5.0, sewing.stitches)
+        if not goes_in { expect lift.is_near(1.0, 0.001) }
+        if goes_in and offset == 0.0 { expect lift.is_near(0.0, 0.001) }
       }
     }
   }

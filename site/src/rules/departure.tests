@@ -1,7 +1,7 @@
 import ../book/clerk { exercise }
 import ../book/contents { Chapter }
 import ../book/goalkeeper
-import ../route_helpers { each_customer, scribbles, with_a_walk_in }
+import ../route_helpers { Trial, each_customer, scribbles, trials }
 import ./fitting { things_under }
 import ./things { Thing }
 import ./outcome { outcome_of }
@@ -34,13 +34,10 @@ test "whatever the route, he rises from just the scene that the sewing left" (
   chapter: Chapter,
   seed: u32,
 ) {
-  for customer in with_a_walk_in(chapter, seed) {
-    fitting = customer.fitting
-    for stops in scribbles(fitting, seed, 2) + [customer.solution] {
-      result = outcome_of(fitting, stops)
-      seated = result.sewing.scene_met_at(fitting.timetable.leaves_at * 5, fitting)
-      for index, layer in departure_at(0.0, fitting, result) { expect layer == seated[index] }
-    }
+  for trial in trials(chapter, seed, it => scribbles(it.fitting, seed, 2) + [it.solution]) {
+    Trial { fitting, result, .. } = trial
+    seated = result.sewing.scene_met_at(fitting.timetable.leaves_at * 5, fitting)
+    for index, layer in departure_at(0.0, fitting, result) { expect layer == seated[index] }
   }
 }
 

@@ -2,7 +2,7 @@ import random
 import ../book/captions { faults_in }
 import ../book/clerk
 import ../book/contents { Chapter }
-import ../route_helpers { scribbles, with_a_walk_in }
+import ../route_helpers { Trial, scribbles, trials, with_a_walk_in }
 import ./departure { departure_at, leaving_time }
 import ./outcome { outcome_of }
 import ./route { Route, steps_of, stop }
@@ -59,15 +59,16 @@ test "whatever the route, each stitch's holes stay together as he leaves, or on 
   chapter: Chapter,
   seed: u32,
 ) {
-  for customer in with_a_walk_in(chapter, seed) {
-    fitting = customer.fitting
-    for stops in jabs(fitting, seed) + scribbles(fitting, seed, 1) {
-      result = outcome_of(fitting, stops)
-      traces = traces_of(result.sewing, fitting, steps_of(stops))
-      for seconds in [0.6, leaving_time] {
-        scene = departure_at(seconds, fitting, result)
-        for stitch in traces { expect_to_hang_together(stitch, scene) }
-      }
+  for trial in trials(
+    chapter,
+    seed,
+    it => jabs(it.fitting, seed) + scribbles(it.fitting, seed, 1),
+  ) {
+    Trial { fitting, stops, result } = trial
+    traces = traces_of(result.sewing, fitting, steps_of(stops))
+    for seconds in [0.6, leaving_time] {
+      scene = departure_at(seconds, fitting, result)
+      for stitch in traces { expect_to_hang_together(stitch, scene) }
     }
   }
 }
