@@ -1,11 +1,14 @@
 import ../book/clerk { exercise }
 import ../book/contents { Chapter }
 import ../book/goalkeeper
-import ../route_helpers { Trial, each_customer, scribbles, trials }
+import ../book/traveller
+import ../route_helpers { Trial, each_customer, route_from, scribbled_trials, scribbles, trials }
 import ./fitting { things_under }
-import ./things { Thing }
+import ./joins { Stitch }
 import ./outcome { outcome_of }
-import ./route { Stop, stop }
+import ./route { Route, Stop, steps_of, stop }
+import ./things { Thing }
+import ./threads { stretched_thread, traces_of }
 
 fn final_layer(thing: Thing, stops: [Stop]) -> Layer {
   scene = departure_at(leaving_time, exercise.fitting, outcome_of(exercise.fitting, stops))
@@ -79,5 +82,92 @@ test "whichever seams are open, nothing shows through his legs as he leaves" {
         for limb in Limb.all { expect gaps_in(limb, scene) == [] }
       }
     }
+  }
+}
+
+fn expect_all_to_leave(trial: Trial) {
+  Trial { fitting, stops, result } = trial
+  scene = departure_at(leaving_time, fitting, result)
+  just_risen = departure_at(1.2, fitting, result)
+  thread = stretched_thread(traces_of(result.sewing, fitting, steps_of(stops)), scene)
+  for caught in result.catches {
+    stitch = caught.join.at.point()
+    holes = holes_in(result.sewing.scene_met_at(caught.join.tick, fitting), stitch, stitch)
+    ends = [caught.thing, caught.holder]
+      .filter_map(thing => holes.last_where(hole => scene[hole.layer].thing == thing))
+      .map(hole => scene[hole.layer].frame.place(hole.at))
+    is_on_thread = (ends[0] - ends[1]).length() <= 5.0 or thread.contains(ends[0].svg())
+    lowest = extent_of(scene.filter(layer => layer.thing == caught.thing)).bottom
+    if would_be_hidden(caught) {
+      expect is_on_thread
+    } else if lowest.is_near(floor, 0.001) {
+      // The floor holds it up, straight above its stitch.
+      expect is_on_thread and ends[0].x.is_near(ends[1].x, 0.001) and ends[0].y < ends[1].y + 0.001
+    } else {
+      expect (ends[0] - ends[1]).length() < 0.001
+    }
+
+    // He walks 290 units once he's up, and so must all that he has caught.
+    travel = [just_risen, scene].map(
+      layers => extent_of(layers.filter(layer => layer.thing == caught.thing)).left
+    )
+    expect (travel[1] - travel[0]).is_near(290, 1)
+  }
+}
+
+test "whatever the route, each thing leaves with him, on its stitch or its thread" (
+  chapter: Chapter,
+  numbers: List<(i8, i8, u8)>,
+  seed: u32,
+) {
+  drawn = route_from(numbers, 2, middle: 60)
+  for trial in trials(chapter, seed, it => [drawn] + scribbles(it.fitting, seed, 4)) {
+    expect_all_to_leave(trial)
+  }
+}
+
+test "a chair that's sewn to a crossed ankle is dragged along the floor" {
+  stops: Route = [stop(-36, -7), stop(-6, 95), stop(-81, -88)]
+  expect_all_to_leave(Trial(traveller.exercise.fitting, stops))
+}
+
+// What leaves the shop, worked out from the stitches alone.
+fn tied_to_him(stitches: [Stitch]) -> Set<Thing> {
+  var tied = Set.of(Thing.all.filter(thing => thing.is_worn() or thing == :customer))
+  for _ in Thing.all {
+    for stitch in stitches {
+      if not stitch.through.any(thing => tied.has(thing)) { continue }
+      for thing in stitch.through { _ = tied.add(thing) }
+    }
+  }
+
+  if tied.has(:pagne) { _ = tied.add(:friend) }
+  if tied.has(:goat_coat) { _ = tied.add(:goat) }
+  tied
+}
+
+test "whatever the route, just what's sewn to him walks off, with whoever is wearing it" (
+  chapter: Chapter,
+  seed: u32,
+) {
+  for Trial { fitting, result, .. } in scribbled_trials(chapter, seed, 4) {
+    tied = tied_to_him(result.sewing.stitches)
+    just_risen = departure_at(1.2, fitting, result)
+    scene = departure_at(leaving_time, fitting, result)
+
+    // Stitches find their layers by position, so those can't change as he stands.
+    expect scene.map(it => it.drawing) == fitting.scene_at(0.0, []).map(it => it.drawing)
+    for index, layer in scene {
+      if layer.thing.is_worn() or layer.thing == :customer { continue }
+      travel = layer.frame.origin.x - just_risen[index].frame.origin.x
+      expect if tied.has(layer.thing) { travel.is_near(290, 1) } else { travel == 0.0 }
+    }
+  }
+}
+
+test "whatever the route, just what isn't sewn to him fades" (chapter: Chapter, seed: u32) {
+  for trial in scribbled_trials(chapter, seed, 4) {
+    tied = tied_to_him(trial.result.sewing.stitches)
+    expect left_behind(trial.result) == Thing.all.filter(thing => not tied.has(thing))
   }
 }

@@ -1,7 +1,8 @@
 import ../art/geometry { Frame, Point }
-import ../route_helpers { plain_fitting }
+import ../book/contents { Chapter }
+import ../route_helpers { plain_fitting, route_from, trials }
 import ./pose { Pose, floor, hand_on_thigh, knee_raised }
-import ./route { stop }
+import ./route { Pause, stop }
 import ./seams { Seam }
 import ./timetable { Entry, Move, Timetable }
 
@@ -64,4 +65,47 @@ test "nothing is sewn once the customer has left" {
 
 test "the bare part of a seated thigh stops short of the knee, which can be sewn" {
   expect [stop(152, 50), stop(156, 51)].map(it => sew(tight_thigh, [it]).held.size) == [1, 0]
+}
+
+test "whatever the route, each stitch goes through what the figure shows there, and nobody" (
+  chapter: Chapter,
+  numbers: List<(i8, i8, u8)>,
+  seed: u32,
+) {
+  for trial in trials(chapter, seed, _ => [route_from(numbers, 2, middle: 60)]) {
+    sewing = trial.result.sewing
+    for stitch in sewing.stitches {
+      shown = trial.fitting.scene_at(F64(stitch.tick) / 5.0, sewing.closed_by(stitch.tick - 1))
+      under = shown.filter(layer => layer.covers(stitch.at.point())).map(layer => layer.thing)
+      expect stitch.through == under.reversed()
+      expect not under.any(thing => thing is :customer | :friend | :hen | :goat)
+    }
+  }
+}
+
+// What a single stitch at (x, y) goes through at this second, or none if the tailor holds it.
+fn one_stitch(chapter: Chapter, second: Pause, x: Int, y: Int) -> List<Thing>? {
+  sewing = sew(chapter.exercise.fitting, [stop(x, y, pause: second)])
+  expect sewing.stitches.size + sewing.held.size == 1
+  sewing.stitches.first()?.through
+}
+
+test "the tailor spares Afi's face, arm and foot, and sews her skirt" {
+  expect one_stitch(:clerk, 0, 430, -185) is none
+  expect one_stitch(:clerk, 0, 364, -55) is none
+  expect one_stitch(:clerk, 0, 414, 200) is none
+  expect one_stitch(:bridegroom, 18, 200, -185) is none
+  expect one_stitch(:clerk, 0, 430, -20) == [:pagne]
+}
+
+test "the tailor spares the hen and the goat, and sews the goat's coat" {
+  expect one_stitch(:egg_merchant, 0, -128, 0) is none
+  expect one_stitch(:egg_merchant, 4, -128, 0) == [:patch, :left_outer]
+  expect one_stitch(:traveller, 0, 270, 85) is none
+  expect one_stitch(:traveller, 0, 380, 130) == [:goat_coat]
+}
+
+test "the tailor spares a goat's leg that's out of sight behind the customer's" {
+  expect one_stitch(:traveller, 5, 126, 175) is none
+  expect one_stitch(:traveller, 15, 126, 175) == [:right_inner]
 }

@@ -1,4 +1,5 @@
 import ../art/geometry { Point }
+import ../route_helpers { each_customer }
 
 fn goat_at(x: F64) -> Move { Move { prop: :goat, to: Frame(Point(x, 0)) } }
 
@@ -23,4 +24,15 @@ test "a prop stays where it was last put, and its wearer with it" {
   expect places.map(both => both[0]) == [600.0, 600.0, 400.0, 200.0, 200.0, 200.0]
   expect places.all(both => both.size == 2 and both[0] == both[1])
   expect visit.props_at(0.0, true).is_empty()
+}
+
+// A prop that the first line leaves out would never appear, whatever the later lines say of it.
+test "he can keep each timetable: its lines are in order, and move only props that are there" {
+  timetable = each_customer().fitting.timetable
+  first = timetable.entries[0]
+  expect first.second == 0
+  for index, entry in timetable.entries {
+    expect entry.second < (timetable.entries.get(index + 1)?.second else timetable.leaves_at)
+    expect entry.moves.all(move => first.moves.any(it => it.prop == move.prop))
+  }
 }
