@@ -29,3 +29,16 @@ test "tags are wholly inside the figure, even in its corners" {
     }
   }
 }
+
+test "a tag goes above and to the right, or else to the left, or else below" {
+  (route, is_above, is_right) = each(
+    ("0.100.1", true, true),
+    ("0.100.1_30.70.0", true, false),
+    ("0.100.1_30.70.0_-30.70.0", false, true),
+  )
+  tab = open_with_route("clerk", route)
+  (tag, circle) = (tab.bounding_box(css(".stop rect")), tab.bounding_boxes(css(".stop circle"))[0])
+  expect if is_above { tag.y + tag.height < circle.y } else { tag.y > circle.y + circle.height }
+  middle = circle.x + circle.width / 2.0
+  expect if is_right { tag.x > middle } else { tag.x + tag.width < middle }
+}

@@ -211,3 +211,13 @@ test "on any route, a change of pause moves no stop's buttons" {
     }
   }
 }
+
+test "a pause stops at 40 seconds, and asking for more is no step to undo" {
+  tab = open_with_route("clerk", "69.8.39")
+  tab.click("Pause longer at stop 1")
+  expect shown_route(tab) == "69.8.40" and tab.is_disabled("Pause longer at stop 1")
+  tab.press("p")
+  expect shown_route(tab) == "69.8.40" and saved_route(tab, "clerk") == "69.8.40"
+  tab.click("Undo")
+  expect shown_route(tab) == "69.8.39" and tab.is_disabled("Undo")
+}

@@ -122,8 +122,59 @@ test "a link to a number outside the queue leaves the page where it was" {
   expect heading(tab) == "Walk-in 17." and tab.is_disabled("Press the treadle")
 }
 
+test "a link may have a pause of 40 seconds, and is ignored if it has a longer one" {
+  tab = open_tab("/?exercise=goalkeeper&route=69.8.41")
+  expect heading(tab) == "Exercise 1." and shown_route(tab) == ""
+  tab.visit("/?exercise=goalkeeper&route=69.8.40")
+  expect heading(tab) == "Exercise 2." and tab.is_visible("Skip to the end")
+  for _ in 0..2 { tab.press("t") }
+  expect shown_route(tab) == "69.8.40"
+}
+
+const answer = "69.8.0_162.32.6_142.163.0"
+
+test "a link to one's own route has no warning, earns its pass, and is no step to undo" {
+  tab = open_with_route("clerk", answer)
+  tab.visit("/?exercise=clerk&route={answer}")
+  expect tab.is_visible("Skip to the end") and tab.count(warning) == 0
+  tab.click("Skip to the end")
+  expect tab.is_visible("Clean work")
+  expect tab.has_text(css("[role=tab][aria-selected=true]"), "passed")
+  tab.click("Unpick")
+  expect shown_route(tab) == answer and tab.is_disabled("Undo")
+}
+
 const own_route = "0.100.3"
 const friends_route = "69.8.5_139.26.0_162.32.0_142.163.0"
+
+// Returns a tab that's sewing a friend's route, with `own_route` saved for exercise 1.
+fn open_while_sewing() -> BrowserTab {
+  tab = open_with_route("clerk", own_route)
+  tab.visit("/?exercise=clerk&route=69.8.0")
+  expect tab.is_visible("Skip to the end") and tab.is_visible(warning)
+  tab
+}
+
+test "copying the answer stops a friend's route, and Undo goes back through it to one's own" {
+  tab = open_while_sewing()
+  tab.click("A hint")
+  tab.click("Copy the answer from the back of the book")
+  expect tab.is_visible("Press the treadle") and tab.count(warning) == 0
+  expect saved_route(tab, "clerk") == answer
+  tab.click("Undo")
+  expect shown_route(tab) == "69.8.0" and tab.is_visible(warning)
+  expect saved_route(tab, "clerk") == own_route
+  tab.click("Undo")
+  expect shown_route(tab) == own_route and tab.count(warning) == 0
+}
+
+test "turning the page stops a friend's route, and forgets it" {
+  tab = open_while_sewing()
+  tab.click("Exercise 2")
+  expect tab.is_visible("Press the treadle") and tab.count(warning) == 0
+  tab.click("Exercise 1")
+  expect shown_route(tab) == own_route and tab.is_disabled("Undo")
+}
 
 // Returns the tab, with `own_route` saved for walk-in 240, and its height.
 fn open_at_each_size() -> (BrowserTab, Int) {

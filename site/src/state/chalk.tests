@@ -1,4 +1,4 @@
-import test_tabs { css, open_tab }
+import test_tabs { BrowserTab, css, open_tab }
 import ../page_helpers {
   mark, mark_first_seam, open_with_route, point_to, saved_route, sew_at_once, shown_route, tap,
 }
@@ -99,4 +99,45 @@ test "a finger still takes a stop if no free pin is nearer, and can drag it to o
   tab.finger_move(css("#plan"), 162, 32)
   tab.finger_up()
   expect saved_route(tab, "clerk") == "69.8.0_162.32.0"
+}
+
+fn open_on_a_laptop(route: Str) -> BrowserTab {
+  tab = open_with_route("clerk", route)
+  tab.resize(1366, 768)
+  tab
+}
+
+test "stops that are 64 apart have a square to put one in, and nearer ones don't" {
+  (before, squares, after) = each(
+    ("0.100.0_64.100.0", 1, "0.100.0_32.100.0_64.100.0"),
+    ("0.100.0_63.100.0", 0, "0.100.0_63.100.0_32.100.0"),
+  )
+  tab = open_on_a_laptop(before)
+  expect tab.count(css(".midpoint")) == squares
+  mark(tab, 32, 100)
+  expect shown_route(tab) == after
+}
+
+test "a mouse that wobbles by 6 units moves no stop, and one that goes 8 does" {
+  (x, after) = each((6.0, "0.100.3"), (8.0, "8.100.3"))
+  tab = open_on_a_laptop("0.100.3")
+  point_to(tab, 0, 100)
+  tab.pointer_down()
+  point_to(tab, x, 100)
+  tab.pointer_up()
+  expect shown_route(tab) == after and tab.is_disabled("Undo") == (after == "0.100.3")
+}
+
+test "a right click marks nothing" {
+  tab = open_on_a_laptop("")
+  point_to(tab, 0, 100)
+  tab.right_click(css("#plan"))
+  expect shown_route(tab) == ""
+}
+
+test "a double click marks one stop" {
+  tab = open_on_a_laptop("")
+  point_to(tab, 0, 100)
+  tab.double_click(css("#plan"))
+  expect shown_route(tab) == "0.100.0"
 }

@@ -1,6 +1,6 @@
 import random
-import test_tabs { css, open_tab }
-import ../page_helpers { mark, point_to, shown_route }
+import test_tabs { css, open_blank_tab, open_tab }
+import ../page_helpers { heading, mark, point_to, shown_route }
 
 with test_tabs
 
@@ -101,4 +101,16 @@ test "a route that can't be saved lasts for the visit" {
   tab.show()
   for label in ["Exercise 2", "Exercise 1"] { tab.click(label) }
   expect shown_route(tab) == "0.100.0"
+}
+
+test "what can't be read in the notebook is passed over, and the marks are kept" {
+  tab = open_blank_tab()
+  tab.store(:local, "trousers.work", `{"clerk":{"route":"goat","is_passed":true}}`)
+  tab.store(:local, "trousers.bookmark", `"nobody"`)
+  tab.store(:local, "trousers.walk_in", "999")
+  tab.visit("/")
+  expect heading(tab) == "Exercise 1." and shown_route(tab) == ""
+  expect tab.has_text(css("[role=tab][aria-selected=true]"), "passed")
+  tab.click("Walk-ins")
+  expect heading(tab) == "Walk-in 1."
 }
