@@ -14,6 +14,7 @@ import ./panels/sound { SoundSwitch, Speaker, WebAudio }
 import ./state/chalk
 import ./state/plan
 import ./state/treadle
+import ./state/turning
 
 const config = site.Config { base: "./" }
 
@@ -52,7 +53,7 @@ view Margin() {
     <PublishedTimetable
       published={plan.exercise.fitting.timetable}
       tick={pedals.shown_tick}
-      on.show={pedals.inspect(value)}
+      on.show={turning.inspect(value)}
     />
     if not treadle.is_over {
       <fieldset disabled={treadle.is_running}><RouteTable/></fieldset>

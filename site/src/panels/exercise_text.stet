@@ -3,23 +3,10 @@ import icons { Icon }
 import widgets/tabs
 import ../book/captions { acquisitions }
 import ../book/contents { Chapter }
-import ../book/customers { Customer }
-import ../state/chalk
 import ../state/notebook { Work }
 import ../state/plan
-import ../state/treadle
+import ../state/turning { copy_answer, turn_to, turn_to_walk_ins }
 import ./queue_desk { QueueDesk }
-
-pub fn turn_to(customer: Customer) {
-  if customer == plan.customer { return }
-  treadle.unpick()
-  chalk.put_down()
-  plan.open(customer)
-}
-
-pub fn turn_to_walk_ins() {
-  if plan.customer is :booked(_) { turn_to(:walk_in(notebook.last_walk_in())) }
-}
 
 type Tab = exercise(Chapter) | walk_ins
 
@@ -62,11 +49,6 @@ pub view Brief() {
     <h2 id="heading"><span>"{plan.customer.heading()}. "</span>{plan.exercise.title}</h2>
     <p id="brief">{plan.exercise.brief}</p>
   </section>
-}
-
-fn copy_answer() {
-  treadle.unpick()
-  plan.adopt_answer()
 }
 
 pub view Notes() {

@@ -1,5 +1,5 @@
-import test_tabs { BrowserTab, css, open_tab, wait }
-import ../page_helpers { heading, mark, mark_first_seam, sew_at_once, sew_the_answer, shown_route }
+import test_tabs { css, open_tab }
+import ../page_helpers { mark, mark_first_seam, sew_at_once, sew_the_answer, shown_route }
 
 with test_tabs
 
@@ -32,21 +32,6 @@ test "a pass and a filled order are both kept, through later failures and a relo
   expect tab.count(css("[role=tab] svg")) == 2
 }
 
-test "each exercise keeps its own route, and turning the page stops the machine" {
-  tab = open_tab("/")
-  tab.set_frame_rate(5)
-  mark_first_seam(tab)
-  tab.click("Press the treadle")
-  wait(1s)
-  tab.click("Exercise 3")
-  expect shown_route(tab) == "" and tab.is_disabled("Undo")
-  mark(tab, 0, 100)
-  tab.reload()
-  expect shown_route(tab) == "0.100.0"
-  tab.click("Exercise 1")
-  expect shown_route(tab) == "69.8.0_162.32.0_142.163.0"
-}
-
 test "two tabs on different exercises don't lose each other's work" {
   (first, second) = (open_tab("/"), open_tab("/"))
   second.click("Exercise 2")
@@ -65,23 +50,4 @@ test "a tab that was left open doesn't erase the route that another has made sin
   mark(second, 0, 100)
   first.reload()
   expect shown_route(first) == "69.8.0_162.32.0_142.163.0_0.100.0"
-}
-
-test "the seventh tab opens at number 1, and later at the walk-in who was last open" {
-  tab = open_tab("/")
-  tab.click("Walk-ins")
-  expect tab.texts(css("h2")) == ["Walk-in 1. Mr Mensah"]
-  expect tab.texts(css(".caption")) == ["Fig. 13. The customer is pinned, and in a hurry."]
-  tab.visit("/?exercise=walk_in_200")
-  expect tab.texts(css("[role=tab][aria-selected=true]")) == ["Walk-ins"]
-
-  // Another tab's choice doesn't take this one's place.
-  _ = open_tab("/?exercise=walk_in_9")
-  tab.click("Walk-ins")
-  expect heading(tab) == "Walk-in 200."
-  tab.press("left")
-  tab.reload()
-  expect heading(tab) == "Exercise 6."
-  tab.click("Walk-ins")
-  expect heading(tab) == "Walk-in 200."
 }

@@ -4,6 +4,7 @@ import ../rules/route { ticks_per_second }
 import ../state/chalk
 import ../state/plan
 import ../state/treadle
+import ../state/turning
 import ./pedals
 
 type Order =
@@ -42,9 +43,9 @@ pub fn hear(event: KeyEvent) {
   // A drag began from the route as it was, and would overwrite any other change.
   chalk.put_down()
   match order {
-    :go_on => if not event.repeat { pedals.go_on() }
-    :earlier => pedals.inspect(pedals.shown_tick - ticks_per_second)
-    :later => pedals.inspect(pedals.shown_tick + ticks_per_second)
+    :go_on => if not event.repeat { turning.go_on() }
+    :earlier => turning.inspect(pedals.shown_tick - ticks_per_second)
+    :later => turning.inspect(pedals.shown_tick + ticks_per_second)
     else => if treadle.clock is none { change_route(order) }
   }
 }

@@ -1,30 +1,10 @@
 // The tape measure and the treadle, under the figure.
-import ../state/chalk
 import ../state/plan
 import ../state/treadle
+import ../state/turning { go_on, inspect }
 import ./time_strip { TimeStrip }
 
 pub live shown_tick = max(treadle.tick else plan.tick, 0)
-
-// Goes back to planning, with the figure at this moment.
-pub fn inspect(tick: Int) {
-  treadle.unpick()
-  plan.show_tick(tick)
-}
-
-// One button leads from planning to sewing, to the result, and back.
-pub fn go_on() {
-  chalk.put_down()
-  if treadle.is_over {
-    treadle.unpick()
-  } else if treadle.is_running {
-    treadle.finish()
-  } else {
-    // The route's table is about to be disabled. If it kept the focus, a key could be heard twice.
-    Window.focus("treadle")
-    treadle.press()
-  }
-}
 
 pub view Pedals() {
   <div class="pedals">

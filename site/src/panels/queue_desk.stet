@@ -3,7 +3,7 @@ import icons { Icon }
 import ../book/customers { read_number }
 import ../queue/walk_ins { QueueNumber, queue_length }
 import ../state/notebook
-import ./exercise_text { turn_to }
+import ../state/turning { turn_to }
 
 pub view QueueDesk(number: QueueNumber) {
   var typed = "{number}"

@@ -1,13 +1,11 @@
 // The examiner's report on finished work.
 import ../book/captions { faults_in, remarks_on }
-import ../rules/route { seconds_at }
-import ../state/plan
 import ../book/contents { Chapter }
 import ../book/customers { Customer }
-import ../queue/turns { next_waiting }
+import ../rules/route { seconds_at }
 import ../state/notebook
-import ./exercise_text { turn_to }
-import ./pedals { inspect }
+import ../state/plan
+import ../state/turning { inspect, next_customer, turn_to }
 import ./sharing { ShareButton }
 
 pub view Report() {
@@ -77,16 +75,4 @@ fn call_in(next: Customer) {
   Window.scroll_into_view("figure")
   Window.scroll_into_view("brief")
   Window.scroll_into_view("heading")
-}
-
-fn next_customer() -> Customer? {
-  match plan.customer {
-    :booked(chapter) => if chapter.next() is some(next) {
-      Customer.booked(next)
-    } else {
-      Customer.walk_in(notebook.last_walk_in())
-    }
-    :walk_in(number) =>
-      Customer.walk_in(try next_waiting(number, notebook.queue_work().map(work => work.is_passed)))
-  }
 }

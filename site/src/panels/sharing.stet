@@ -4,16 +4,12 @@ import router
 import ../book/customers { customer_with_id }
 import ../rules/notation { read_route, write_route }
 import ../state/plan
-import ../state/treadle
+import ../state/turning
 
 task play_shared_route {
   customer = customer_with_id(router.query("exercise") else "") else return
   stops = read_route(router.query("route") else "") else return
-  plan.open(customer)
-  if not stops.is_empty() {
-    plan.borrow_route(stops)
-    treadle.press()
-  }
+  turning.follow_link(customer, stops)
 
   // Otherwise a reload would bring the friend's route back.
   router.replace("?")

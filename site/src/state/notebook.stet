@@ -6,13 +6,16 @@ import ../book/customers { Customer, customer_with_id }
 import ../queue/walk_ins { QueueNumber, queue_length }
 import ../rules/notation { read_route, write_route }
 import ../rules/route { Route, Stop }
-import ./other_tabs
+import ./turning
 
 pub data Work { route: Text = "", is_passed: Bool = false, is_delivered: Bool = false }
 Work is Json
 
-live pages =
-  storage.slot("trousers.work", Map<Text, Work>(), on.outside_change: other_tabs.catch_up())
+live pages = storage.slot(
+  "trousers.work",
+  Map<Text, Work>(),
+  on.outside_change: turning.catch_up_with_other_tabs(),
+)
 
 live bookmark = storage.slot("trousers.bookmark", "")
 live queue_mark = storage.slot("trousers.walk_in", 1)
