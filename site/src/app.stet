@@ -11,8 +11,8 @@ import ./panels/report { Report }
 import ./panels/route_table { RouteTable }
 import ./panels/sharing { LinkWarning }
 import ./panels/sound { SoundSwitch, Speaker, WebAudio }
-import ./state/chalk
 import ./state/plan
+import ./state/scrolling
 import ./state/treadle
 import ./state/turning
 
@@ -24,7 +24,7 @@ view Page() {
   <main
     class="book light"
     on.keydown={keyboard.hear(event)}
-    on.pointerdown={chalk.note_press(event)}
+    on.pointerdown={scrolling.note_press(event)}
   >
     <header class="masthead">
       <hgroup>

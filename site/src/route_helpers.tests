@@ -30,7 +30,9 @@ pub fn plain_fitting(seams: [Seam], timetable: Timetable) -> Fitting {
 
 // A route from generated numbers, whose stops are spread out by `scale` around (`middle`, 0).
 pub fn route_from(numbers: [(i8, i8, u8)], scale: Int, middle: Int = 0) -> Route {
-  numbers.map(((x, y, pause)) => stop(Int(x) * scale + middle, Int(y) * scale, pause: Int(pause) % 3))
+  numbers.map(
+    ((x, y, pause)) => stop(Int(x) * scale + middle, Int(y) * scale, pause: Int(pause) % 3)
+  )
 }
 
 // Each route starts at any second of the visit, and keeps crossing the customer. So many of them
@@ -66,9 +68,8 @@ pub fn Trial.new(fitting: Fitting, stops: Route) -> Trial {
 
 // Sews the `routes` for this exercise, and those for a walk-in.
 pub fn trials(chapter: Chapter, seed: u32, routes: fn(Exercise) -> List<Route>) -> List<Trial> {
-  with_a_walk_in(chapter, seed).flat_map(
-    customer => routes(customer).map(stops => Trial(customer.fitting, stops))
-  )
+  with_a_walk_in(chapter, seed)
+    .flat_map(customer => routes(customer).map(stops => Trial(customer.fitting, stops)))
 }
 
 // The usual trials, which are `count` scribbles on each of the two customers.

@@ -1,20 +1,16 @@
 // The figure while the route is being laid out.
 import ../state/chalk
 import ../state/plan
+import ../state/scrolling { repeats_other_press }
+import ../state/treadle
 import ./layers { HiddenParts, Layers }
 import ./needlework { HeldStitches, Mishaps, Pins }
 import ./callouts { Callouts, plan_callouts }
-import ../state/treadle
 import ./route_marks { Aim, Handles, RouteLine, Sight }
 import ./weaves { Weaves }
 import ./workshop { Backdrop, NeedleArm, Tailor, needle_rest, point_of, view_box }
 
 pub view PlanningPicture() {
-  // However a friend's route was unpicked, the whole figure is to be seen along with its warning.
-  task bring_into_view {
-    if plan.is_borrowed { Window.scroll_into_view("figure") }
-  }
-
   <svg
     id="plan"
     class="picture planning"
@@ -22,7 +18,7 @@ pub view PlanningPicture() {
     role="application"
     aria-label="The figure. Aim with the arrow keys, and press Enter to mark a stop."
     tabindex="0"
-    on.pointerdown={chalk.press(point_of(event), event)}
+    on.pointerdown={if not repeats_other_press(event) { chalk.press(point_of(event), event) }}
     on.pointermove={chalk.move(point_of(event), event)}
     on.pointerup={chalk.release(event)}
     on.pointercancel={chalk.put_down()}

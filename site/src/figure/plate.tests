@@ -1,7 +1,9 @@
 import test_tabs { BrowserTab, becomes_true, css, open_tab, wait }
 import ../art/marks { Ink }
 import ../book/bridegroom
-import ../page_helpers { are_on_screen, mark, pale_things, saved_route, scroll_until, sew_at_once, tap }
+import ../page_helpers {
+  are_on_screen, mark, pale_things, saved_route, scroll_until, sew_at_once, tap,
+}
 import ../rules/notation { write_route }
 
 with test_tabs

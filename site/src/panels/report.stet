@@ -1,23 +1,14 @@
 // The examiner's report on finished work.
 import ../book/captions { faults_in, remarks_on }
 import ../book/contents { Chapter }
-import ../book/customers { Customer }
 import ../rules/route { seconds_at }
 import ../state/notebook
 import ../state/plan
-import ../state/turning { inspect, next_customer, turn_to }
+import ../state/turning { call_in, inspect, next_customer }
 import ./sharing { ShareButton }
 
 pub view Report() {
   live pins = plan.exercise.fitting.pins().size
-
-  // When style.css has one column, the report starts below the screen.
-  task bring_into_view {
-    if not Window.matches_media("(max-width: 56rem)") { return }
-    await next_draw()
-    Window.scroll_into_view("verdict")
-    Window.scroll_into_view("figure")
-  }
 
   <section class="report">
     <h3>"Examiner’s report"</h3>
@@ -67,12 +58,4 @@ pub view Report() {
       <ShareButton/>
     </div>
   </section>
-}
-
-// The words come last, since they matter more if there's no room for the figure too.
-fn call_in(next: Customer) {
-  turn_to(next)
-  Window.scroll_into_view("figure")
-  Window.scroll_into_view("brief")
-  Window.scroll_into_view("heading")
 }

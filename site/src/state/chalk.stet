@@ -7,21 +7,15 @@ const mouse_snap = 14.0
 const finger_snap = 24.0
 const key_step = 8
 
-// The two halves of a double press are within this many milliseconds and pixels of each other.
-const double_press_time = 500.0
-const double_press_reach = 16.0
-
 // The route isn't changed until the pointer is let go, so a drag can be called off.
 data Drag { pointer: Int, start: Point, draft: Draft, has_moved: Bool = false }
 
 var drag: Drag? = none
 
-// When and where in the window the last press was that took hold of nothing.
-var other_press: (F64, Point)? = none
-
 // Where the next stop would go.
 pub var aim: Point? = none
 
+pub live is_dragging = @drag is not none
 pub live stops = @drag?.draft.stops else plan.stops
 pub live selected = if @drag is some(it) { some(it.draft.held) } else { plan.selected }
 
@@ -33,22 +27,8 @@ fn snap_for(event: PointerEvent) -> F64 {
   if event.touch { finger_snap } else { mouse_snap }
 }
 
-// The whole page calls this, once the figure has had its turn.
-pub fn note_press(event: PointerEvent) {
-  if @drag is none {
-    @other_press = (event.time_stamp, Point(event.client_x, event.client_y))
-  }
-}
-
-// A button may scroll the figure under the pointer, and a double press on it mustn't mark a stop.
-fn repeats_other_press(event: PointerEvent) -> Bool {
-  (time, place) = @other_press else return false
-  event.time_stamp - time < double_press_time
-    and (Point(event.client_x, event.client_y) - place).length() < double_press_reach
-}
-
 pub fn press(point: Point, event: PointerEvent) {
-  if event.button != 0 or @drag is not none or repeats_other_press(event) { return }
+  if event.button != 0 or @is_dragging { return }
   draft = take_hold(plan.stops, point, pin_places(), snap_for(event))
   @drag = Drag { pointer: event.id, start: point, draft }
   @aim = none

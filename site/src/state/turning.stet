@@ -8,6 +8,7 @@ import ../rules/route { Route }
 import ./chalk
 import ./notebook
 import ./plan
+import ./scrolling
 import ./treadle
 
 fn leave_the_route() {
@@ -35,6 +36,11 @@ pub fn next_customer() -> Customer? {
     :walk_in(number) =>
       Customer.walk_in(try next_waiting(number, notebook.queue_work().map(work => work.is_passed)))
   }
+}
+
+pub fn call_in(next: Customer) {
+  turn_to(next)
+  scrolling.show_customer()
 }
 
 // A link is followed only as the page loads, when there's no sewing or drag yet. It opens even the
