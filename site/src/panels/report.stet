@@ -1,6 +1,6 @@
 // The examiner's report on finished work.
-import ../book/captions { faults_in, remarks_on }
 import ../book/contents { Chapter }
+import ../book/examiner { faults_in, remarks_on }
 import ../rules/route { seconds_at }
 import ../state/notebook
 import ../state/plan

@@ -1,7 +1,7 @@
 // Who the walk-ins are, and why they're in a hurry. Each list is gone through in turn. Their
 // lengths have no common factor, so that no name comes twice and neighbors have nothing in common.
 import ../art/fabrics { Fabric }
-import ../book/captions { listed }
+import ../book/wording { listed }
 import ../rules/seams { Seam }
 
 const titles: List<Text> = [

@@ -1,7 +1,7 @@
 import random
-import ../book/captions { faults_in }
 import ../book/clerk
 import ../book/contents { Chapter }
+import ../book/examiner { faults_in }
 import ../route_helpers { Trial, scribbles, trials, with_a_walk_in }
 import ./departure { departure_at, leaving_time }
 import ./outcome { outcome_of }
