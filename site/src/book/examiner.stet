@@ -49,7 +49,7 @@ fn titles_of(things: [Thing]) -> List<Text> {
 const fold = "caught a leg where it was folded double"
 
 fn line_for(stitch: Stitch, is_pleat: Bool) -> Fault {
-  claim every thing in stitch.through { result.names(thing) }
+  claim every thing in stitch.through { result.words.contains(thing.title) }
 
   titles = titles_of(stitch.through)
   joined = if titles is [first, second] { "{first} to {second}" } else { listed(titles) }
@@ -57,12 +57,19 @@ fn line_for(stitch: Stitch, is_pleat: Bool) -> Fault {
   Fault { tick: stitch.tick, words: "A stitch joined {joined}{ending}" }
 }
 
+// The claims go by this, so that they don't share a slip in `are_named_together` or `Fault.names`.
+spec fn share_a_line(faults: [Fault], a: Thing, b: Thing) -> Bool {
+  any fault in faults {
+    fault.words.contains(a.title) and fault.words.contains(b.title)
+  }
+}
+
 // Whether any two things that are wrongly joined are named together on a line.
 spec fn tell_every_mishap(faults: [Fault], stitches: [Stitch]) -> Bool {
   every a: Thing {
     every b: Thing {
       if share_a_stitch(stitches, a, b) and not make_a_proper_seam(a, b) {
-        are_named_together(faults, a, b)
+        share_a_line(faults, a, b)
       }
     }
   }
