@@ -42,7 +42,7 @@ figure { --figure-shape: 5 / 3 }
 .stitch-edge { stroke: var(--ink); stroke-width: 4.6 }
 .stitch { stroke: #fffaf0; stroke-width: 2.4 }
 .stretched-thread, .pale-thread { stroke: var(--rust); stroke-width: 2 }
-.mishap { fill: #de8d5599; stroke: var(--rust); stroke-width: 2 }
+.blunder { fill: #de8d5599; stroke: var(--rust); stroke-width: 2 }
 .held { fill: var(--pale-teal); stroke: var(--deep-teal) }
 
 .callout { stroke: var(--ink); stroke-width: 1; fill: var(--paper); pointer-events: none }

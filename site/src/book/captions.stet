@@ -37,7 +37,10 @@ pub fn caption_of(outcome: Outcome, praise: Str) -> Text {
     return "{capitalized(join.first.title)} is now part of {join.second.title}."
   }
 
-  if not outcome.mishaps().is_empty() { return "The customer will have to undress all at once." }
+  if not outcome.wrong_joins().is_empty() {
+    return "The customer will have to undress all at once."
+  }
+
   if outcome.pleat is none {
     "The customer is ventilated."
   } else {
@@ -47,9 +50,9 @@ pub fn caption_of(outcome: Outcome, praise: Str) -> Text {
 
 // The first wrong join, if none of them involves the customer.
 fn join_left_behind(outcome: Outcome) -> Join? {
-  mishaps = outcome.mishaps()
-  if mishaps.any(join => join.first.is_worn() or join.second.is_worn()) { return none }
-  mishaps.first()
+  wrong_joins = outcome.wrong_joins()
+  if wrong_joins.any(join => join.first.is_worn() or join.second.is_worn()) { return none }
+  wrong_joins.first()
 }
 
 // The things that the last figure letters.

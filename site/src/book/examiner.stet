@@ -26,6 +26,8 @@ pub fn remarks_on(outcome: Outcome) -> List<Text> {
   outcome.acquired().map(thing => "{remark_on(thing)}")
 }
 
+// A line of the report. It tells of one stitch's blunders, or of the stitches that were held back,
+// which are no blunder.
 pub data Fault { tick: Int, words: Text }
 
 fn Fault.names(self, thing: Thing) -> Bool { @words.contains(thing.title) }
@@ -65,7 +67,7 @@ spec fn share_a_line(faults: [Fault], a: Thing, b: Thing) -> Bool {
 }
 
 // Whether any two things that are wrongly joined are named together on a line.
-spec fn tell_every_mishap(faults: [Fault], stitches: [Stitch]) -> Bool {
+spec fn tell_every_wrong_join(faults: [Fault], stitches: [Stitch]) -> Bool {
   every a: Thing {
     every b: Thing {
       if share_a_stitch(stitches, a, b) and not make_a_proper_seam(a, b) {
@@ -77,11 +79,11 @@ spec fn tell_every_mishap(faults: [Fault], stitches: [Stitch]) -> Bool {
 
 // A line for each stitch that wrongly joins two things which no earlier line names together.
 fn lines_about_joins(stitches: [Stitch], pleat_tick: Int?) -> List<Fault> {
-  claim tell_every_mishap(result, stitches)
+  claim tell_every_wrong_join(result, stitches)
 
   var lines = List<Fault>()
   for index, stitch in stitches {
-    invariant tell_every_mishap(lines, stitches[..index])
+    invariant tell_every_wrong_join(lines, stitches[..index])
 
     is_news = stitch.through.any(
       a => stitch.through.any(
@@ -95,14 +97,14 @@ fn lines_about_joins(stitches: [Stitch], pleat_tick: Int?) -> List<Fault> {
 }
 
 proof fn more_lines_tell_as_much(fewer: [Fault], more: [Fault], stitches: [Stitch]) {
-  require tell_every_mishap(fewer, stitches)
+  require tell_every_wrong_join(fewer, stitches)
   require every line in fewer { more.has(line) }
-  claim tell_every_mishap(more, stitches)
+  claim tell_every_wrong_join(more, stitches)
 }
 
 // The moments that a student should look at again, in order, with one line at most for a stitch.
 pub fn faults_in(outcome: Outcome) -> List<Fault> {
-  claim tell_every_mishap(result, outcome.sewing.stitches)
+  claim tell_every_wrong_join(result, outcome.sewing.stitches)
 
   var faults = lines_about_joins(outcome.sewing.stitches, outcome.pleat?.tick)
   spec joined = faults

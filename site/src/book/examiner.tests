@@ -15,7 +15,7 @@ expect report(:bridegroom, [stop(-69, 8)])
 // The first pleat has a line, and so do the first held stitch and the first join of two titles.
 fn ticks_with_a_line(outcome: Outcome) -> List<Int> {
   var first_ticks = Map<Text, Int>()
-  for join in outcome.mishaps() {
+  for join in outcome.wrong_joins() {
     _ = first_ticks.get_or_insert("{join.first.title} to {join.second.title}", join.tick)
   }
 
@@ -32,7 +32,7 @@ test "whatever the route, a stitch has one line at most, which names each of its
     outcome = trial.result
     faults = faults_in(outcome)
     expect faults.map(fault => fault.tick) == ticks_with_a_line(outcome)
-    for join in outcome.mishaps() {
+    for join in outcome.wrong_joins() {
       expect faults.any(
         it => it.words.contains(join.first.title) and it.words.contains(join.second.title)
       )

@@ -17,11 +17,11 @@ pub view Pins(pins: [Pin], scene: [Layer], missed: [Pin] = []) {
   }
 }
 
-// A burst at each stitch that joined things that should be apart.
-pub view Mishaps(blunders: [Blunder]) {
+// A burst at each stitch that spoiled the work.
+pub view Blunders(blunders: [Blunder]) {
   for index, blunder in blunders key index {
     <path
-      class="mishap"
+      class="blunder"
       transform="translate({blunder.at.point().svg()})"
       d="M 0,-26 L 6,-13 19,-19 13,-6 26,0 13,6 19,19 6,13 0,26 -6,13 -19,19 -13,6 -26,0 -13,-6 -19,-19 -6,-13 Z"
     />

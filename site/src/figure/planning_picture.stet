@@ -4,7 +4,7 @@ import ../state/plan
 import ../state/scrolling { repeats_other_press }
 import ../state/treadle
 import ./layers { HiddenParts, Layers }
-import ./needlework { HeldStitches, Mishaps, Pins }
+import ./needlework { Blunders, HeldStitches, Pins }
 import ./callouts { Callouts, plan_callouts }
 import ./route_marks { Aim, Handles, RouteLine, Sight }
 import ./weaves { Weaves }
@@ -35,7 +35,7 @@ pub view PlanningPicture() {
     <Callouts callouts={plan_callouts(plan.props, plan.scene)}/>
     <RouteLine stops={chalk.stops}/>
     if treadle.is_tried {
-      <Mishaps blunders={plan.result.blunders()}/>
+      <Blunders blunders={plan.result.blunders()}/>
       <HeldStitches held={plan.result.sewing.held}/>
     }
     <Pins

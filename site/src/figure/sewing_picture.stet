@@ -8,7 +8,7 @@ import ../rules/threads { Trace, dashes_by_layer, stretched_thread, traces_of }
 import ../state/plan
 import ../state/treadle
 import ./layers { HiddenParts, Layers, PaleInk }
-import ./needlework { HeldStitches, Mishaps, Pins }
+import ./needlework { Blunders, HeldStitches, Pins }
 import ./weaves { Weaves }
 import ./workshop { Backdrop, NeedleArm, Tailor, drawn_back, needle_rest, view_box }
 import ./callouts { Callouts, last_callouts }
@@ -46,7 +46,7 @@ pub view SewingPicture(seconds: F64, tick: Int) {
       <Pins pins={plan.exercise.fitting.pins().filter(pin => not @closed.has(pin))} scene={@scene}/>
       if not treadle.has_risen {
         <HeldStitches held={plan.result.sewing.held.filter(it => is_recent(it.tick, tick))}/>
-        <Mishaps blunders={plan.result.blunders().filter(it => is_recent(it.tick, tick))}/>
+        <Blunders blunders={plan.result.blunders().filter(it => is_recent(it.tick, tick))}/>
       }
       <NeedleArm at={needle_at(seconds)} lift={needle_lift(seconds, @stitches)}/>
       if treadle.is_over {

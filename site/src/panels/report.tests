@@ -21,9 +21,9 @@ test "the obvious route acquires a bicycle, and a pause at the knee mends it" {
   expect tab.is_visible("To be unpicked") and tab.attribute(css(".stretched-thread"), "d") != ""
 
   tab.click("See 3.0 s")
-  expect tab.value("Moment shown") == "15" and tab.count(css(".mishap")) > 0
+  expect tab.value("Moment shown") == "15" and tab.count(css(".blunder")) > 0
   for _ in 0..6 { tab.click("Pause longer at stop 2") }
-  expect tab.count(css(".mishap")) == 0
+  expect tab.count(css(".blunder")) == 0
   expect sew_at_once(tab) == "Fig. 2. The customer has acquired trousers."
   expect tab.attribute(css(".stretched-thread"), "d") == ""
   expect tab.is_visible("Clean work") and tab.count(css(".pin")) == 0
@@ -53,7 +53,7 @@ test "a stitch through a folded leg is reported, and marked on the plan" {
   tab.click("Skip to the end")
   expect tab.texts(css(".faults span")) == ["A stitch caught a leg where it was folded double."]
   tab.click("See 1.0 s")
-  expect tab.attribute(css(".mishap"), "transform") == "translate(0.0,20.0)"
+  expect tab.attribute(css(".blunder"), "transform") == "translate(0.0,20.0)"
 }
 
 test "the table and the report both say so if he leaves during the last pause" {

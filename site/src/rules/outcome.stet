@@ -85,15 +85,16 @@ fn judge(sewing: Sewing, pins: [Pin], take pleat: Stitch?) -> Outcome {
 }
 
 // The joins that have no place in a pair of trousers.
-pub fn Outcome.mishaps(self) -> List<Join> {
+pub fn Outcome.wrong_joins(self) -> List<Join> {
   @joins.filter(join => not belong_together(join.first, join.second))
 }
 
-// When and where a stitch spoiled the work.
+// When and where a stitch spoiled the work, by making a wrong join or the first pleat. The figure
+// marks each one. The report puts them into words as faults, which are in book/examiner.stet.
 pub data Blunder { tick: Int, at: Spot }
 
 pub fn Outcome.blunders(self) -> List<Blunder> {
-  var blunders = @mishaps().map(join => Blunder { tick: join.tick, at: join.at })
+  var blunders = @wrong_joins().map(join => Blunder { tick: join.tick, at: join.at })
   if @pleat is some(stitch) { blunders.push(Blunder { tick: stitch.tick, at: stitch.at }) }
   blunders
 }
@@ -141,7 +142,7 @@ spec fn goes_out(thing: Thing, acquired: [Thing]) -> Bool {
 }
 
 pub fn Outcome.has_one_leg(self) -> Bool {
-  @mishaps().any(join => join.first.is_trousers() and join.second.is_trousers())
+  @wrong_joins().any(join => join.first.is_trousers() and join.second.is_trousers())
 }
 
 // Whether the seams are closed, and the customer leaves with just these things.

@@ -18,7 +18,7 @@ test "a shoe that's sewn to its trouser leg spoils work that's otherwise clean" 
   stops.insert(index, stop(x, 181))
   result = outcome_of(exercise.fitting, stops)
   expect result.open_pins.is_empty() and result.acquired().is_empty() and not result.is_clean()
-  expect result.mishaps().map(join => join.second) == [shoe, shoe]
+  expect result.wrong_joins().map(join => join.second) == [shoe, shoe]
 }
 
 test "a thing that's caught in the last second still leaves with him" {

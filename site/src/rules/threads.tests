@@ -82,7 +82,7 @@ test "whatever the route, a stitch in one leg is at fault just if he can't stand
     upright = departure_at(leaving_time, fitting, outcome_of(fitting, customer.solution))
     for stops in jabs(fitting, seed) {
       result = outcome_of(fitting, stops)
-      if not result.mishaps().is_empty() { continue }
+      if not result.wrong_joins().is_empty() { continue }
       strained = traces_of(result.sewing, fitting, steps_of(stops)).filter(stitch => {
         ends = ends_of(stitch, upright)
         ends.any(from => ends.any(to => (to.0 - from.0).length() > bend))

@@ -13,10 +13,10 @@ test "the pins come out as the needle passes, and the route can't be changed mea
 
   // By now the needle is at the knee, with the shin's five pins to go.
   wait(2s)
-  expect tab.count(css(".pin")) == 5 and tab.count(css(".mishap")) == 0
+  expect tab.count(css(".pin")) == 5 and tab.count(css(".blunder")) == 0
   wait(1500ms)
   expect tab.count(css(".scene [data-thing=bicycle] .stitch")) == 1
-    and tab.count(css(".mishap")) == 2
+    and tab.count(css(".blunder")) == 2
   expect tab.count(css(".scene [data-thing=newspaper] .stitch")) == 0
 }
 
