@@ -1,5 +1,6 @@
-// Points, and the frames that put a drawing in its place. This uses only arithmetic and square
-// roots, which every browser rounds alike, since whether a stitch catches something depends on it.
+// Points, boxes, and the frames that put a drawing in its place. This uses only arithmetic and
+// square roots, which every browser rounds alike, since whether a stitch catches something depends
+// on it.
 
 // y points down.
 pub data Point { x: F64, y: F64 }
@@ -17,6 +18,14 @@ pub fn Point.direction(self) -> Point {
 
 // The point as it's written in an SVG path.
 pub fn Point.svg(self) -> Text { "{@x.to_fixed(1)},{@y.to_fixed(1)}" }
+
+// A box whose sides are level and upright.
+pub data Extent { left: F64, right: F64, top: F64, bottom: F64 }
+
+pub fn Extent.around(middle: Point, size: Point) -> Extent {
+  (from, to) = (middle - size / 2.0, middle + size / 2.0)
+  Extent { left: from.x, right: to.x, top: from.y, bottom: to.y }
+}
 
 // Where a drawing's origin and its two axes lie in the figure.
 pub data Frame { origin: Point, x_axis: Point = Point(1, 0), y_axis: Point = Point(0, 1) }

@@ -1,8 +1,9 @@
 // The letters that point things out in a figure, and the key that explains them.
-import ../art/geometry { Point }
+import ../art/geometry { Extent, Point }
 import ../rules/fitting { things_under }
-import ../rules/puppet { Extent, Layer, extent_of }
+import ../rules/puppet { Layer, extent_of }
 import ../rules/things { Thing }
+import ./spacing { Room }
 import ./workshop { clear_of_the_tailor, last_figure }
 
 // A point on the thing's own drawing, and the way from there to its letter.
@@ -31,46 +32,48 @@ const radius = 13.0
 // figure.css doubles the last figure's letters on a phone, so they're always given room for that.
 const last_radius = 2.0 * radius
 
-// The space that's left around a letter's disc.
-const gap = 2.0
-
 // The letter for `named[index]` is printed `at` one point, and has a line to the `tip` on the
 // thing.
 pub data Callout { key index: Int, at: Point, tip: Point }
 
-// A letter seems to label whatever it lies on. So on the plan it takes the nearest place that has
-// nobody and nothing in it.
-pub fn plan_callouts(named: [Thing], scene: [Layer]) -> List<Callout> {
-  var callouts = List<Callout>()
-  for index, thing in named {
-    layer = scene.first_where(it => it.thing == thing) else continue
-    (from, way) = leader(thing)
-    tip = tip_on(layer, from, scene)
-    at = places_around(tip, way)
-        .map(it => inside(clear_of_the_tailor, it, radius))
-        .first_where(it => is_free(it, radius, scene, callouts))
-      else panic("the figure has no room for a letter")
-    callouts.push(Callout { index, at, tip })
-  }
+// Where a figure's letters may go.
+data Setting {
+  frame: Extent,
+  radius: F64,
+  keep_off: Extent? = none,
+  may_lie_on_own_thing: Bool = false,
+}
 
-  callouts
+pub fn plan_callouts(named: [Thing], scene: [Layer]) -> List<Callout> {
+  callouts_for(named, scene, Setting { frame: clear_of_the_tailor, radius })
 }
 
 // In the last figure, a letter also has to be beside the customer.
 pub fn last_callouts(named: [Thing], scene: [Layer]) -> List<Callout> {
-  him = extent_of(scene.filter(layer => layer.thing.is_part_of_him()))
+  callouts_for(named, scene, Setting {
+    frame: last_figure,
+    radius: last_radius,
+    keep_off: extent_of(scene.filter(layer => layer.thing.is_part_of_him())),
+    may_lie_on_own_thing: true,
+  })
+}
+
+// A letter seems to label whatever it lies on, so it takes the nearest place that's vacant.
+fn callouts_for(named: [Thing], scene: [Layer], setting: Setting) -> List<Callout> {
+  room = setting.room()
   var callouts = List<Callout>()
   for index, thing in named {
     layer = scene.first_where(it => it.thing == thing) else continue
     (from, way) = leader(thing)
-    tip = point_in_view(layer, from, scene, it => is_clear_of(him, it, last_radius))
-      else tip_on(layer, from, scene)
-    others = scene.filter(it => it.thing != thing)
+
+    // If all of a thing is hidden, its letter can only say where it is.
+    tip = point_in_view(layer, from, scene, it => setting.allows(it))
+      else point_in_view(layer, from, scene, _ => true)
+      else layer.frame.place(from)
+    spared: Thing? = if setting.may_lie_on_own_thing { thing } else { none }
     at = places_around(tip, way)
-        .map(it => inside(last_figure, it, last_radius))
-        .first_where(
-          it => is_clear_of(him, it, last_radius) and is_free(it, last_radius, others, callouts)
-        )
+        .map(it => room.moved_inside(setting.frame, it))
+        .first_where(it => setting.allows(it) and setting.is_vacant(it, scene, spared, callouts))
       else panic("the figure has no room for a letter")
     callouts.push(Callout { index, at, tip })
   }
@@ -78,11 +81,20 @@ pub fn last_callouts(named: [Thing], scene: [Layer]) -> List<Callout> {
   callouts
 }
 
-// Whether a disc with a radius of `reach` would be off these layers and letters.
-fn is_free(at: Point, reach: F64, layers: [Layer], callouts: [Callout]) -> Bool {
+fn Setting.room(self) -> Room { Room(2.0 * @radius, 2.0 * @radius) }
+
+fn Setting.allows(self, at: Point) -> Bool {
+  box = @keep_off else return true
+  @room().is_clear_of(box, at)
+}
+
+// Whether a letter there would be off these letters, and off every layer but those of `spared`.
+fn Setting.is_vacant(self, at: Point, scene: [Layer], spared: Thing?, callouts: [Callout]) -> Bool {
   sides = [Point(0, 0), Point(1, 0), Point(0, 1), Point(-1, 0), Point(0, -1)]
-  callouts.all(other => (other.at - at).length() >= 2.0 * reach)
-    and not sides.any(side => layers.any(layer => layer.covers(at + side * (reach + gap))))
+  callouts.all(other => (other.at - at).length() >= 2.0 * @radius) and not sides.any(side => {
+    point = at + side * @room().across
+    scene.any(layer => layer.thing != spared and layer.covers(point))
+  })
 }
 
 // A spiral that starts at the end of `way`, and reaches the edges of any figure.
@@ -96,11 +108,6 @@ fn places_around(tip: Point, way: Point) -> List<Point> {
   places
 }
 
-// If all of a thing is hidden, its letter can only say where it is.
-fn tip_on(layer: Layer, usual: Point, scene: [Layer]) -> Point {
-  point_in_view(layer, usual, scene, _ => true) else layer.frame.place(usual)
-}
-
 // The `usual` point of the layer's drawing, or else the nearest that shows and `will_do`.
 fn point_in_view(layer: Layer, usual: Point, scene: [Layer], will_do: fn(Point) -> Bool) -> Point? {
   corners =
@@ -110,20 +117,6 @@ fn point_in_view(layer: Layer, usual: Point, scene: [Layer], will_do: fn(Point) 
   ([usual] + corners.map(it => usual + (it - usual) * 0.85) + corners)
     .map(local => layer.frame.place(local))
     .first_where(point => will_do(point) and things_under(point, scene).first() == layer.thing)
-}
-
-fn is_clear_of(extent: Extent, at: Point, reach: F64) -> Bool {
-  margin = reach + gap
-  not (extent.left - margin < at.x < extent.right + margin
-    and extent.top - margin < at.y < extent.bottom + margin)
-}
-
-fn inside(frame: Extent, at: Point, reach: F64) -> Point {
-  margin = reach + gap
-  Point(
-    at.x.clamp(frame.left + margin, frame.right - margin),
-    at.y.clamp(frame.top + margin, frame.bottom - margin),
-  )
 }
 
 pub view Callouts(callouts: [Callout]) {

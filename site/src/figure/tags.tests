@@ -1,5 +1,4 @@
 import ../route_helpers { each_customer }
-import ../rules/puppet { Extent }
 import ../rules/route { stop }
 
 // The box of a shape, with half of its outline on each side.

@@ -1,9 +1,8 @@
 // The shop around the customer: the view, the tailor, and the arm that carries his needle.
 import math { tau }
-import ../art/geometry { Point }
+import ../art/geometry { Extent, Point }
 import ../art/shop
 import ../rules/pose { floor }
-import ../rules/puppet { Extent }
 import ./layers { Cutout, Marks }
 
 const corner = Point(-510, -350)

@@ -1,11 +1,11 @@
 // The customer stands up and walks off, along with all that he's now joined to.
 import math { pi }
-import ../art/geometry { Frame, Point, ease }
+import ../art/geometry { Extent, Frame, Point, ease }
 import ./fitting { Fitting, widest_sag }
 import ./joins { Catch }
 import ./outcome { Outcome }
 import ./pose { Bend, Pose, floor, standing }
-import ./puppet { Extent, Layer, Limb, extent_of, layers_of }
+import ./puppet { Layer, Limb, extent_of, layers_of }
 import ./things { Thing, is_his_clothing }
 import ./threads { holes_in }
 import ./timetable { goes_with, is_carried }

@@ -1,7 +1,7 @@
 // The customer is a paper puppet: a stack of drawings, each placed by the joints of his pose.
 import ../art/clothes { arm_length, seam_allowance, shin_length, thigh_length }
 import ../art/drawings { Drawing }
-import ../art/geometry { Frame, Point }
+import ../art/geometry { Extent, Frame, Point }
 import ./pose { Bend, Pose }
 import ./things { Thing }
 
@@ -34,8 +34,6 @@ pub fn Layer.covers(self, point: Point) -> Bool {
   local = @frame.find(point) else return false
   @drawing.marks.any(mark => mark.covers(local))
 }
-
-pub data Extent { left: F64, right: F64, top: F64, bottom: F64 }
 
 pub fn extent_of(layers: [Layer]) -> Extent {
   var left = F64.max_value(), right = F64.min_value()
