@@ -49,12 +49,13 @@ figure { --figure-shape: 5 / 3 }
 .callout circle { stroke: none }
 .callout text { fill: var(--ink); stroke: none; font-size: 23px; font-style: italic; text-anchor: middle }
 
-/* A phone crops the tailor out while the route is planned, to leave more room for fingers. */
+/* A phone crops the tailor out while the route is planned, to leave more room for fingers.
+   figure/workshop.stet says by how much. */
 @media (max-width: 36rem) {
   figure { --figure-shape: 5 / 4 }
   .plate { display: grid; grid-template-columns: 100%; align-content: end; aspect-ratio: var(--figure-shape) }
   .picture { overflow: visible }
-  .planning { width: 133%; margin-left: -32% }
+  .planning { width: var(--phone-width); margin-left: calc(-1 * var(--phone-pull)) }
 }
 
 /* The last figure isn't cropped, and has shrunk as well, so a phone doubles its letters. */

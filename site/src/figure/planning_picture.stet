@@ -8,13 +8,17 @@ import ./needlework { Blunders, HeldStitches, Pins }
 import ./callouts { Callouts, plan_callouts }
 import ./route_marks { Aim, Handles, RouteLine, Sight }
 import ./weaves { Weaves }
-import ./workshop { Backdrop, NeedleArm, Tailor, needle_rest, point_of, view_box }
+import ./workshop {
+  Backdrop, NeedleArm, Tailor, needle_rest, phone_pull, phone_width, point_of, view_box,
+}
 
 pub view PlanningPicture() {
   <svg
     id="plan"
     class="picture planning"
     viewBox={view_box}
+    style.--phone-width="{phone_width}%"
+    style.--phone-pull="{phone_pull}%"
     role="application"
     aria-label="The figure. Aim with the arrow keys, and press Enter to mark a stop."
     tabindex="0"

@@ -35,8 +35,18 @@ pub const last_figure = part_shown(full_shrink)
 // The part of the plan that's beyond the tailor, his sign and his folded needle.
 pub const clear_of_the_tailor = Extent { ..first_figure, left: needle_rest.x + 10.0 }
 
-// The part of the plan that figure.css leaves in the frame on a phone.
-pub const phone_crop = Extent { ..first_figure, left: -269.0, right: 482.0 }
+// On a phone the plan is drawn wider than its frame, and pulled to the left, which crops the tailor
+// out. Both are percentages of the frame's width, and the plan passes them to figure.css.
+pub const phone_width = 133
+pub const phone_pull = 32
+
+// The part of the plan that's then left in the frame.
+pub const phone_crop = Extent { ..first_figure, left: across_phone(0), right: across_phone(100) }
+
+// The x that's this percentage of the way across a phone's frame.
+fn across_phone(percent: Int) -> F64 {
+  corner.x + size.x * F64(phone_pull + percent) / F64(phone_width)
+}
 
 fn part_shown(shrink: F64) -> Extent {
   from = (corner - still_point * shrink) / (1.0 - shrink)
