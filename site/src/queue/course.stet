@@ -1,9 +1,8 @@
 // Which seams a walk-in has, and a way along them. The pauses are put in afterward.
 import random { Rng }
-import ../rules/puppet { Limb }
+import ../rules/puppet { Limb, Side }
 import ../rules/route { Route, Stop, stop }
 import ../rules/seams { Seam }
-import ./fidgets { Side, side_of }
 
 pub fn limb_of(seam: Seam) -> Limb { seam.pins()[0].limb }
 
@@ -42,7 +41,7 @@ pub fn seams_for(number: Int, edit dice: Rng) -> List<Seam> {
 // The seams of each leg that has any.
 fn legs_of(seams: [Seam]) -> List<List<Seam>> {
   Side.all
-    .map(side => seams.filter(it => side_of(limb_of(it)) == side))
+    .map(side => seams.filter(it => limb_of(it).side == side))
     .filter(leg => not leg.is_empty())
 }
 
@@ -96,13 +95,13 @@ table directions(seam: Seam, goes_down: Bool) -> (Str, Str) {
 }
 
 fn Course.add(edit self, seam: Seam, goes_down: Bool) {
-  side = side_of(limb_of(seam))
+  side = limb_of(seam).side
   var track = track_of(seam).map(it => stop(it.at.x * side.sign, it.at.y))
   if not goes_down { track.reverse() }
   (start, words) = directions(seam, goes_down)
 
   var approach = List<Text>()
-  if @passes.last() is some(last) and side_of(limb_of(last.seam)) != side {
+  if @passes.last() is some(last) and limb_of(last.seam).side != side {
     approach.push(@cross_to(limb_of(seam), track[0]))
   }
 
@@ -136,7 +135,7 @@ const on_the_shin = 145
 
 // Takes the needle to the other leg, and returns the hint's words for that.
 fn Course.cross_to(edit self, limb: Limb, next: Stop) -> Text {
-  (sign, from) = (side_of(limb).sign, @stops[@stops.size - 1].at.y)
+  (sign, from) = (limb.side.sign, @stops[@stops.size - 1].at.y)
   if min(from, next.at.y) > under_the_seat {
     @stops.push(stop(sign * beside_the_shin, next.at.y))
     return "Cross by the floor, to just short of the other leg."

@@ -2,18 +2,9 @@
 import ../art/geometry { Point }
 import ../book/staging { put, reflected, stand }
 import ../rules/pose { Bend, Pose, hand_on_thigh, knee_raised, leg_crossed }
-import ../rules/puppet { Limb }
+import ../rules/puppet { Limb, Side }
 import ../rules/things { Thing }
 import ../rules/timetable { Move, Prop }
-
-pub table Side | thigh: Limb  | shin: Limb  | sign: Int {
-  left         | :left_thigh  | :left_shin  | -1
-  right        | :right_thigh | :right_shin | 1
-}
-
-pub fn side_of(limb: Limb) -> Side {
-  if limb.is_left { :left } else { :right }
-}
 
 // What a fidget keeps to itself for the whole visit.
 pub type Need = hand(Side) | doorway | under_the_chair | prop(Prop)

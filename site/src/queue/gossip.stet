@@ -76,7 +76,7 @@ pub fn name_of(number: Int) -> Text { "{in_turn(titles, number)} {in_turn(surnam
 
 fn title_of(seam: Seam) -> Text {
   match seam {
-    :plain(limb) | :tight(limb) => "the {limb.name.replace("_", " ")}"
+    :plain(limb) | :tight(limb) => limb.title
     :patch => "the patch"
     :turn_up => "the turn-up"
   }
@@ -85,7 +85,7 @@ fn title_of(seam: Seam) -> Text {
 pub fn brief_for(number: Int, seams: [Seam]) -> Text {
   warning = match seams.filter(seam => seam is :tight(_)) {
     [] => ""
-    [:tight(limb)] => " The {if limb.is_left { "left" } else { "right" }} thigh is tight."
+    [:tight(limb)] => " The {limb.side.name} thigh is tight."
     else => " Both thighs are tight."
   }
 

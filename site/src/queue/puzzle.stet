@@ -6,7 +6,7 @@ import ../rules/seams { Seam }
 import ../rules/things { Thing }
 import ../rules/timetable { Timetable }
 import ./course { Pass, course_along, limb_of, seams_for }
-import ./fidgets { Fidget, habits, raised_knee, side_of }
+import ./fidgets { Fidget, habits, raised_knee }
 import ./spells { Spell, timetable_of }
 import ./visitors { visitors }
 
@@ -69,7 +69,7 @@ fn knee_spells(passes: [Pass], answer: [Stop]) -> List<Spell> {
     }
 
     knees.push(Spell {
-      fidget: raised_knee(side_of(limb)),
+      fidget: raised_knee(limb.side),
       from: cue_for(answer, pass.waits_at),
       until,
     })
@@ -120,7 +120,7 @@ fn Step.advice(self) -> List<Text> {
   wait: List<Text> = if @pass.seam is :tight(_) {
     ["Wait there until the knee is up."]
   } else if @pass.follows_raised_knee {
-    ["Wait there until {raised_knee(side_of(limb_of(@pass.seam))).cue}."]
+    ["Wait there until {raised_knee(limb_of(@pass.seam).side).cue}."]
   } else if @early is some(spell) {
     ["Wait there until {spell.fidget.cue}."]
   } else {
@@ -164,7 +164,7 @@ fn order_for(steps: [Step], answer: [Stop], edit dice: Rng) -> Order {
 
   if order.things.is_empty() or dice.below(5) == 0 {
     order.ask_for(:chair)
-    order.route.push(stop(chair_back.at.x * side_of(limb_of(last.pass.seam)).sign, chair_back.at.y))
+    order.route.push(stop(chair_back.at.x * limb_of(last.pass.seam).side.sign, chair_back.at.y))
   }
 
   order

@@ -3,7 +3,7 @@
 import ../book/staging { entry, stand }
 import ../rules/pose { Pose }
 import ../rules/timetable { Entry, Timetable }
-import ./fidgets { Fidget, Stance, side_of }
+import ./fidgets { Fidget, Stance }
 
 // The fidget starts at the second `from`, and starts to clear at `until`, if it ever does.
 pub data Spell { fidget: Fidget, from: Int, until: Int? = none }
@@ -54,7 +54,7 @@ fn entry_at(second: Int, spells: [Spell]) -> Entry {
 
   // He keeps an eye on the latest arrival.
   if spells.filter(it => it.is_on_at(second)).max_by(it => it.from) is some(latest) {
-    pose.gaze = F64(latest.fidget.limbs.sum(limb => side_of(limb).sign).clamp(-1, 1))
+    pose.gaze = F64(latest.fidget.limbs.sum(limb => limb.side.sign).clamp(-1, 1))
   }
 
   if second == 0 {

@@ -1,4 +1,5 @@
-import ./fidgets { Side, habits, raised_knee }
+import ../rules/puppet { Side }
+import ./fidgets { habits, raised_knee }
 import ./truth_helpers { expect_true_timetable }
 import ./visitors { visitors }
 

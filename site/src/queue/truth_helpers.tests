@@ -4,11 +4,11 @@ import ../book/staging { entry, stand }
 import ../route_helpers { plain_fitting }
 import ../rules/fitting { things_under }
 import ../rules/pose { Bend, Pose, floor }
-import ../rules/puppet { Layer, Limb, extent_of }
+import ../rules/puppet { Layer, Limb, Side, extent_of }
 import ../rules/seams { Seam }
 import ../rules/things { Thing }
 import ../rules/timetable { Prop, Timetable, goes_with }
-import ./fidgets { Fidget, Side }
+import ./fidgets { Fidget }
 
 fn noun(prop: Prop) -> Text {
   if prop == :pagne { "Afi" } else { " {prop.name}" }

@@ -1,8 +1,8 @@
 // The fidgets that aren't his doing. Each waits at the door or under the chair, and comes to a leg.
 import ../book/staging { put, reflected, stand }
-import ../rules/puppet { Limb }
+import ../rules/puppet { Limb, Side }
 import ../rules/timetable { Move }
-import ./fidgets { Fidget, Need, Side, Stance }
+import ./fidgets { Fidget, Need, Stance }
 
 table Lair | need: Need       | way_back: Str {
   door     | :doorway         | "back toward the door"
@@ -25,14 +25,13 @@ table Visitor | name: Str      | comes: Str                        | is_found: S
 
 // The first of the `near` moves is the one that gets in the way.
 fn call(visitor: Visitor, lair: Lair, limb: Limb, away: [Move], near: [Move]) -> Fidget {
-  place = "the {limb.name.replace("_", " ")}"
   Fidget {
     limbs: [limb],
     needs: [lair.need, :prop(near[0].prop)],
     idle: Stance { words: "{visitor.goes} {lair.way_back}.", moves: away },
     busy: Stance {
-      words: "{visitor.comes} {place}.",
-      opening: "{visitor.is_found} {place}.",
+      words: "{visitor.comes} {limb.title}.",
+      opening: "{visitor.is_found} {limb.title}.",
       moves: near,
     },
     cue: "{visitor.name} has gone",

@@ -29,7 +29,7 @@ fn flaw_in(customer: Exercise, number: Int) -> Text? {
     return "a route hasn't a second to spare"
   }
 
-  legs = Set.of(fitting.pins().map(pin => pin.limb.is_left)).size
+  legs = Set.of(fitting.pins().map(pin => pin.limb.side)).size
   pauses = answer.count(it => it.pause > 0)
   is_graded = match number {
     1..=10 => legs == 1

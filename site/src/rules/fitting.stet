@@ -1,7 +1,7 @@
 // One customer's visit, and the scene that it makes at each moment.
 import ../art/geometry { Point }
 import ./pose { Pose, standing }
-import ./puppet { Layer, Limb, Outfit, layers_of }
+import ./puppet { Layer, Limb, Outfit, bend_of, layers_of }
 import ./seams { Pin, Seam }
 import ./things { Thing }
 import ./timetable { Timetable }
@@ -34,7 +34,7 @@ pub fn Fitting.among_props(self, customer: [Layer], seconds: F64) -> List<Layer>
 pub fn Fitting.sag(self, limb: Limb, pose: Pose, closed: [Pin]) -> F64 {
   seam = Seam.tight(limb)
   if not @seams.has(seam) or seam.pins().all(pin => closed.has(pin)) { return 0.0 }
-  knee = if limb.is_left { pose.left_leg.joint } else { pose.right_leg.joint }
+  knee = bend_of(pose, limb).joint
   (knee.y + shutting_height).clamp(0.0, widest_sag)
 }
 

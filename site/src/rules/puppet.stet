@@ -5,11 +5,17 @@ import ../art/geometry { Extent, Frame, Point }
 import ./pose { Bend, Pose }
 import ./things { Thing }
 
-pub table Limb | outer: Thing | inner: Thing | is_left: Bool | is_thigh: Bool {
-  left_thigh   | :left_outer  | :left_inner  | true          | true
-  left_shin    | :left_outer  | :left_inner  | true          | false
-  right_thigh  | :right_outer | :right_inner | false         | true
-  right_shin   | :right_outer | :right_inner | false         | false
+// Left and right are the reader's, and `sign` is that of an x on that side.
+pub table Side | thigh: Limb  | shin: Limb  | sign: Int {
+  left         | :left_thigh  | :left_shin  | -1
+  right        | :right_thigh | :right_shin | 1
+}
+
+pub table Limb | outer: Thing | inner: Thing | side: Side | is_thigh: Bool | title: Str {
+  left_thigh   | :left_outer  | :left_inner  | :left      | true           | "the left thigh"
+  left_shin    | :left_outer  | :left_inner  | :left      | false          | "the left shin"
+  right_thigh  | :right_outer | :right_inner | :right     | true           | "the right thigh"
+  right_shin   | :right_outer | :right_inner | :right     | false          | "the right shin"
 }
 
 // One drawing in its place. A piece of the trousers also says which limb it's on.
@@ -70,8 +76,8 @@ pub fn layers_of(
   layers + upper_body(outfit, pose)
 }
 
-fn bend_of(pose: Pose, limb: Limb) -> Bend {
-  if limb.is_left { pose.left_leg } else { pose.right_leg }
+pub fn bend_of(pose: Pose, limb: Limb) -> Bend {
+  if limb.side == :left { pose.left_leg } else { pose.right_leg }
 }
 
 fn length_of(limb: Limb) -> F64 {
@@ -82,10 +88,10 @@ fn piece(pose: Pose, limb: Limb, thing: Thing, drawing: Drawing) -> Layer {
   proved require not thing.is_alive() and not drawing.is_alive
 
   bend = bend_of(pose, limb)
-  hip = Point(if limb.is_left { -36.0 } else { 36.0 }, 0)
+  hip = Point(F64(limb.side.sign) * 36.0, 0)
   (from, to) = if limb.is_thigh { (hip, bend.joint) } else { (bend.joint, bend.end) }
   frame = Frame.between(from, to, length_of(limb))
-  Layer { thing, drawing, frame: if limb.is_left { frame.mirrored() } else { frame }, limb }
+  Layer { thing, drawing, frame: if limb.side == :left { frame.mirrored() } else { frame }, limb }
 }
 
 // While he sits, the cloth of his shin hides his knee. As the leg straightens, a bare thigh has to
@@ -96,7 +102,7 @@ fn leg(pose: Pose, thigh: Limb, shin: Limb, sag: fn(Limb) -> F64, risen: F64) ->
   inner_thigh = piece(pose, thigh, thigh.inner, :inner_thigh)
   inner_shin = piece(pose, shin, shin.inner, :inner_shin)
   [
-    shoe(bend_of(pose, shin), shin.is_left),
+    shoe(bend_of(pose, shin), shin.side),
     bare_leg(inner_thigh.frame, length_of(thigh) + knee_length * risen, sag(thigh)),
     bare_leg(inner_shin.frame, length_of(shin), sag(shin)),
     Layer { ..inner_thigh, frame: inner_thigh.frame.moved_to(Point(0, sag(thigh))) },
@@ -118,11 +124,11 @@ fn bare_leg(limb: Frame, length: F64, sag: F64) -> Layer {
 }
 
 // A foot points outward, and turns only half as far as its shin does.
-fn shoe(bend: Bend, is_left: Bool) -> Layer {
+fn shoe(bend: Bend, side: Side) -> Layer {
   down = ((bend.end - bend.joint).direction() + Point(0, 0.8)).direction()
-  toe = if is_left { down.turned_clockwise() } else { -down.turned_clockwise() }
+  toe = if side == :left { down.turned_clockwise() } else { -down.turned_clockwise() }
   frame = Frame { origin: bend.end, x_axis: toe, y_axis: down }
-  Layer { thing: if is_left { :left_shoe } else { :right_shoe }, drawing: :shoe, frame }
+  Layer { thing: if side == :left { :left_shoe } else { :right_shoe }, drawing: :shoe, frame }
 }
 
 fn upper_body(outfit: Outfit, pose: Pose) -> List<Layer> {

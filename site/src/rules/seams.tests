@@ -7,7 +7,8 @@ test "no stitch closes a tight seam's pin while its knee is below the lap" {
     :tight(limb) = seam else continue
     for tick in 0..fitting.timetable.leaves_at * ticks_per_second {
       pose = fitting.timetable.pose_at(seconds_at(tick))
-      if (if limb.is_left { pose.left_leg } else { pose.right_leg }).joint.y < 0.0 { continue }
+      leg = if limb.side == :left { pose.left_leg } else { pose.right_leg }
+      if leg.joint.y < 0.0 { continue }
       scene = fitting.scene_at(seconds_at(tick), [])
       for pin in seam.pins() {
         nearby =
