@@ -1,20 +1,17 @@
 // The last exercise has all four seams, and something of each exercise before it.
-import ../art/geometry { Point }
 import ../rules/fitting { Fitting }
-import ../rules/pose { Bend, Pose, knee_raised }
+import ../rules/pose { Pose, flowers_down, flowers_up, knee_raised }
 import ../rules/puppet { Outfit }
 import ../rules/route { stop }
 import ../rules/timetable { Timetable }
 import ./staging { Exercise, entry, put, reflected, stand }
 
-const flowers_down = Bend(Point(104, -92), Point(40, -44)).on_left()
-const flowers_up = Bend(Point(112, -84), Point(126, -156)).on_left()
-const hoping = Pose { left_arm: flowers_up }
+const hoping = Pose { left_arm: flowers_up.on_left() }
 const held_up = reflected(put(:bouquet, 124, -148, tilt: -3.0))
 
 const movements = Timetable {
   entries: [
-    entry(0, "Rests the bouquet on his knee.", Pose { left_arm: flowers_down }, moves: [
+    entry(0, "Rests the bouquet on his knee.", Pose { left_arm: flowers_down.on_left() }, moves: [
       stand(:chair, 0),
       reflected(put(:bouquet, 44, -44, tilt: 0.8)),
       stand(:goat, 0),

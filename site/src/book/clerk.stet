@@ -1,14 +1,11 @@
 // The first exercise teaches the pause. Sewn straight off, it yields a bicycle or a newspaper.
-import ../art/geometry { Point }
 import ../rules/fitting { Fitting }
-import ../rules/pose { Bend, Pose, hand_waving, leg_crossed }
+import ../rules/pose { Pose, hand_waving, leg_crossed, paper_down, paper_up }
 import ../rules/puppet { Outfit }
 import ../rules/route { stop }
 import ../rules/timetable { Timetable }
 import ./staging { Exercise, entry, put, stand }
 
-const paper_up = Bend(Point(116, -76), Point(130, -140))
-const paper_down = Bend(Point(112, -104), Point(130, -44))
 const reading = Pose { left_arm: paper_up.on_left(), right_arm: paper_up }
 const looking_up = Pose { gaze: 1.0, left_arm: paper_down.on_left(), right_arm: paper_down }
 const greeting = Pose { ..looking_up, lean: 0.22, right_arm: hand_waving }

@@ -2,13 +2,12 @@
 // seam to the next is sewn too.
 import ../art/geometry { Point }
 import ../rules/fitting { Fitting }
-import ../rules/pose { Bend, Pose, hand_on_thigh, hand_waving }
+import ../rules/pose { Bend, Pose, fan_up, hand_on_thigh, hand_waving }
 import ../rules/puppet { Outfit }
 import ../rules/route { stop }
 import ../rules/timetable { Timetable }
 import ./staging { Exercise, entry, put, reflected, stand }
 
-const fan_up = Bend(Point(112, -84), Point(140, -150))
 const stroking_beard = Bend(Point(84, -96), Point(18, -160)).on_left()
 const thinking = Pose { left_arm: stroking_beard, right_arm: fan_up }
 const dozing = Pose { lean: 0.12, right_arm: Bend(Point(108, -84), Point(146, -22)) }

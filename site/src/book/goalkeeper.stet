@@ -1,13 +1,12 @@
 // The second exercise teaches the tight seam. Sewn where it hangs, it yields the chair.
 import ../art/geometry { Point }
 import ../rules/fitting { Fitting }
-import ../rules/pose { Bend, Pose, knee_raised }
+import ../rules/pose { Bend, Pose, holding_ball, knee_raised }
 import ../rules/puppet { Outfit }
 import ../rules/route { stop }
 import ../rules/timetable { Timetable }
 import ./staging { Exercise, entry, put, reflected, stand }
 
-const holding_ball = Bend(Point(104, -84), Point(36, -84))
 const waiting = Pose { left_arm: holding_ball.on_left(), right_arm: holding_ball }
 const arm_out = Bend(Point(132, -160), Point(204, -196))
 

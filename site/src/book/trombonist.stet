@@ -1,17 +1,13 @@
 // The fifth exercise has two tight seams. Each knee rises twice, and is clear of the slide once.
 import ../art/geometry { Point }
 import ../rules/fitting { Fitting }
-import ../rules/pose { Bend, Pose, knee_raised }
+import ../rules/pose { Bend, Pose, knee_raised, playing_high }
 import ../rules/puppet { Outfit }
 import ../rules/route { stop }
 import ../rules/timetable { Timetable }
 import ./staging { Exercise, entry, put, reflected, stand }
 
-const playing_high = Pose {
-  gaze: 1.0,
-  left_arm: Bend(Point(-40, -92), Point(44, -160)),
-  right_arm: Bend(Point(122, -112), Point(128, -196)),
-}
+const high_on_right = Pose { ..playing_high, gaze: 1.0 }
 
 const low_on_right = Pose {
   gaze: 1.0,
@@ -30,8 +26,8 @@ const lowered = put(:trombone, 10, -190, tilt: 1.25)
 
 const movements = Timetable {
   entries: [
-    entry(0, "Tunes up.", playing_high, moves: [stand(:chair, 0), aloft, stand(:drum, 370)]),
-    entry(2, "Marks time. Left!", Pose { ..playing_high, left_leg: knee_raised.on_left() }),
+    entry(0, "Tunes up.", high_on_right, moves: [stand(:chair, 0), aloft, stand(:drum, 370)]),
+    entry(2, "Marks time. Left!", Pose { ..high_on_right, left_leg: knee_raised.on_left() }),
     entry(5, "Right! With a low note.", Pose { ..low_on_right, right_leg: knee_raised }, moves: [
       lowered,
     ]),
@@ -41,14 +37,14 @@ const movements = Timetable {
       Pose { ..low_on_left, left_leg: knee_raised.on_left() },
       moves: [reflected(lowered), stand(:drum, 130)],
     ),
-    entry(11, "Counts two bars’ rest.", playing_high, moves: [aloft]),
+    entry(11, "Counts two bars’ rest.", high_on_right, moves: [aloft]),
     entry(
       14,
       "Right! This sends the drum back.",
-      Pose { ..playing_high, right_leg: knee_raised },
+      Pose { ..high_on_right, right_leg: knee_raised },
       moves: [stand(:drum, 370)],
     ),
-    entry(22, "Halts.", playing_high),
+    entry(22, "Halts.", high_on_right),
   ],
   leaves_at: 24,
 }

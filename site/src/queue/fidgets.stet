@@ -1,7 +1,10 @@
 // All the ways in which a walk-in, or what he has brought, can get in the needle's way.
 import ../art/geometry { Point }
 import ../book/staging { put, reflected, stand }
-import ../rules/pose { Bend, Pose, hand_on_thigh, knee_raised, leg_crossed }
+import ../rules/pose {
+  Bend, Pose, fan_up, flowers_down, flowers_up, hand_on_thigh, holding_ball, knee_raised,
+  leg_crossed, paper_down, paper_up, playing_high,
+}
 import ../rules/puppet { Limb, Side }
 import ../rules/things { Thing }
 import ../rules/timetable { Move, Prop }
@@ -86,13 +89,13 @@ const newspaper = Fidget {
   idle: Stance {
     words: "Takes up the newspaper.",
     opening: "Reads the newspaper.",
-    pose: both_arms(Bend(Point(116, -76), Point(130, -140))),
+    pose: both_arms(paper_up),
     moves: [put(:newspaper, 0, -126)],
   },
   busy: Stance {
     words: "Lets the newspaper sink to his lap.",
     opening: "Has the newspaper on his lap.",
-    pose: both_arms(Bend(Point(112, -104), Point(130, -44))),
+    pose: both_arms(paper_down),
     moves: [put(:newspaper, 0, -36)],
   },
   cue: "he has taken up the newspaper",
@@ -105,7 +108,7 @@ fn fan(side: Side) -> Fidget {
     idle: Stance {
       words: "Feels the heat, and lifts the fan.",
       opening: "Holds up a fan.",
-      pose: Pose { right_arm: Bend(Point(112, -84), Point(140, -150)) },
+      pose: Pose { right_arm: fan_up },
       moves: [put(:fan, 136, -140, tilt: -2.0)],
     }.on(side),
     busy: Stance {
@@ -125,13 +128,13 @@ fn bouquet(side: Side) -> Fidget {
     idle: Stance {
       words: "Lifts the bouquet, for practice.",
       opening: "Holds up a bouquet.",
-      pose: Pose { right_arm: Bend(Point(112, -84), Point(126, -156)) },
+      pose: Pose { right_arm: flowers_up },
       moves: [put(:bouquet, 124, -148, tilt: -3.0)],
     }.on(side),
     busy: Stance {
       words: "Lays the bouquet on the {side.name} thigh.",
       opening: "Rests a bouquet on the {side.name} thigh.",
-      pose: Pose { right_arm: Bend(Point(104, -92), Point(40, -44)) },
+      pose: Pose { right_arm: flowers_down },
       moves: [put(:bouquet, 44, -44, tilt: 0.8)],
     }.on(side),
     cue: "he has lifted the bouquet",
@@ -145,10 +148,7 @@ fn trombone(side: Side) -> Fidget {
     idle: Stance {
       words: "Lifts the trombone, for a high note.",
       opening: "Plays the trombone, unasked.",
-      pose: Pose {
-        left_arm: Bend(Point(-40, -92), Point(44, -160)),
-        right_arm: Bend(Point(122, -112), Point(128, -196)),
-      },
+      pose: playing_high,
       moves: [put(:trombone, 10, -190, tilt: -0.12)],
     }.on(side),
     busy: Stance {
@@ -171,7 +171,7 @@ fn held_football(side: Side) -> Fidget {
     idle: Stance {
       words: "Gathers up the football.",
       opening: "Holds a football.",
-      pose: both_arms(Bend(Point(104, -84), Point(36, -84))),
+      pose: both_arms(holding_ball),
       moves: [put(:football, 0, -50)],
     },
     busy: Stance {

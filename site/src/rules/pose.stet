@@ -40,3 +40,16 @@ pub const standing = Pose {
   left_leg: leg_straight.on_left(),
   right_leg: leg_straight,
 }
+
+// How he holds what he has brought, in the exercises and in the walk-ins' fidgets alike.
+pub const paper_up = Bend(Point(116, -76), Point(130, -140))
+pub const paper_down = Bend(Point(112, -104), Point(130, -44))
+pub const fan_up = Bend(Point(112, -84), Point(140, -150))
+pub const flowers_up = Bend(Point(112, -84), Point(126, -156))
+pub const flowers_down = Bend(Point(104, -92), Point(40, -44))
+pub const holding_ball = Bend(Point(104, -84), Point(36, -84))
+
+pub const playing_high = Pose {
+  left_arm: Bend(Point(-40, -92), Point(44, -160)),
+  right_arm: Bend(Point(122, -112), Point(128, -196)),
+}
