@@ -52,7 +52,7 @@ const movements = Timetable {
 
 pub const exercise = Exercise {
   title: "The Final Examination",
-  customer: "Dr de Souza",
+  customer_name: "Dr de Souza",
   brief: "Dr de Souza is to be married at noon, and it is ten past. Close all four seams of his kente. The thigh on the right is tight.",
   hint: "Go down the left leg, across by the floor, and up the right. Wait for the bouquet, then the goat, then the cake, and no longer than you must.",
   praise: "The customer is joined to nothing, and may now be married.",

@@ -29,7 +29,7 @@ const movements = Timetable {
 
 pub const exercise = Exercise {
   title: "The Plain Seam",
-  customer: "Mr Agbeko",
+  customer_name: "Mr Agbeko",
   brief: "Mr Agbeko, of the Customs House, is late for a meeting about punctuality. Close the pinned seam of his pinstripes, from hip to ankle.",
   hint: "Sew the thigh at once. Then pause at the knee until the bicycle has gone.",
   praise: "The customer has acquired trousers.",

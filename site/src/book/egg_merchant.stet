@@ -47,7 +47,7 @@ const movements = Timetable {
 
 pub const exercise = Exercise {
   title: "The Patch and the Hen",
-  customer: "Alhaji Touré",
+  customer_name: "Alhaji Touré",
   brief: "Alhaji Touré must get his eggs to the Grand Marché while they are still eggs. Sew on a patch and a turn-up. The tailor leaves out any stitch that would touch a hand, or a hen.",
   hint: "Wait for the hen, and finish the patch at the knee. Go down the shin and cross under the seat, since a stitch through the chair alone joins nothing. Then let him wake.",
   praise: "The customer is patched. The hen has no comment.",

@@ -38,7 +38,7 @@ const movements = Timetable {
 
 pub const exercise = Exercise {
   title: "The Raised Knee",
-  customer: "Mr Lawson",
+  customer_name: "Mr Lawson",
   brief: "Mr Lawson keeps goal, and the match has begun. The seam of his thigh hangs open while he sits, and its edges meet only when the knee is raised. Mark where it is going to be, and pause until it is.",
   hint: "Sew the shin first, from the ankle up. Then go to where the thigh is about to be, and wait for it.",
   praise: "The customer keeps a clean sheet.",

@@ -9,7 +9,7 @@ import ../rules/timetable { Entry, Move, Prop }
 
 pub data Exercise {
   title: Text,
-  customer: Text,
+  customer_name: Text,
   brief: Text,
   hint: Text,
   // The caption for clean work.

@@ -35,7 +35,7 @@ const movements = Timetable {
 
 pub const exercise = Exercise {
   title: "Two Legs",
-  customer: "Mr Tchalla",
+  customer_name: "Mr Tchalla",
   brief: "Mr Tchalla is catching the bus to Kara. Close both shins with one thread. The goat is the tailor’s, and wears the offcuts.",
   hint: "Begin with the leg that is on the ground. Cross between the seat and the suitcase, and wait at the other knee for the goat to move on.",
   praise: "The customer has two legs, and no goat.",

@@ -51,7 +51,7 @@ const movements = Timetable {
 
 pub const exercise = Exercise {
   title: "Marking Time",
-  customer: "Sergeant Amouzou",
+  customer_name: "Sergeant Amouzou",
   brief: "Sergeant Amouzou is due in the Independence Day parade, and is marching already. Each thigh can be closed only while its knee is up. Left and right are the reader’s.",
   hint: "Sew the left thigh outward on its first beat. Go round under the seat, and wait there until the drum has gone.",
   praise: "The customer marches off, unaccompanied.",

@@ -7,7 +7,7 @@ import ../state/treadle
 import ../state/turning
 import ./pedals
 
-type Order =
+type Shortcut =
   | go_on
   | earlier
   | later
@@ -19,7 +19,7 @@ type Order =
   | redo
   | call_off
 
-const commands: List<Command<Order>> = [
+const commands: List<Command<Shortcut>> = [
   Command { id: :go_on, label: "Press the treadle, skip or unpick", keys: "t" },
   Command { id: :earlier, label: "Show a second earlier", keys: "," },
   Command { id: :later, label: "Show a second later", keys: "." },
@@ -35,23 +35,23 @@ const commands: List<Command<Order>> = [
 var listener = shortcuts.Listener()
 
 pub fn hear(event: KeyEvent) {
-  order = @listener.press(event, commands) else return
-  if order == :add_after and not (plan.selected is some(index) and plan.can_add_after(index)) {
+  shortcut = @listener.press(event, commands) else return
+  if shortcut == :add_after and not (plan.selected is some(index) and plan.can_add_after(index)) {
     return
   }
 
   // A drag began from the route as it was, and would overwrite any other change.
   chalk.put_down()
-  match order {
+  match shortcut {
     :go_on => if not event.repeat { turning.go_on() }
     :earlier => turning.inspect(pedals.shown_tick - ticks_per_second)
     :later => turning.inspect(pedals.shown_tick + ticks_per_second)
-    else => if treadle.clock is none { change_route(order) }
+    else => if treadle.clock is none { change_route(shortcut) }
   }
 }
 
-fn change_route(order: Order) {
-  match (order, plan.selected) {
+fn change_route(shortcut: Shortcut) {
+  match (shortcut, plan.selected) {
     (:undo, _) => plan.undo_change()
     (:redo, _) => plan.redo_change()
     (:pause_longer, some(index)) => plan.adjust_stop(index, seconds: 1)

@@ -35,7 +35,7 @@ pub view Report() {
       }
     </ul>
     if plan.visits.any(visit => visit.is_missed(plan.last_tick)) {
-      <p>"{plan.exercise.customer} left before the needle had finished."</p>
+      <p>"{plan.exercise.customer_name} left before the needle had finished."</p>
     }
     for remark in remarks_on(plan.result) { <p class="remark">{remark}</p> }
     if plan.customer is :booked(_)

@@ -64,8 +64,8 @@ pub fn course_along(seams: [Seam], edit dice: Rng) -> Course {
   var legs = legs_of(seams), course = Course {}
   dice.shuffle(edit legs)
   for index, leg in legs {
-    is_free = legs.size == 1 or leg is [:plain(:left_shin | :right_shin)]
-    goes_down = if is_free { dice.below(2) == 0 } else { index == 0 }
+    can_go_either_way = legs.size == 1 or leg is [:plain(:left_shin | :right_shin)]
+    goes_down = if can_go_either_way { dice.below(2) == 0 } else { index == 0 }
     for seam in (if goes_down { leg } else { leg.reversed() }) { course.add(seam, goes_down) }
   }
 

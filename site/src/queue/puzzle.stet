@@ -13,13 +13,19 @@ import ./visitors { visitors }
 const longest_visit = 30
 const hindrances: List<Fidget> = habits + visitors
 
-pub data Puzzle { seams: List<Seam>, timetable: Timetable, answer: Route, hint: Text, order: Order }
+pub data Puzzle {
+  seams: List<Seam>,
+  timetable: Timetable,
+  answer: Route,
+  hint: Text,
+  order: SpecialOrder,
+}
 
-// A special order, and a route that fills it.
-pub data Order { things: List<Thing>, route: Route }
+// The things that are asked for, and a route that sends him home with them.
+pub data SpecialOrder { things: List<Thing>, route: Route }
 
 // The answer waits for the `early` spell before it makes this pass, and is done before the `late`.
-data Step { pass: Pass, early: Spell?, late: Spell? = none }
+data HinderedPass { pass: Pass, early: Spell?, late: Spell? = none }
 
 // Each `draw` gives another puzzle for this place in the queue.
 pub fn draw_puzzle(number: Int, draw: Int) -> Puzzle {
@@ -34,13 +40,13 @@ pub fn draw_puzzle(number: Int, draw: Int) -> Puzzle {
   }
 
   var cast = knee_spells(way.passes, answer)
-  steps = hinder(way.passes, answer, edit cast, edit dice)
-  order = order_for(steps, answer, edit dice)
+  hindered = hinder(way.passes, answer, edit cast, edit dice)
+  order = order_for(hindered, answer, edit dice)
   finish = max(done_by(answer, answer.size - 1), done_by(order.route, order.route.size - 1))
   Puzzle {
     seams,
     timetable: timetable_of(cast, min(finish + 2 + dice.below(3), longest_visit)),
-    hint: steps.flat_map(step => step.advice()).join(" "),
+    hint: hindered.flat_map(it => it.advice()).join(" "),
     answer,
     order,
   }
@@ -80,9 +86,14 @@ fn knee_spells(passes: [Pass], answer: [Stop]) -> List<Spell> {
 
 // Gives each pause something to wait for. Then it sends something after the needle, at the first
 // seam and perhaps at others, so that a player can't just wait for everything to be over.
-fn hinder(passes: [Pass], answer: [Stop], edit cast: List<Spell>, edit dice: Rng) -> List<Step> {
+fn hinder(
+  passes: [Pass],
+  answer: [Stop],
+  edit cast: List<Spell>,
+  edit dice: Rng,
+) -> List<HinderedPass> {
   headlong = answer.map(it => Stop { ..it, pause: 0 })
-  var steps = List<Step>()
+  var hindered = List<HinderedPass>()
   for pass in passes {
     var early: Spell? = none
     if answer[pass.waits_at].pause > 0 and not waits_for_a_knee(pass) {
@@ -90,17 +101,17 @@ fn hinder(passes: [Pass], answer: [Stop], edit cast: List<Spell>, edit dice: Rng
       early = recruit(pass, from, cue_for(answer, pass.waits_at), edit cast, edit dice)
     }
 
-    steps.push(Step { pass, early })
+    hindered.push(HinderedPass { pass, early })
   }
 
   for index, pass in passes {
     if index > 0 and dice.below(2) == 0 { continue }
     from = done_by(answer, pass.ends_at) + 1 + dice.below(2)
     until: Int? = if dice.below(2) == 0 { none } else { from + 4 + dice.below(5) }
-    steps[index].late = recruit(pass, from, until, edit cast, edit dice)
+    hindered[index].late = recruit(pass, from, until, edit cast, edit dice)
   }
 
-  steps
+  hindered
 }
 
 // Adds a spell that's in the way of this pass, if any fidget is free for it.
@@ -116,7 +127,7 @@ fn recruit(pass: Pass, from: Int, until: Int?, edit cast: List<Spell>, edit dice
   chosen
 }
 
-fn Step.advice(self) -> List<Text> {
+fn HinderedPass.advice(self) -> List<Text> {
   wait: List<Text> = if @pass.seam is :tight(_) {
     ["Wait there until the knee is up."]
   } else if @pass.follows_raised_knee {
@@ -133,27 +144,27 @@ fn Step.advice(self) -> List<Text> {
 // The back of the chair is behind his lap here.
 const chair_back = stop(36, 20)
 
-fn Order.ask_for(edit self, thing: Thing) {
+fn SpecialOrder.ask_for(edit self, thing: Thing) {
   if not @things.has(thing) { @things.push(thing) }
 }
 
 // The order's route is the answer, mistimed so as to meet some of what the answer avoids.
-fn order_for(steps: [Step], answer: [Stop], edit dice: Rng) -> Order {
-  var order = Order { things: [], route: answer }, seconds_ahead = 0
-  for step in steps {
-    pause = answer[step.pass.waits_at].pause
-    if step.early?.fidget.prize() is some(thing)
+fn order_for(hindered: [HinderedPass], answer: [Stop], edit dice: Rng) -> SpecialOrder {
+  var order = SpecialOrder { things: [], route: answer }, seconds_ahead = 0
+  for current in hindered {
+    pause = answer[current.pass.waits_at].pause
+    if current.early?.fidget.prize() is some(thing)
         and (order.things.is_empty() or dice.below(4) > 0) {
       order.ask_for(thing)
-      order.route[step.pass.waits_at].pause = 0
+      order.route[current.pass.waits_at].pause = 0
       seconds_ahead += pause
     } else if pause > 0 {
-      order.route[step.pass.waits_at].pause += seconds_ahead
+      order.route[current.pass.waits_at].pause += seconds_ahead
       seconds_ahead = 0
     }
   }
 
-  last = steps[steps.size - 1]
+  last = hindered[hindered.size - 1]
   if last.late is some(spell)
       and spell.fidget.prize() is some(thing)
       and (order.things.is_empty() or dice.below(2) == 0) {

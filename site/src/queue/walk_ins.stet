@@ -48,7 +48,7 @@ fn candidate(number: QueueNumber, draw: Int) -> Exercise {
 
   Exercise {
     title: name_of(number),
-    customer: name_of(number),
+    customer_name: name_of(number),
     brief: brief_for(number, drawn.seams),
     hint: drawn.hint,
     praise: "The customer {in_turn(Errand.all, number).praise}.",

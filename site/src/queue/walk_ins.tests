@@ -119,7 +119,8 @@ test "a hint starts on the answer's side, and each pause sees what the hint says
 }
 
 fn reason_of(customer: Exercise) -> Text {
-  (customer.brief.strip_prefix(customer.customer) else panic("the brief has no name")).cut('.').0
+  rest = customer.brief.strip_prefix(customer.customer_name) else panic("the brief has no name")
+  rest.cut('.').0
 }
 
 test "each differs from the next three, and his answer won't do for them" {
@@ -127,7 +128,7 @@ test "each differs from the next three, and his answer won't do for them" {
   first = walk_in(number)
   for ahead in 0..3 {
     next = walk_in((number + ahead) % 365 + 1)
-    expect first.customer != next.customer and first.trousers != next.trousers
+    expect first.customer_name != next.customer_name and first.trousers != next.trousers
     expect reason_of(first) != reason_of(next) and not is_clean(next, first.solution)
   }
 }

@@ -46,11 +46,11 @@ fn stop_pressed(places: [Point], point: Point, pins: [Point], snap: F64) -> Int?
   index = try nearest(places, point, snap)
   distance = (places[index] - point).length()
   is_for_a_pin = distance > stop_radius
-    and pins.any(pin => (pin - point).length() < distance and is_free(pin, places))
+    and pins.any(pin => (pin - point).length() < distance and is_free_pin(pin, places))
   if is_for_a_pin { none } else { index }
 }
 
-fn is_free(pin: Point, stop_places: [Point]) -> Bool {
+fn is_free_pin(pin: Point, stop_places: [Point]) -> Bool {
   stop_places.all(place => (place - pin).length() > stop_radius)
 }
 

@@ -46,10 +46,6 @@ pub data Timetable { entries: List<Entry>, leaves_at: Int } where entries.size >
 
 fn Entry.progress(self, seconds: F64) -> F64 { ease(seconds - F64(@second)) }
 
-pub fn Timetable.entry_at(self, seconds: F64) -> read Entry {
-  @entries.last_where(entry => F64(entry.second) <= seconds) else @entries[0]
-}
-
 pub fn Timetable.pose_at(self, seconds: F64) -> Pose {
   var pose = @entries[0].pose
   for entry in @entries { pose += (entry.pose - pose) * entry.progress(seconds) }

@@ -16,7 +16,6 @@ const moments = [0.0, 2.0, 2.5, 3.0, 5.0, 6.0]
 
 test "a movement starts at its published second, and takes one second" {
   expect moments.map(seconds => visit.pose_at(seconds).lean) == [0.0, 0.0, 0.25, 0.5, 0.5, 0.0]
-  expect visit.entry_at(1.8).words == "Sits." and visit.entry_at(2.0).words == "Leans."
 }
 
 test "a prop stays where it was last put, and its wearer with it" {
