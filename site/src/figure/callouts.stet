@@ -60,7 +60,6 @@ pub fn last_callouts(named: [Thing], scene: [Layer]) -> List<Callout> {
 
 // A letter seems to label whatever it lies on, so it takes the nearest place that's vacant.
 fn callouts_for(named: [Thing], scene: [Layer], setting: Setting) -> List<Callout> {
-  room = setting.room()
   var callouts = List<Callout>()
   for index, thing in named {
     layer = scene.first_where(it => it.thing == thing) else continue
@@ -70,10 +69,7 @@ fn callouts_for(named: [Thing], scene: [Layer], setting: Setting) -> List<Callou
     tip = point_in_view(layer, from, scene, it => setting.allows(it))
       else point_in_view(layer, from, scene, _ => true)
       else layer.frame.place(from)
-    spared: Thing? = if setting.may_lie_on_own_thing { thing } else { none }
-    at = places_around(tip, way)
-        .map(it => room.moved_inside(setting.frame, it))
-        .first_where(it => setting.allows(it) and setting.is_vacant(it, scene, spared, callouts))
+    at = setting.first_vacant(places_around(tip, way), thing, scene, callouts)
       else panic("the figure has no room for a letter")
     callouts.push(Callout { index, at, tip })
   }
@@ -88,13 +84,32 @@ fn Setting.allows(self, at: Point) -> Bool {
   @room().is_clear_of(box, at)
 }
 
-// Whether a letter there would be off these letters, and off every layer but those of `spared`.
-fn Setting.is_vacant(self, at: Point, scene: [Layer], spared: Thing?, callouts: [Callout]) -> Bool {
+// The first of the `places` where the letter for `thing` would be off the scene and these letters.
+fn Setting.first_vacant(
+  self,
+  places: [Point],
+  thing: Thing,
+  scene: [Layer],
+  callouts: [Callout],
+) -> Point? {
+  room = @room()
+  spared: Thing? = if @may_lie_on_own_thing { thing } else { none }
   sides = [Point(0, 0), Point(1, 0), Point(0, 1), Point(-1, 0), Point(0, -1)]
-  callouts.all(other => (other.at - at).length() >= 2.0 * @radius) and not sides.any(side => {
-    point = at + side * @room().across
-    scene.any(layer => layer.thing != spared and layer.covers(point))
-  })
+  for place in places {
+    at = room.moved_inside(@frame, place)
+    if not @allows(at) or callouts.any(other => (other.at - at).length() < 2.0 * @radius) {
+      continue
+    }
+
+    is_covered = sides.any(side => {
+      point = at + side * room.across
+      scene.any(layer => layer.thing != spared and layer.covers(point))
+    })
+
+    if not is_covered { return at }
+  }
+
+  none
 }
 
 // A spiral that starts at the end of `way`, and reaches the edges of any figure.
